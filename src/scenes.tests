@@ -1,0 +1,27 @@
+// Helpers for the tests that run the real server on a simulated network, disk and clock.
+import json
+import server/scenarios { Reply, TestClient, anonymous, as_user }
+import ./main
+
+pub fn with_server(scene: fn()) {
+  supervisor = ["SUPERVISOR_NAME=sue", "SUPERVISOR_PASSWORD=sue password"]
+  scenarios.run(main.main, settings: supervisor, scene)
+}
+
+pub fn log_in(name: Str) -> TestClient {
+  as_user(name)
+    .with_login(anonymous().post("/login", "name={name}&password={name}+password", :form))
+}
+
+// Each code's parent is the code without its last digit. The occupations have three digits.
+pub const codes: List<Text> = ["6", "63", "631", "632", "65", "651", "7", "73", "731", "732"]
+
+pub fn upload(supervisor: TestClient, wanted: [Text]) -> Reply {
+  entries = wanted.map(code => {
+    parent = if code.size == 1 { "root" } else { code[..code.size - 1] }
+    title = json.object().put("en", "Job {code}").put("fr", "Emploi {code}")
+    json.object().put("code", code).put("parent", parent).object("title", title).finish()
+  })
+
+  supervisor.put("/tree", "\{\"codes\":[{entries.join(",")}]}")
+}

@@ -1,0 +1,28 @@
+// The stored data, and the rules that every change to it has to follow.
+import server/saved_state { Tx }
+import server/store
+import ./access { supervisor_role }
+import ./tree { Node }
+
+pub type State {
+  pub nodes: store.Table<Text, Node> = store.Table(),  // by code
+}
+
+pub State is store.Tables
+
+pub const database = saved_state.Database<State>.new()
+
+pub State is saved_state.Stored {
+  keeps_members = true
+
+  fn rules(before: State, after: State, edit tx: Tx) {
+    // A new table won't compile until it's listed here.
+    State { nodes } = after
+
+    is_supervisor = tx.role >= supervisor_role
+    tx.guard_rule(
+      "only a supervisor changes the tree",
+      nodes.all_changes(before.nodes, (_, _, _) => is_supervisor),
+    )
+  }
+}

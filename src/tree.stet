@@ -1,0 +1,86 @@
+// The tree of occupation codes. A code with others below it is a branch, and one with none is an
+// occupation. Answers are coded to occupations, and wait at branches until then.
+import error
+import json { Json }
+
+pub const max_codes = 10_000
+pub const max_depth = 10
+
+// The branch above every uploaded code.
+pub const root = "root"
+
+const identifier_bytes =
+  ascii_set_where(byte => byte is 'a'..='z' | 'A'..='Z' | '0'..='9' | '.' | '-' | '_')
+
+// Returns whether `text` can go in a URL's path as it is.
+pub fn is_identifier(text: Str) -> Bool {
+  1 <= text.size <= 64
+    and not text.starts_with(".")
+    and text.bytes.all(byte => identifier_bytes.has(byte))
+}
+
+pub type Code = Text
+  where is_identifier(it), "must be 1 to 64 letters, digits, dashes, underscores or inner dots"
+
+pub type Title = Text
+  where not it.is_blank() and it.char_count() <= 300, "must have 1 to 300 characters"
+
+pub data Titles is Json { en: Title, fr: Title }
+
+// The codes on the way down to a code, ending with that code. The root's place is empty.
+pub type Place = List<Text>
+
+pub data Node { place: Place, title: Titles, is_occupation: Bool }
+
+// One line of an upload. A code at the top has no parent.
+pub data Entry is Json { code: Code, parent: Code = root, title: Titles }
+
+pub type Entries = List<Entry> where 1 <= it.size <= max_codes, "must have 1 to 10,000 codes"
+
+// Returns the tree's nodes by code, including the root. The entries may be in any order.
+pub fn build(entries: [Entry]) -> Map<Text, Node> {
+  var parents = Map<Text, Text>()
+  for at, entry in entries {
+    if entry.code == root {
+      fail invalid(at, "code", "is reserved for the top of the tree")
+    }
+
+    if parents.has(entry.code) { fail invalid(at, "code", "is listed twice") }
+    parents[entry.code] = entry.parent
+  }
+
+  for at, entry in entries {
+    if entry.parent != root and not parents.has(entry.parent) {
+      fail invalid(at, "parent", "isn't one of the codes")
+    }
+  }
+
+  branches = Set.of(parents.values())
+  root_title = Titles { en: "All occupations", fr: "Toutes les professions" }
+  var nodes = Map<Text, Node>()
+  nodes[root] = Node { place: [], title: root_title, is_occupation: false }
+  for at, entry in entries {
+    place = place_of(entry.code, parents)
+      else fail invalid(at, "parent", "leads to a cycle, or to more than {max_depth} levels")
+    is_occupation = not branches.has(entry.code)
+    nodes[entry.code] = Node { place, title: entry.title, is_occupation }
+  }
+
+  nodes
+}
+
+// Returns none if the root isn't reached within `max_depth` levels.
+fn place_of(code: Str, parents: Map<Text, Text>) -> Place? {
+  var upward = List<Text>(), current: Text = code
+  while current != root {
+    if upward.size == max_depth { return none }
+    upward.push(current)
+    current = parents.get(current) else panic("every parent has been checked")
+  }
+
+  upward.reversed()
+}
+
+fn invalid(at: Int, field: Str, take reason: error.Sentence) -> error.Error {
+  error.with_field(error.bad_request(reason, code: "bad_tree"), "codes[{at}].{field}")
+}
