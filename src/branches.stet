@@ -1,15 +1,18 @@
 // The routes for the tree of codes.
+import error
 import json { Json }
-import server/http { Request, Response }
+import server/http { Request, Response, SignedIn }
 import server/verbs { Verbs }
 import ./access { Supervisor }
-import ./state { database }
-import ./tree
+import ./state { database, State }
+import ./tree { Place, Titles }
 
 pub fn add_routes(edit router: http.Router<Text>) {
   router.with(http.Options { max_body: 32 << 20, cpu: 5s }, group => {
     group.write("PUT /tree", upload)
   })
+
+  router.read("GET /tree/:code", show)
 }
 
 data Upload is Json { codes: tree.Entries }
@@ -27,4 +30,35 @@ fn upload(supervisor: Supervisor, request: Request, body: Upload) -> Response {
 
     http.json_of(200, Uploaded { codes: body.codes.size, occupations })
   })
+}
+
+pub data Choice is Json { code: Text, title: Titles, is_occupation: Bool }
+
+pub data NodeView is Json {
+  code: Text,
+  title: Titles,
+  is_occupation: Bool,
+  path: Place,
+  children: List<Choice>,
+}
+
+// Returns none if the tree has no such code.
+pub fn view(state: State, code: Str) -> NodeView? {
+  node = try state.nodes.get(code)
+  children = state.nodes.all_with_key(it => it.parent, code).map(row => {
+    child = row.value()
+    Choice { code: row.key(), title: child.title, is_occupation: child.is_occupation }
+  })
+
+  NodeView {
+    code,
+    title: node.title,
+    is_occupation: node.is_occupation,
+    path: node.place,
+    children,
+  }
+}
+
+fn show(_: SignedIn<Text>, request: Request, code: Str) -> NodeView {
+  database.read(request, state => error.found(view(state, code)))
 }

@@ -4,8 +4,16 @@ import server/store
 import ./access { supervisor_role }
 import ./tree { Node }
 
+pub data NodeIndexes { parent: store.Index<Text> }
+
+pub NodeIndexes is store.Indexes<Text, Node> {
+  fn add_keys(edit self, _code: Text, node: Node) {
+    if not node.place.is_empty() { @parent.add(tree.code_at(tree.parent_of(node.place))) }
+  }
+}
+
 pub type State {
-  pub nodes: store.Table<Text, Node> = store.Table(),  // by code
+  pub nodes: store.Table<Text, Node, store.InMemory, NodeIndexes> = store.Table(),  // by code
 }
 
 pub State is store.Tables

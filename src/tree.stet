@@ -30,6 +30,11 @@ pub data Titles is Json { en: Title, fr: Title }
 // The codes on the way down to a code, ending with that code. The root's place is empty.
 pub type Place = List<Text>
 
+pub fn code_at(place: [Text]) -> Text { place.last() else root }
+
+// The place of the branch just above `place`, which mustn't be the root's.
+pub fn parent_of(place: [Text]) -> Place { place[..place.size - 1] }
+
 pub data Node { place: Place, title: Titles, is_occupation: Bool }
 
 // One line of an upload. A code at the top has no parent.
