@@ -28,6 +28,12 @@ fn upload(supervisor: Supervisor, request: Request, body: Upload) -> Response {
 
     for code, node in nodes { state.nodes.put(code, node) }
 
+    for specialties in state.coders.all().values() {
+      if not specialties.all(code => state.has_branch(code)) {
+        fail error.conflict("a coder's specialty would no longer be a branch", "specialty_in_use")
+      }
+    }
+
     http.json_of(200, Uploaded { codes: body.codes.size, occupations })
   })
 }

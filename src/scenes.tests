@@ -25,3 +25,30 @@ pub fn upload(supervisor: TestClient, wanted: [Text]) -> Reply {
 
   supervisor.put("/tree", "\{\"codes\":[{entries.join(",")}]}")
 }
+
+// Runs a scene on a server that has `codes` as its tree, and passes it the supervisor.
+pub fn with_tree(scene: fn(TestClient)) {
+  with_server(() => {
+    supervisor = log_in("sue")
+    expect upload(supervisor, codes).status() == 200
+    scene(supervisor)
+  })
+}
+
+pub fn new_coder(supervisor: TestClient, name: Str, specialties: [Text] = ["root"]) -> TestClient {
+  body = json.object()
+    .put("name", name)
+    .put("password", "{name} password")
+    .put("specialties", specialties)
+    .finish()
+  expect supervisor.post("/coders", body).status() == 201
+  log_in(name)
+}
+
+pub fn new_analyst(supervisor: TestClient, name: Str) -> TestClient {
+  body = json.object().put("name", name).put("password", "{name} password").finish()
+  expect supervisor.post("/analysts", body).status() == 201
+  log_in(name)
+}
+
+pub fn id_of(person: TestClient) -> Text { person.get("/me").text_at("id") }

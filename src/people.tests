@@ -1,0 +1,58 @@
+import server/scenarios { anonymous }
+import ./scenes { new_analyst, new_coder, id_of, log_in, upload, with_tree }
+
+test "only the supervisor adds people, and a specialty has to be a branch" with scenarios {
+  with_tree(sue => {
+    (ann, ada) = (new_coder(sue, "ann", ["63", "7"]), new_analyst(sue, "ada"))
+    expect ann.get("/me").json_at("specialties") == `["63","7"]`
+    expect ada.get("/me").text_at("role") == "analyst"
+    expect sue.get("/people").int_at("people.size") == 3
+
+    body = `{"name":"bo","password":"bo password","specialties":["6"]}`
+    expect [ann, ada].all(person => person.post("/coders", body).status() == 403)
+    expect sue.post("/coders", body.replace(`"bo"`, `"Ann"`)).status() == 409
+    for code in ["632", "9"] {
+      expect sue.post("/coders", body.replace("6", code)).text_at("error") == "not_a_branch"
+    }
+  })
+}
+
+test "a new tree has to keep every specialty as a branch" with scenarios {
+  with_tree(sue => {
+    (ann, ada) = (new_coder(sue, "ann", ["7"]), new_analyst(sue, "ada"))
+    expect upload(sue, ["6", "63"]).text_at("error") == "specialty_in_use"
+    expect upload(sue, ["6", "63", "7"]).text_at("error") == "specialty_in_use"
+
+    wanted = `{"specialties":["6"]}`
+    expect sue.put("/people/{id_of(ada)}/specialties", wanted).status() == 404
+    expect sue.put("/people/{id_of(ann)}/specialties", wanted).status() == 204
+    expect upload(sue, ["6", "63"]).status() == 200
+  })
+}
+
+test "a disabled person is shut out until they're enabled" with scenarios {
+  with_tree(sue => {
+    ann = new_coder(sue, "ann")
+    path = "/people/{id_of(ann)}/access"
+    expect sue.put(path, `{"is_enabled":false}`).status() == 204
+    expect ann.get("/me").status() == 401
+    expect anonymous().post("/login", "name=ann&password=ann+password", :form).status() == 403
+    expect sue.put(path, `{"is_enabled":true}`).status() == 204
+    expect log_in("ann").get("/me").status() == 200
+
+    expect sue.put("/people/{id_of(sue)}/access", `{"is_enabled":false}`).status() == 403
+    expect sue.put("/people/nobody/access", `{"is_enabled":false}`).status() == 404
+  })
+}
+
+test "people change their own password, and the supervisor resets a forgotten one" with scenarios {
+  with_tree(sue => {
+    ann = new_coder(sue, "ann")
+    id = id_of(ann)
+    change = `{"old_password":"ann password","password":"only ann knows"}`
+    expect ann.put("/me/password", change).status() == 200
+    expect anonymous().post("/login", "name=ann&password=ann+password", :form).status() == 401
+    expect sue.put("/people/{id}/password", `{"password":"ann password"}`).status() == 204
+    expect id_of(log_in("ann")) == id
+  })
+}
