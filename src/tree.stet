@@ -35,6 +35,30 @@ pub fn code_at(place: [Text]) -> Text { place.last() else root }
 // The place of the branch just above `place`, which mustn't be the root's.
 pub fn parent_of(place: [Text]) -> Place { place[..place.size - 1] }
 
+// Every one of `places` is at or below `branch`, and that's true of nothing deeper.
+pub spec fn is_deepest_shared(branch: [Text], places: [Place]) -> Bool {
+  (every place in places { branch.is_prefix_of(place) }) and every other: Place {
+    if every place in places { other.is_prefix_of(place) } { other.size <= branch.size }
+  }
+}
+
+pub fn shared_ancestor(places: [Place]) -> Place {
+  require not places.is_empty()
+  claim is_deepest_shared(result, places)
+
+  first = places[0]
+  var depth = 0
+  while depth < first.size
+      and places.all(place => depth < place.size and place[depth] == first[depth]) {
+    invariant 0 <= depth <= first.size
+    invariant every place in places { first[..depth].is_prefix_of(place) }
+
+    depth += 1
+  }
+
+  first[..depth]
+}
+
 pub data Node { place: Place, title: Titles, is_occupation: Bool }
 
 // One line of an upload. A code at the top has no parent.

@@ -31,5 +31,12 @@ test "a tree may have ten levels" {
   expect bad_field(chain(11)) == "codes[10].parent"
 }
 
+test "the shared ancestor is the deepest one" {
+  expect shared_ancestor([["a", "b", "c"], ["a", "b", "d"]]) == ["a", "b"]
+  expect shared_ancestor([["a", "b", "c"], ["a", "b"], ["a", "b", "c"]]) == ["a", "b"]
+  expect shared_ancestor([["a", "b"], ["a", "b"], ["e"]]).is_empty()
+  expect shared_ancestor([["a", "b"]]) == ["a", "b"]
+}
+
 expect is_identifier("6320.1-a_B") and is_identifier("a".repeat(64))
 expect ["", "..", "a/b", "a b", "é", "a".repeat(65)].all(text => not is_identifier(text))
