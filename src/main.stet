@@ -11,12 +11,14 @@ import server/members
 import server/saved_state
 import ./access { supervisor_role }
 import ./accounts
+import ./answers
 import ./branches
 import ./people
 import ./state { database }
 
 fn add_routes(edit router: http.Router<Text>) {
   accounts.add_routes(edit router)
+  answers.add_routes(edit router)
   branches.add_routes(edit router)
   people.add_routes(edit router)
   router.health("/healthz", () => true)

@@ -52,3 +52,23 @@ pub fn new_analyst(supervisor: TestClient, name: Str) -> TestClient {
 }
 
 pub fn id_of(person: TestClient) -> Text { person.get("/me").text_at("id") }
+
+// Submits answers, each of which is an id and a text.
+pub fn send(supervisor: TestClient, answers: [(Text, Text)], language: Str = "en") {
+  items = answers.map(((id, text)) => {
+    json.object().put("id", id).put("language", language).put("text", text).finish()
+  })
+
+  expect supervisor.post("/answers", "\{\"answers\":[{items.join(",")}]}").status() == 200
+}
+
+pub fn phrase_of(analyst: TestClient, answer: Str) -> Text {
+  analyst.get("/answers/{answer}").text_at("phrase")
+}
+
+// Returns an answer's status and its code or branch, as in "coded 632" or "disputed 63".
+pub fn where_is(analyst: TestClient, answer: Str) -> Text {
+  reply = analyst.get("/answers/{answer}")
+  status = reply.text_at("outcome.status")
+  "{status} {reply.text_at(if status == "coded" { "outcome.code" } else { "outcome.branch" })}"
+}

@@ -2,6 +2,8 @@
 import server/saved_state { Tx }
 import server/store
 import ./access { supervisor_role }
+import ./phrases { Answer, Phrase }
+import ./rounds { Quorum }
 import ./tree { Node }
 
 pub data NodeIndexes { parent: store.Index<Text> }
@@ -12,12 +14,23 @@ pub NodeIndexes is store.Indexes<Text, Node> {
   }
 }
 
+pub data PhraseIndexes { wording: store.Index<(Text, Text)> }
+
+pub PhraseIndexes is store.Indexes<Text, Phrase> {
+  fn add_keys(edit self, _id: Text, phrase: Phrase) {
+    @wording.add_unique((phrase.language.name, phrase.wording))
+  }
+}
+
 // The codes of the branches where a coder may work.
 pub type Specialties = List<Text> where it.size <= 100, "can have at most 100 branches"
 
 pub type State {
   pub nodes: store.Table<Text, Node, store.InMemory, NodeIndexes> = store.Table(),  // by code
-  pub coders: store.Table<Text, Specialties> = store.Table(),                       // by account id
+  pub coders: store.Table<Text, Specialties> = store.Table(),  // by account id
+  pub answers: store.Table<Text, Answer> = store.Table(),  // by the agency's id
+  pub phrases: store.Table<Text, Phrase, store.InMemory, PhraseIndexes> = store.Table(),
+  pub quorum: Quorum = 2,  // for rounds that begin from now on
 }
 
 pub State is store.Tables
@@ -28,18 +41,50 @@ pub fn State.has_branch(self, code: Str) -> Bool {
   @nodes.get(code) is some(node) and not node.is_occupation
 }
 
+// Looks up an id that the service stored itself.
+pub fn State.phrase(self, id: Str) -> Phrase {
+  @phrases.get(id) else panic("a phrase is never removed")
+}
+
 pub State is saved_state.Stored {
   keeps_members = true
 
   fn rules(before: State, after: State, edit tx: Tx) {
     // A new table won't compile until it's listed here.
-    State { nodes, coders } = after
+    State { nodes, coders, answers, phrases, quorum } = after
 
     is_supervisor = tx.role >= supervisor_role
     tx.guard_rule(
-      "only a supervisor changes the tree or the coders",
+      "only a supervisor changes the tree, the coders or the quorum",
       nodes.all_changes(before.nodes, (_, _, _) => is_supervisor)
-        and coders.all_changes(before.coders, (_, _, _) => is_supervisor),
+        and coders.all_changes(before.coders, (_, _, _) => is_supervisor)
+        and (is_supervisor or quorum == before.quorum),
     )
+
+    // Phrases and decisions store places, which this keeps true.
+    codes_stay = before.answers.size() == 0 or nodes.all_changes(before.nodes, (_, was, now) => {
+      was is none or (now?.place == was?.place and now?.is_occupation == was?.is_occupation)
+    })
+
+    tx.guard_rule(
+      "a code keeps its place once there are answers",
+      codes_stay,
+      message: "There are answers already, so no code can be removed, moved or split.",
+    )
+
+    tx.guard_rule(
+      "an answer is never changed or removed",
+      answers.all_old_rows(before.answers, _ => false),
+    )
+
+    counted_once = answers.totals_match(
+      before.answers,
+      key: answer => answer.phrase,
+      amount: _ => 1,
+      totals: phrases,
+      totals_before: before.phrases,
+      total: phrase => phrase.answers,
+    )
+    tx.guard_rule("a phrase counts each of its answers once", counted_once)
   }
 }

@@ -1,0 +1,118 @@
+// The routes that take in the survey's answers, and give out what has become of them.
+import error
+import json { Json }
+import server/http { Request, Response }
+import server/saved_state { Tx }
+import server/verbs { Verbs }
+import ./access { Analyst, Supervisor }
+import ./outcomes { Outcome }
+import ./paging { Wanted }
+import ./phrases { Answer, Phrase }
+import ./rounds { Quorum, Round }
+import ./state { database, State }
+import ./tree
+import ./wording { Language }
+
+pub fn add_routes(edit router: http.Router<Text>) {
+  router.with(http.Options { max_body: 2 << 20, cpu: 5s }, group => {
+    group.write("POST /answers", submit)
+  })
+
+  router.read("GET /answers", list)
+  router.read("GET /answers/:id", show)
+  router.read("GET /policy", show_policy)
+  router.write("PUT /policy", set_policy)
+}
+
+// The agency's own reference for an answer.
+type AnswerId = Text
+  where tree.is_identifier(it), "must be 1 to 64 letters, digits, dashes, underscores or inner dots"
+
+type Description = Text
+  where not it.is_blank() and it.char_count() <= 200, "must have 1 to 200 characters"
+
+data NewAnswer is Json { id: AnswerId, language: Language, text: Description }
+
+type NewAnswers = List<NewAnswer> where it.size <= 500, "can have at most 500 answers"
+
+data Batch is Json { answers: NewAnswers }
+data Receipt is Json { added: Int, repeated: Int }
+
+fn submit(supervisor: Supervisor, request: Request, batch: Batch) -> Response {
+  database.write(request, supervisor, (state, tx) => {
+    if not state.nodes.has(tree.root) { fail error.conflict("upload a tree first", "no_tree") }
+
+    var added = 0
+    for at, new in batch.answers {
+      if state.answers.get(new.id) is some(saved) {
+        if saved.text != new.text or state.phrase(saved.phrase).language != new.language {
+          problem = error.conflict("belongs to a different answer", "id_in_use")
+          fail error.with_field(problem, "answers[{at}].id")
+        }
+      } else {
+        add(edit state, edit tx, new)
+        added += 1
+      }
+    }
+
+    http.json_of(200, Receipt { added, repeated: batch.answers.size - added })
+  })
+}
+
+fn add(edit state: State, edit tx: Tx, new: NewAnswer) {
+  id = find_or_add_phrase(edit state, edit tx, new)
+  var phrase = state.phrase(id)
+  phrase.answers += 1
+  state.answers.insert(new.id, Answer { text: new.text, phrase: id })
+  state.phrases.put(id, phrase)
+}
+
+fn find_or_add_phrase(edit state: State, edit tx: Tx, new: NewAnswer) -> Text {
+  normal = wording.normalize(new.text)
+  if state.phrases.find(it => it.wording, (new.language.name, normal)) is some((id, _)) {
+    return id
+  }
+
+  id = tx.new_id()
+  round = Round(state.quorum, [])
+  state.phrases.insert(id, Phrase {
+    language: new.language,
+    wording: normal,
+    sample: new.text,
+    round,
+  })
+
+  id
+}
+
+data AnswerView is Json { id: Text, language: Language, text: Text, phrase: Text, outcome: Outcome }
+
+fn view(state: State, id: Str, answer: Answer) -> AnswerView {
+  phrase = state.phrase(answer.phrase)
+  outcome = outcomes.of(state, phrase)
+  AnswerView { id, language: phrase.language, text: answer.text, phrase: answer.phrase, outcome }
+}
+
+fn show(_: Analyst, request: Request, id: Str) -> AnswerView {
+  database.read(request, state => view(state, id, error.found(state.answers.get(id))))
+}
+
+data AnswerPage is Json { answers: List<AnswerView>, next: Text? }
+
+fn list(_: Analyst, request: Request, wanted: Wanted) -> AnswerPage {
+  database.read(request, state => {
+    page = state.answers.all().page(wanted.from, wanted.limit, (id, row) => view(state, id, row))
+    AnswerPage { answers: page.items, next: page.next }
+  })
+}
+
+data Policy is Json { quorum: Quorum }
+
+fn show_policy(_: Analyst) -> Policy { Policy { quorum: database.state().quorum } }
+
+fn set_policy(supervisor: Supervisor, request: Request, policy: Policy) -> Response {
+  database.write(request, supervisor, (state, _) => {
+    state.quorum = policy.quorum
+    http.json_of(200, policy)
+  })
+}

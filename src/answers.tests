@@ -1,0 +1,73 @@
+import server/scenarios
+import ./scenes {
+  codes, log_in, new_analyst, new_coder, phrase_of, send, upload, where_is, with_server, with_tree,
+}
+
+test "answers with the same language and wording share a phrase" with scenarios {
+  with_tree(sue => {
+    send(sue, [("a", "Chef"), ("b", " chef! "), ("c", "chef's helper")])
+    send(sue, [("d", "chef")], language: "fr")
+    expect phrase_of(sue, "a") == phrase_of(sue, "b")
+    expect Set.of(["a", "c", "d"].map(id => phrase_of(sue, id))).size == 3
+    expect sue.get("/answers/b").text_at("text") == " chef! "
+    expect where_is(sue, "a") == "waiting root"
+  })
+}
+
+test "a batch can be sent again, and is saved whole or not at all" with scenarios {
+  with_tree(sue => {
+    baker = `{"id":"a","language":"en","text":"baker"}`
+    cook = `{"id":"b","language":"en","text":"cook"}`
+    post = `{"answers":[` + baker + "," + baker + "]}"
+    expect sue.post("/answers", post).body == `{"added":1,"repeated":1}`
+    expect sue.post("/answers", post).body == `{"added":0,"repeated":2}`
+
+    for (bad, status) in [
+      (baker.replace("baker", "Baker"), 409),
+      (baker.replace("en", "fr"), 409),
+      (baker.replace("en", "de"), 400),
+      (baker.replace("baker", " "), 400),
+      (baker.replace("baker", "é".repeat(201)), 400),
+    ] {
+      expect sue.post("/answers", `{"answers":[` + cook + "," + bad + "]}").status() == status
+      expect sue.get("/answers/b").status() == 404
+    }
+  })
+}
+
+test "answers need a tree" with scenarios {
+  with_server(() => {
+    expect log_in("sue").post("/answers", `{"answers":[]}`).text_at("error") == "no_tree"
+  })
+}
+
+test "analysts read the answers in pages, and coders can't" with scenarios {
+  with_tree(sue => {
+    (ada, ann) = (new_analyst(sue, "ada"), new_coder(sue, "ann"))
+    send(sue, [("c", "cook"), ("a", "baker"), ("b", "baker")])
+    first = ada.get("/answers?limit=2")
+    expect first.int_at("answers.size") == 2 and first.text_at("answers.1.id") == "b"
+    last = ada.get("/answers?limit=2&from={first.text_at("next")}")
+    expect last.text_at("answers.0.id") == "c" and not last.contains(`"next"`)
+    expect ann.get("/answers").status() == 403 and ann.get("/answers/a").status() == 403
+  })
+}
+
+test "once there are answers, a tree can grow but its codes stay as they are" with scenarios {
+  with_tree(sue => {
+    send(sue, [("a", "baker")])
+    expect upload(sue, codes + ["633", "8", "81"]).status() == 200
+    expect upload(sue, codes).status() == 409
+    expect upload(sue, codes + ["633", "8", "81", "6321"]).status() == 409
+  })
+}
+
+test "a quorum is from two to nine" with scenarios {
+  with_tree(sue => {
+    expect sue.get("/policy").int_at("quorum") == 2
+    expect sue.put("/policy", `{"quorum":1}`).status() == 400
+    expect sue.put("/policy", `{"quorum":10}`).status() == 400
+    expect sue.put("/policy", `{"quorum":9}`).status() == 200
+    expect sue.get("/policy").int_at("quorum") == 9
+  })
+}
