@@ -1,6 +1,9 @@
 // Who may do what. A handler's first parameter says who may call it.
+import error
 import server/http
 import server/verbs
+import ./state { State }
+import ./tree { Place }
 
 // A role includes those below it, and a coder's is 0.
 pub const analyst_role = 1
@@ -8,3 +11,17 @@ pub const supervisor_role = 2
 
 pub type Analyst = verbs.HasRole<Text, analyst_role>
 pub type Supervisor = http.Staff<Text>
+
+// Analysts and supervisors can read everyone's decisions, so they're never coders.
+pub check Coder { pub readonly id: Text, pub readonly specialties: List<Text> }
+
+pub fn coder(state: State, id: Str) -> Coder {
+  specialties = state.coders.get(id) else fail error.forbidden("only a coder may do this")
+  Coder { id, specialties }
+}
+
+pub fn Coder.covers(self, branch: Place) -> Bool {
+  claim result == any code in @specialties { code == tree.root or branch.has(code) }
+
+  @specialties.has(tree.root) or branch.any(code => @specialties.has(code))
+}

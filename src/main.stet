@@ -15,12 +15,14 @@ import ./answers
 import ./branches
 import ./people
 import ./state { database }
+import ./work
 
 fn add_routes(edit router: http.Router<Text>) {
   accounts.add_routes(edit router)
   answers.add_routes(edit router)
   branches.add_routes(edit router)
   people.add_routes(edit router)
+  work.add_routes(edit router)
   router.health("/healthz", () => true)
 }
 

@@ -1,7 +1,13 @@
 // A phrase is all of the answers that have the same language and wording. It's what coders decide
 // on, so nobody is asked twice about the same words.
+import ./access { Coder }
 import ./rounds { Round, Status }
 import ./wording { Language }
+
+pub const hold_time = 30m
+
+// A coder's claim on a task.
+pub data Hold { coder: Text, until: Moment }
 
 pub data Phrase {
   language: Language,
@@ -9,9 +15,46 @@ pub data Phrase {
   sample: Text,  // the first of its answers, as it was written
   answers: Size = 0,
   round: Round,
+  hold: Hold? = none,
 }
 
 pub fn Phrase.status(self) -> Status { @round.status() }
+
+pub fn Phrase.live_hold(self, now: Moment) -> Hold? {
+  if @hold is some(hold) and now < hold.until { hold } else { none }
+}
+
+pub fn Phrase.is_held_by(self, coder: Str, now: Moment) -> Bool {
+  @live_hold(now) is some(hold) and hold.coder == coder
+}
+
+pub type Refusal = already_coded | outside_specialty | already_decided | held_by_another | not_held
+
+// Returns why the coder can't claim this phrase's task, or none if they can.
+pub fn Phrase.refusal(self, coder: Coder, now: Moment) -> Refusal? {
+  status = @status()
+  if status is :coded(_) { return :already_coded }
+  if not coder.covers(status.place()) { return :outside_specialty }
+  if @round.has_decided(coder.id) { return :already_decided }
+  if @live_hold(now) is some(hold) and hold.coder != coder.id { return :held_by_another }
+  none
+}
+
+pub fn Phrase.hold_for(edit self, coder: Coder, now: Moment) {
+  claim succeeds
+    == ((old self).status() is not :coded(_)
+      and coder.covers((old self).status().place())
+      and (every decision in @round.decisions { decision.coder != coder.id })
+      and (if old @hold is some(hold) { hold.coder == coder.id or hold.until <= now }))
+
+  if @refusal(coder, now) is some(refusal) { fail refusal }
+  @hold = Hold { coder: coder.id, until: now + hold_time }
+}
+
+pub fn Phrase.release(edit self, coder: Str, now: Moment) {
+  if not @is_held_by(coder, now) { fail Refusal.not_held }
+  @hold = none
+}
 
 // An answer has no code of its own. It has its phrase's, so the two can't differ.
 pub data Answer { text: Text, phrase: Text }

@@ -72,3 +72,8 @@ pub fn where_is(analyst: TestClient, answer: Str) -> Text {
   status = reply.text_at("outcome.status")
   "{status} {reply.text_at(if status == "coded" { "outcome.code" } else { "outcome.branch" })}"
 }
+
+pub fn task_texts(coder: TestClient) -> List<Text> {
+  reply = coder.get("/tasks")
+  List.filled_by(reply.int_at("tasks.size"), i => reply.text_at("tasks.{i}.text"))
+}

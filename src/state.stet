@@ -14,11 +14,19 @@ pub NodeIndexes is store.Indexes<Text, Node> {
   }
 }
 
-pub data PhraseIndexes { wording: store.Index<(Text, Text)> }
+pub data PhraseIndexes {
+  wording: store.Index<(Text, Text)>,
+  queue: store.Index<(Text, Int)>,  // tasks under each branch, those with the most answers first
+}
 
 pub PhraseIndexes is store.Indexes<Text, Phrase> {
   fn add_keys(edit self, _id: Text, phrase: Phrase) {
     @wording.add_unique((phrase.language.name, phrase.wording))
+    status = phrase.status()
+    if status is not :coded(_) {
+      @queue.add((tree.root, -phrase.answers))
+      for branch in status.place() { @queue.add((branch, -phrase.answers)) }
+    }
   }
 }
 
@@ -86,5 +94,15 @@ pub State is saved_state.Stored {
       total: phrase => phrase.answers,
     )
     tx.guard_rule("a phrase counts each of its answers once", counted_once)
+
+    holds_are_kept = phrases.all_changes(before.phrases, (_, was, now) => {
+      if was?.live_hold(tx.now) is some(hold) {
+        now?.hold == hold or hold.coder == tx.user_id
+      } else {
+        true
+      }
+    })
+
+    tx.guard_rule("nobody takes a task from the coder who holds it", holds_are_kept)
   }
 }

@@ -1,0 +1,103 @@
+// The coders' routes. Each phrase that has no code is a task, under the phrase's id. Nothing here
+// shows a coder what anyone else chose before they've decided themselves.
+import error
+import json { Json }
+import server/http { Request, Response, SignedIn }
+import server/verbs { Verbs }
+import ./access
+import ./branches { NodeView }
+import ./paging { Top }
+import ./phrases { Phrase, Refusal }
+import ./state { database }
+import ./tree
+import ./wording { Language }
+
+pub fn add_routes(edit router: http.Router<Text>) {
+  router.read("GET /tasks", list)
+  router.write("PUT /tasks/:id/claim", claim_task)
+  router.write("DELETE /tasks/:id/claim", release)
+}
+
+data Task is Json {
+  id: Text,
+  language: Language,
+  text: Text,
+  answers: Size,
+  branch: Text,
+  is_disputed: Bool,
+  claimed_until: Moment?,
+}
+
+fn task_of(id: Str, phrase: Phrase, now: Moment) -> Task {
+  status = phrase.status()
+  Task {
+    id,
+    language: phrase.language,
+    text: phrase.sample,
+    answers: phrase.answers,
+    branch: tree.code_at(status.place()),
+    is_disputed: status is :disputed(_),
+    claimed_until: phrase.live_hold(now)?.until,
+  }
+}
+
+data Tasks is Json { tasks: List<Task> }
+
+// Lists the tasks that the coder could claim or already holds, those with the most answers first.
+fn list(caller: SignedIn<Text>, request: Request, top: Top) -> Tasks {
+  now = Clock.now()
+  database.read(request, state => {
+    coder = access.coder(state, caller.id)
+
+    // One specialty may be inside another, so a task can be found twice.
+    var found = Map<Text, Task>()
+    for specialty in coder.specialties {
+      var count = 0
+      for row in state.phrases.all_by(it => it.queue).under(specialty) {
+        phrase = row.value()
+        if phrase.refusal(coder, now) is not none { continue }
+        found[row.key()] = task_of(row.key(), phrase, now)
+        count += 1
+        if count == top.limit { break }
+      }
+    }
+
+    tasks = found.values().sorted_by(task => (-task.answers, task.id[..]))
+    Tasks { tasks: tasks.first_items(top.limit) }
+  })
+}
+
+// `question` is the task's branch, whose children are the first level that's still uncertain.
+data Claimed is Json { task: Task, question: NodeView }
+
+fn claim_task(caller: SignedIn<Text>, request: Request, id: Str) -> Response {
+  database.write(request, caller, (state, tx) => {
+    coder = access.coder(state, tx.user_id)
+    var phrase = error.found(state.phrases.get(id))
+    phrase.hold_for(coder, tx.now) catch refusal { fail refused(refusal) }
+    task = task_of(id, phrase, tx.now)
+    question = branches.view(state, task.branch) else panic("a task's branch is in the tree")
+    state.phrases.put(id, phrase)
+    http.json_of(200, Claimed { task, question })
+  })
+}
+
+fn release(caller: SignedIn<Text>, request: Request, id: Str) -> Response {
+  database.write(request, caller, (state, tx) => {
+    coder = access.coder(state, tx.user_id)
+    var phrase = error.found(state.phrases.get(id))
+    phrase.release(coder.id, tx.now) catch refusal { fail refused(refusal) }
+    state.phrases.put(id, phrase)
+    http.empty(204)
+  })
+}
+
+fn refused(refusal: Refusal) -> error.Error {
+  match refusal {
+    :already_coded => error.conflict("this has been coded", "already_coded")
+    :outside_specialty => error.forbidden("this is outside your specialties", "outside_specialty")
+    :already_decided => error.conflict("you have decided on this", "already_decided")
+    :held_by_another => error.conflict("another coder has claimed this", "held_by_another")
+    :not_held => error.conflict("you have no claim on this, or it has run out", "not_held")
+  }
+}
