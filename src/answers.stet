@@ -7,7 +7,7 @@ import server/verbs { Verbs }
 import ./access { Analyst, Supervisor }
 import ./outcomes { Outcome }
 import ./paging { Wanted }
-import ./phrases { Answer, Phrase }
+import ./phrases { Answer, Origin, Phrase }
 import ./rounds { Quorum, Round }
 import ./state { database, State }
 import ./tree
@@ -62,8 +62,8 @@ fn submit(supervisor: Supervisor, request: Request, batch: Batch) -> Response {
 fn add(edit state: State, edit tx: Tx, new: NewAnswer) {
   id = find_or_add_phrase(edit state, edit tx, new)
   var phrase = state.phrase(id)
+  state.answers.insert(new.id, Answer { text: new.text, phrase: id, position: phrase.answers })
   phrase.answers += 1
-  state.answers.insert(new.id, Answer { text: new.text, phrase: id })
   state.phrases.put(id, phrase)
 }
 
@@ -85,12 +85,25 @@ fn find_or_add_phrase(edit state: State, edit tx: Tx, new: NewAnswer) -> Text {
   id
 }
 
-data AnswerView is Json { id: Text, language: Language, text: Text, phrase: Text, outcome: Outcome }
+data AnswerView is Json {
+  id: Text,
+  language: Language,
+  text: Text,
+  phrase: Text,
+  outcome: Outcome,
+  origin: Origin?,
+}
 
 fn view(state: State, id: Str, answer: Answer) -> AnswerView {
   phrase = state.phrase(answer.phrase)
-  outcome = outcomes.of(state, phrase)
-  AnswerView { id, language: phrase.language, text: answer.text, phrase: answer.phrase, outcome }
+  AnswerView {
+    id,
+    language: phrase.language,
+    text: answer.text,
+    phrase: answer.phrase,
+    outcome: outcomes.of(state, phrase),
+    origin: phrase.origin_of(answer),
+  }
 }
 
 fn show(_: Analyst, request: Request, id: Str) -> AnswerView {

@@ -68,3 +68,9 @@ pub fn view(state: State, code: Str) -> NodeView? {
 fn show(_: SignedIn<Text>, request: Request, code: Str) -> NodeView {
   database.read(request, state => error.found(view(state, code)))
 }
+
+// Returns the place of the occupation that a request names in its field `code`.
+pub fn occupation(state: State, code: Str) -> Place {
+  if state.nodes.get(code) is some(node) and node.is_occupation { return node.place }
+  fail error.with_field(error.bad_request("isn't an occupation", "not_an_occupation"), "code")
+}

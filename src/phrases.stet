@@ -1,7 +1,8 @@
 // A phrase is all of the answers that have the same language and wording. It's what coders decide
 // on, so nobody is asked twice about the same words.
 import ./access { Coder }
-import ./rounds { Round, Status }
+import ./rounds { Decision, Round, Status }
+import ./tree { Place }
 import ./wording { Language }
 
 pub const hold_time = 30m
@@ -14,6 +15,7 @@ pub data Phrase {
   wording: Text,
   sample: Text,  // the first of its answers, as it was written
   answers: Size = 0,
+  answers_at_last_decision: Size = 0,
   round: Round,
   hold: Hold? = none,
 }
@@ -56,5 +58,25 @@ pub fn Phrase.release(edit self, coder: Str, now: Moment) {
   @hold = none
 }
 
-// An answer has no code of its own. It has its phrase's, so the two can't differ.
-pub data Answer { text: Text, phrase: Text }
+// Adds the decision of the coder who holds the task, and frees the task for the next one.
+pub fn Phrase.decide(edit self, coder: Str, place: Place, now: Moment) {
+  if @round.has_decided(coder) { fail Refusal.already_decided }
+  @release(coder, now)
+  @round.add(Decision { coder, place, at: now })
+  @answers_at_last_decision = @answers
+}
+
+// An answer has no code of its own. It has its phrase's, so the two can't differ. `position` is how
+// many answers the phrase had before this one.
+pub data Answer { text: Text, phrase: Text, position: Size }
+
+// An answer that was waiting was coded by people, with or without dissent. One that came after
+// they'd settled its phrase was coded automatically.
+pub type Origin = agreement | majority | automatic
+
+// Returns none if the answer has no code.
+pub fn Phrase.origin_of(self, answer: Answer) -> Origin? {
+  :coded(place) = @status() else return none
+  if answer.position >= @answers_at_last_decision { return :automatic }
+  if @round.votes_for(place) == @round.decisions.size { :agreement } else { :majority }
+}

@@ -77,3 +77,15 @@ pub fn task_texts(coder: TestClient) -> List<Text> {
   reply = coder.get("/tasks")
   List.filled_by(reply.int_at("tasks.size"), i => reply.text_at("tasks.{i}.text"))
 }
+
+// Claims a phrase's task and decides on it.
+pub fn choose(coder: TestClient, phrase: Str, code: Str) {
+  expect coder.put("/tasks/{phrase}/claim", "").status() == 200
+  body = json.object().put("code", code).finish()
+  expect coder.post("/tasks/{phrase}/decision", body).status() == 200
+}
+
+// Adds two coders who may claim any task.
+pub fn ann_and_bo(supervisor: TestClient) -> (TestClient, TestClient) {
+  (new_coder(supervisor, "ann"), new_coder(supervisor, "bo"))
+}

@@ -104,5 +104,25 @@ pub State is saved_state.Stored {
     })
 
     tx.guard_rule("nobody takes a task from the coder who holds it", holds_are_kept)
+
+    evidence_is_human = phrases.all_changes(before.phrases, (_, was, now) => {
+      follows_from(was, now, tx.user_id, before.coders.has(tx.user_id), tx.now)
+    })
+
+    tx.guard_rule("only the coder who holds a task adds to its evidence", evidence_is_human)
   }
+}
+
+// A phrase begins with no decisions, and gains them one at a time, each from the coder it names.
+fn follows_from(before: Phrase?, after: Phrase?, author: Str, is_coder: Bool, now: Moment) -> Bool {
+  new = after else return false
+  decisions = new.round.decisions
+  was = before else return decisions.is_empty()
+  if new.round.quorum != was.round.quorum { return false }
+  if decisions == was.round.decisions { return true }
+  last = decisions.last() else return false
+  decisions[..decisions.size - 1] == was.round.decisions
+    and last.coder == author
+    and is_coder
+    and was.is_held_by(author, now)
 }

@@ -6,6 +6,7 @@ import server/http { Request, Response, SignedIn }
 import server/verbs { Verbs }
 import ./access
 import ./branches { NodeView }
+import ./outcomes
 import ./paging { Top }
 import ./phrases { Phrase, Refusal }
 import ./state { database }
@@ -16,6 +17,7 @@ pub fn add_routes(edit router: http.Router<Text>) {
   router.read("GET /tasks", list)
   router.write("PUT /tasks/:id/claim", claim_task)
   router.write("DELETE /tasks/:id/claim", release)
+  router.write("POST /tasks/:id/decision", decide)
 }
 
 data Task is Json {
@@ -89,6 +91,21 @@ fn release(caller: SignedIn<Text>, request: Request, id: Str) -> Response {
     phrase.release(coder.id, tx.now) catch refusal { fail refused(refusal) }
     state.phrases.put(id, phrase)
     http.empty(204)
+  })
+}
+
+data Chosen is Json { code: tree.Code }
+
+// The occupation may be outside the task's branch. Otherwise a task that was sent down the wrong
+// branch would turn the service's mistake into a coder's evidence.
+fn decide(caller: SignedIn<Text>, request: Request, id: Str, chosen: Chosen) -> Response {
+  database.write(request, caller, (state, tx) => {
+    coder = access.coder(state, tx.user_id)
+    var phrase = error.found(state.phrases.get(id))
+    place = branches.occupation(state, chosen.code)
+    phrase.decide(coder.id, place, tx.now) catch refusal { fail refused(refusal) }
+    state.phrases.put(id, phrase)
+    http.json_of(200, outcomes.of(state, phrase))
   })
 }
 

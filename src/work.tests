@@ -1,6 +1,8 @@
 import tasks
 import server/scenarios { wait }
-import ./scenes { new_analyst, new_coder, phrase_of, send, task_texts, with_tree }
+import ./scenes {
+  ann_and_bo, choose, new_analyst, new_coder, phrase_of, send, task_texts, where_is, with_tree,
+}
 
 test "a coder sees each phrase once, those with the most answers first" with scenarios {
   with_tree(sue => {
@@ -31,7 +33,7 @@ test "only a coder whose specialty covers a task can see or claim it" with scena
 
 test "a claim keeps others out until it's released or runs out" with scenarios {
   with_tree(sue => {
-    (ann, bo) = (new_coder(sue, "ann"), new_coder(sue, "bo"))
+    (ann, bo) = ann_and_bo(sue)
     send(sue, [("a", "baker")])
     path = "/tasks/{phrase_of(sue, "a")}/claim"
     expect ann.put(path, "").status() == 200
@@ -56,5 +58,95 @@ test "when coders claim a task at the same time, one gets it" with scenarios {
     path = "/tasks/{phrase_of(sue, "a")}/claim"
     statuses = simulate(only: [], () => tasks.map_index(3, i => coders[i].put(path, "").status()))
     expect statuses.sorted() == [200, 409, 409]
+  })
+}
+
+test "two coders settle a phrase, and its later answers are coded automatically" with scenarios {
+  with_tree(sue => {
+    (ann, bo) = ann_and_bo(sue)
+    send(sue, [("a", "night baker")])
+    phrase = phrase_of(sue, "a")
+    before = bo.get("/tasks").body
+    choose(ann, phrase, "632")
+    expect bo.get("/tasks").body == before  // Bo can't tell that Ann has decided.
+    expect task_texts(ann).is_empty()
+    expect ann.put("/tasks/{phrase}/claim", "").text_at("error") == "already_decided"
+
+    // However many answers share one coder's decision, it's one decision.
+    send(sue, [("b", "Night baker"), ("c", "night baker")])
+    expect where_is(sue, "c") == "waiting root"
+
+    choose(bo, phrase, "632")
+    send(sue, [("d", "NIGHT-BAKER")])
+    expect ["a", "c", "d"].all(id => where_is(sue, id) == "coded 632")
+    expect ["a", "c", "d"].map(id => sue.get("/answers/{id}").text_at("origin"))
+      == ["agreement", "agreement", "automatic"]
+    expect sue.get("/answers/d").int_at("outcome.agreeing") == 2
+    expect bo.put("/tasks/{phrase}/claim", "").text_at("error") == "already_coded"
+  })
+}
+
+test "a disagreement goes to the specialists of the branch where the choices part" with scenarios {
+  with_tree(sue => {
+    (ann, bo) = ann_and_bo(sue)
+    (cy, di) = (new_coder(sue, "cy", ["63"]), new_coder(sue, "di", ["65", "7"]))
+    send(sue, [("a", "pastry cook")])
+    phrase = phrase_of(sue, "a")
+    choose(ann, phrase, "632")
+    choose(bo, phrase, "631")
+    expect where_is(sue, "a") == "disputed 63"
+    expect task_texts(cy) == ["pastry cook"] and task_texts(di).is_empty()
+    expect cy.put("/tasks/{phrase}/claim", "").text_at("question.code") == "63"
+
+    choose(cy, phrase, "631")
+    expect where_is(sue, "a") == "coded 631"
+    expect sue.get("/answers/a").text_at("origin") == "majority"
+  })
+}
+
+test "a decision needs a live claim and an occupation" with scenarios {
+  with_tree(sue => {
+    ann = new_coder(sue, "ann")
+    send(sue, [("a", "baker")])
+    task = "/tasks/{phrase_of(sue, "a")}"
+    expect ann.post("{task}/decision", `{"code":"632"}`).text_at("error") == "not_held"
+
+    expect ann.put("{task}/claim", "").status() == 200
+    for body in [`{"code":"63"}`, `{"code":"root"}`, `{"code":"999"}`] {
+      expect ann.post("{task}/decision", body).text_at("error") == "not_an_occupation"
+    }
+
+    wait(30m)
+    expect ann.post("{task}/decision", `{"code":"632"}`).text_at("error") == "not_held"
+  })
+}
+
+test "a decision that's sent twice at once counts once" with scenarios {
+  with_tree(sue => {
+    ann = new_coder(sue, "ann")
+    send(sue, [("a", "baker")])
+    task = "/tasks/{phrase_of(sue, "a")}"
+    expect ann.put("{task}/claim", "").status() == 200
+    statuses = simulate(only: [], () => {
+      tasks.map_index(2, _ => ann.post("{task}/decision", `{"code":"632"}`).status())
+    })
+
+    expect statuses.sorted() == [200, 409] and where_is(sue, "a") == "waiting root"
+  })
+}
+
+test "a phrase keeps the quorum that it began with" with scenarios {
+  with_tree(sue => {
+    (ann, bo) = ann_and_bo(sue)
+    send(sue, [("a", "baker")])
+    expect sue.put("/policy", `{"quorum":3}`).status() == 200
+    send(sue, [("b", "cook")])
+    for coder in [ann, bo] {
+      for answer in ["a", "b"] { choose(coder, phrase_of(sue, answer), "632") }
+    }
+
+    expect where_is(sue, "a") == "coded 632" and where_is(sue, "b") == "waiting root"
+    choose(new_coder(sue, "cy"), phrase_of(sue, "b"), "632")
+    expect where_is(sue, "b") == "coded 632"
   })
 }
