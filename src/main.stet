@@ -14,6 +14,7 @@ import ./accounts
 import ./answers
 import ./branches
 import ./people
+import ./reports
 import ./state { database }
 import ./work
 
@@ -22,6 +23,7 @@ fn add_routes(edit router: http.Router<Text>) {
   answers.add_routes(edit router)
   branches.add_routes(edit router)
   people.add_routes(edit router)
+  reports.add_routes(edit router)
   work.add_routes(edit router)
   router.health("/healthz", () => true)
 }

@@ -17,6 +17,7 @@ pub NodeIndexes is store.Indexes<Text, Node> {
 pub data PhraseIndexes {
   wording: store.Index<(Text, Text)>,
   queue: store.Index<(Text, Int)>,  // tasks under each branch, those with the most answers first
+  backlog: store.Index<Text>,       // adds up the unresolved answers at exactly each branch
 }
 
 pub PhraseIndexes is store.Indexes<Text, Phrase> {
@@ -24,6 +25,7 @@ pub PhraseIndexes is store.Indexes<Text, Phrase> {
     @wording.add_unique((phrase.language.name, phrase.wording))
     status = phrase.status()
     if status is not :coded(_) {
+      @backlog.add_amount(tree.code_at(status.place()), phrase.answers)
       @queue.add((tree.root, -phrase.answers))
       for branch in status.place() { @queue.add((branch, -phrase.answers)) }
     }
