@@ -5,6 +5,7 @@ import server/http { Request, Response }
 import server/saved_state { Tx }
 import server/verbs { Verbs }
 import ./access { Analyst, Supervisor }
+import ./matching
 import ./outcomes { Outcome }
 import ./paging { Wanted }
 import ./phrases { Answer, Origin, Phrase }
@@ -74,7 +75,7 @@ fn find_or_add_phrase(edit state: State, edit tx: Tx, new: NewAnswer) -> Text {
   }
 
   id = tx.new_id()
-  round = Round(state.quorum, [])
+  round = Round(state.quorum, matching.start_for(state, new.language, normal))
   state.phrases.insert(id, Phrase {
     language: new.language,
     wording: normal,

@@ -1,4 +1,5 @@
 // Helpers for the tests that run the real server on a simulated network, disk and clock.
+import codec
 import json
 import server/scenarios { Reply, TestClient, anonymous, as_user }
 import ./main
@@ -88,4 +89,20 @@ pub fn choose(coder: TestClient, phrase: Str, code: Str) {
 // Adds two coders who may claim any task.
 pub fn ann_and_bo(supervisor: TestClient) -> (TestClient, TestClient) {
   (new_coder(supervisor, "ann"), new_coder(supervisor, "bo"))
+}
+
+// Submits an answer that both coders then give this code, and returns its phrase.
+pub fn settle(
+  supervisor: TestClient,
+  coders: (TestClient, TestClient),
+  text: Str,
+  code: Str,
+  language: Str = "en",
+) -> ignorable Text {
+  answer = "{language}-{codec.hex(text)}"
+  send(supervisor, [(answer, text)], language)
+  phrase = phrase_of(supervisor, answer)
+  choose(coders.0, phrase, code)
+  choose(coders.1, phrase, code)
+  phrase
 }

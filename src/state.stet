@@ -16,6 +16,7 @@ pub NodeIndexes is store.Indexes<Text, Node> {
 
 pub data PhraseIndexes {
   wording: store.Index<(Text, Text)>,
+  settled: store.Index<(Text, Text)>,
   queue: store.Index<(Text, Int)>,  // tasks under each branch, those with the most answers first
   backlog: store.Index<Text>,       // adds up the unresolved answers at exactly each branch
 }
@@ -24,7 +25,9 @@ pub PhraseIndexes is store.Indexes<Text, Phrase> {
   fn add_keys(edit self, _id: Text, phrase: Phrase) {
     @wording.add_unique((phrase.language.name, phrase.wording))
     status = phrase.status()
-    if status is not :coded(_) {
+    if status is :coded(_) {
+      @settled.add_unique((phrase.language.name, phrase.wording))
+    } else {
       @backlog.add_amount(tree.code_at(status.place()), phrase.answers)
       @queue.add((tree.root, -phrase.answers))
       for branch in status.place() { @queue.add((branch, -phrase.answers)) }

@@ -1,0 +1,47 @@
+// Sends a phrase as far down the tree as the settled phrases inside it agree. So once coders have
+// settled "baker", "night baker" waits at the branch that holds the bakers' code.
+import ./state { State }
+import ./tree { is_deepest_shared, Place }
+import ./wording { Language }
+
+// Returns the branch where a phrase with this wording should wait.
+pub fn start_for(state: State, language: Language, normal: Str) -> Place {
+  branch_for(settled_inside(state, language, normal))
+}
+
+// Returns the deepest branch that holds all of these occupations, or the root if there are none.
+fn branch_for(occupations: [Place]) -> Place {
+  require occupations.all(place => not place.is_empty())
+  claim if occupations.is_empty() {
+    result.is_empty()
+  } else {
+    is_deepest_shared(result, occupations.map(place => tree.parent_of(place)))
+  }
+
+  // Similar wording always leaves the last choice to coders.
+  claim every place in occupations { result.is_prefix_of(place) and result.size < place.size }
+
+  if occupations.is_empty() { return [] }
+  tree.shared_ancestor(occupations.map(place => tree.parent_of(place)))
+}
+
+// Returns the occupation of each settled phrase that is a run of whole words in `normal`.
+fn settled_inside(state: State, language: Language, normal: Str) -> List<Place> {
+  words = normal.words().list()
+  var found = Set<Place>()
+  for first in 0..words.size {
+    var run = ""
+    for word in words[first..] {
+      run.add(word)
+      if state.phrases.find(it => it.settled, (language.name, run)) is some((_, phrase)) {
+        found.add(phrase.status().place())
+      }
+
+      run.add(" ")
+      longer = state.phrases.all_by(it => it.settled).with_prefix((language.name, run))
+      if longer.limit(1).count() == 0 { break }
+    }
+  }
+
+  found.keys()
+}
