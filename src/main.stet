@@ -14,6 +14,7 @@ import ./accounts
 import ./answers
 import ./branches
 import ./people
+import ./rematching
 import ./reports
 import ./state { database }
 import ./work
@@ -25,6 +26,7 @@ fn add_routes(edit router: http.Router<Text>) {
   people.add_routes(edit router)
   reports.add_routes(edit router)
   work.add_routes(edit router)
+  rematching.run_in_background(edit router)
   router.health("/healthz", () => true)
 }
 

@@ -5,6 +5,7 @@ import ./access { supervisor_role }
 import ./phrases { Answer, Phrase }
 import ./rounds { Quorum }
 import ./tree { Node }
+import ./wording { Language }
 
 pub data NodeIndexes { parent: store.Index<Text> }
 
@@ -17,6 +18,7 @@ pub NodeIndexes is store.Indexes<Text, Node> {
 pub data PhraseIndexes {
   wording: store.Index<(Text, Text)>,
   settled: store.Index<(Text, Text)>,
+  word: store.Index<(Text, Text)>,  // each word of a phrase that new evidence could move
   queue: store.Index<(Text, Int)>,  // tasks under each branch, those with the most answers first
   backlog: store.Index<Text>,       // adds up the unresolved answers at exactly each branch
 }
@@ -32,7 +34,20 @@ pub PhraseIndexes is store.Indexes<Text, Phrase> {
       @queue.add((tree.root, -phrase.answers))
       for branch in status.place() { @queue.add((branch, -phrase.answers)) }
     }
+
+    if status is :waiting(_) {
+      for word in phrase.wording.words() { @word.add((phrase.language.name, word)) }
+    }
   }
+}
+
+// The waiting phrases that have this word are to be matched again, in the order of their ids.
+pub data Rematch { language: Language, word: Text, after: Text? = none, due: Moment }
+
+pub data RematchIndexes { due: store.Due }
+
+pub RematchIndexes is store.Indexes<Text, Rematch> {
+  fn add_keys(edit self, _phrase: Text, rematch: Rematch) { @due.add(rematch.due) }
 }
 
 // The codes of the branches where a coder may work.
@@ -43,6 +58,7 @@ pub type State {
   pub coders: store.Table<Text, Specialties> = store.Table(),  // by account id
   pub answers: store.Table<Text, Answer> = store.Table(),  // by the agency's id
   pub phrases: store.Table<Text, Phrase, store.InMemory, PhraseIndexes> = store.Table(),
+  pub rematches: store.Table<Text, Rematch, store.InMemory, RematchIndexes> = store.Table(),
   pub quorum: Quorum = 2,  // for rounds that begin from now on
 }
 
@@ -64,7 +80,7 @@ pub State is saved_state.Stored {
 
   fn rules(before: State, after: State, edit tx: Tx) {
     // A new table won't compile until it's listed here.
-    State { nodes, coders, answers, phrases, quorum } = after
+    State { nodes, coders, answers, phrases, rematches: _, quorum } = after
 
     is_supervisor = tx.role >= supervisor_role
     tx.guard_rule(

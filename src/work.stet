@@ -9,6 +9,7 @@ import ./branches { NodeView }
 import ./outcomes
 import ./paging { Top }
 import ./phrases { Phrase, Refusal }
+import ./rematching
 import ./state { database }
 import ./tree
 import ./wording { Language }
@@ -105,6 +106,7 @@ fn decide(caller: SignedIn<Text>, request: Request, id: Str, chosen: Chosen) -> 
     place = branches.occupation(state, chosen.code)
     phrase.decide(coder.id, place, tx.now) catch refusal { fail refused(refusal) }
     state.phrases.put(id, phrase)
+    if phrase.status() is :coded(_) { rematching.schedule(edit state, id, phrase, tx.now) }
     http.json_of(200, outcomes.of(state, phrase))
   })
 }

@@ -1,0 +1,48 @@
+// Most of a survey arrives before any of it is coded. So when a phrase gains or loses its code,
+// the waiting phrases that may contain it are matched again. A word such as "manager" can be in
+// thousands of them, so that's done in the background, a few at a time.
+import server/http
+import server/jobs
+import server/saved_state { Tx }
+import ./matching
+import ./phrases { Phrase }
+import ./state { database, Rematch, State }
+
+const phrases_per_step = 100
+
+pub fn run_in_background(edit router: http.Router<Text>) {
+  router.background(() => {
+    jobs.when_due(database, state => state.rematches.times(it => it.due), rematch_some)
+  })
+}
+
+// Call this in the change in which a phrase gains or loses its code.
+pub fn schedule(edit state: State, id: Str, phrase: Phrase, now: Moment) {
+  // Whatever contains the phrase has all of its words, so the rarest one finds them all.
+  words = phrase.wording.words().list()
+  rarest = words.min_by(word => state.phrases.count_by(it => it.word, (phrase.language.name, word)))
+    else return
+  state.rematches.put(id, Rematch { language: phrase.language, word: rarest, due: now })
+}
+
+fn rematch_some(edit state: State, edit _tx: Tx, id: Str) {
+  rematch = state.rematches.get(id) else panic("a row that's due is there")
+  candidates = state.phrases
+    .all_with_key(it => it.word, (rematch.language.name, rematch.word))
+    .after(rematch.after)
+    .limit(phrases_per_step)
+    .keys()
+  for candidate in candidates {
+    phrase = state.phrase(candidate)
+    start = matching.start_for(state, phrase.language, phrase.wording)
+    if start != phrase.round.start {
+      _ = state.phrases.update(candidate, row => { row.round.start = start })
+    }
+  }
+
+  if candidates.size < phrases_per_step {
+    state.rematches.remove(id)
+  } else {
+    state.rematches.put(id, Rematch { ..rematch, after: candidates.last(), due: rematch.due + 1ms })
+  }
+}

@@ -1,0 +1,44 @@
+import server/scenarios { kill, start, wait }
+import ./scenes { ann_and_bo, choose, phrase_of, send, settle, where_is, with_tree }
+
+test "waiting phrases move as evidence comes in, and disputed ones stay" with scenarios {
+  with_tree(sue => {
+    (ann, bo) = ann_and_bo(sue)
+    send(sue, [("a", "baker and cashier"), ("b", "head baker"), ("c", "night cashier")])
+    choose(ann, phrase_of(sue, "b"), "631")
+    choose(bo, phrase_of(sue, "b"), "731")
+
+    settle(sue, (ann, bo), "baker", "632")
+    wait(5s)
+    expect ["a", "b", "c"].map(id => where_is(sue, id))
+      == ["waiting 63", "disputed root", "waiting root"]
+
+    settle(sue, (ann, bo), "cashier", "651")
+    wait(5s)
+    expect ["a", "b", "c"].map(id => where_is(sue, id))
+      == ["waiting 6", "disputed root", "waiting 65"]
+  })
+}
+
+test "a coder keeps a task that moves" with scenarios {
+  with_tree(sue => {
+    (ann, bo) = ann_and_bo(sue)
+    send(sue, [("a", "night baker")])
+    task = "/tasks/{phrase_of(sue, "a")}"
+    expect ann.put("{task}/claim", "").status() == 200
+    settle(sue, (ann, bo), "baker", "632")
+    wait(5s)
+    expect ann.post("{task}/decision", `{"code":"632"}`).text_at("branch") == "63"
+  })
+}
+
+test "more phrases than one step takes are all moved, despite a crash" with scenarios {
+  with_tree(sue => {
+    send(sue, List.filled_by(2 * phrases_per_step + 1, i => ("{i}", "baker {i}")))
+    settle(sue, ann_and_bo(sue), "baker", "632")
+    kill()
+    start([])
+    wait(5s)
+    expect sue.get("/counts/63").int_at("own") == 2 * phrases_per_step + 1
+  })
+}
