@@ -16,6 +16,7 @@ import ./branches
 import ./people
 import ./rematching
 import ./reports
+import ./review
 import ./state { database }
 import ./work
 
@@ -25,6 +26,7 @@ fn add_routes(edit router: http.Router<Text>) {
   branches.add_routes(edit router)
   people.add_routes(edit router)
   reports.add_routes(edit router)
+  review.add_routes(edit router)
   work.add_routes(edit router)
   rematching.run_in_background(edit router)
   router.health("/healthz", () => true)

@@ -1,14 +1,17 @@
 // A phrase is all of the answers that have the same language and wording. It's what coders decide
 // on, so nobody is asked twice about the same words.
 import ./access { Coder }
-import ./rounds { Decision, Round, Status }
-import ./tree { Place }
+import ./rounds { Decision, Quorum, Round, Status }
+import ./tree { is_deepest_shared, Place }
 import ./wording { Language }
 
 pub const hold_time = 30m
 
 // A coder's claim on a task.
 pub data Hold { coder: Text, until: Moment }
+
+// A round that a supervisor objected to. It's kept for the record, and is no longer evidence.
+pub data SetAside { round: Round, objection: Decision }
 
 pub data Phrase {
   language: Language,
@@ -17,10 +20,20 @@ pub data Phrase {
   answers: Size = 0,
   answers_at_last_decision: Size = 0,
   round: Round,
+  set_aside: List<SetAside> = [],
   hold: Hold? = none,
 }
 
-pub fn Phrase.status(self) -> Status { @round.status() }
+pub fn Phrase.status(self) -> Status {
+  claim result.place() == @round.status().place()
+  claim (result is :coded(_)) == (@round.status() is :coded(_))
+
+  // A round that follows an objection begins as a disagreement.
+  match @round.status() {
+    :waiting(start) if not @set_aside.is_empty() => :disputed(start)
+    status => status
+  }
+}
 
 pub fn Phrase.live_hold(self, now: Moment) -> Hold? {
   if @hold is some(hold) and now < hold.until { hold } else { none }
@@ -64,6 +77,38 @@ pub fn Phrase.decide(edit self, coder: Str, place: Place, now: Moment) {
   @release(coder, now)
   @round.add(Decision { coder, place, at: now })
   @answers_at_last_decision = @answers
+}
+
+pub type BadObjection = still_open | same_code
+
+// Begins a new round where the objection parts from the code, or from all of the disputed choices.
+// The objector has seen those, so the objection doesn't count as a decision in the new round.
+pub fn Phrase.reopen(edit self, objection: Decision, quorum: Quorum) {
+  claim if succeeds {
+    @round.decisions.is_empty() and @status() == :disputed(@round.start)
+  }
+
+  claim match (old @round).status() {
+    :waiting(_) => fails
+    :disputed(_) =>
+      succeeds and is_deepest_shared(@round.start, (old @round).choices() + [objection.place])
+    :coded(place) => if place == objection.place {
+      fails
+    } else {
+      succeeds and is_deepest_shared(@round.start, [place, objection.place])
+    }
+  }
+
+  var choices: List<Place> = match @round.status() {
+    :waiting(_) => fail BadObjection.still_open
+    :disputed(_) => @round.choices()
+    :coded(place) if place == objection.place => fail BadObjection.same_code
+    :coded(place) => [place]
+  }
+
+  choices.push(objection.place)
+  round = replace(edit @round, Round(quorum, tree.shared_ancestor(choices)))
+  @set_aside.push(SetAside { round, objection })
 }
 
 // An answer has no code of its own. It has its phrase's, so the two can't differ. `position` is how

@@ -128,6 +128,7 @@ pub State is saved_state.Stored {
 
     evidence_is_human = phrases.all_changes(before.phrases, (_, was, now) => {
       follows_from(was, now, tx.user_id, before.coders.has(tx.user_id), tx.now)
+        or (is_supervisor and now is some(reopened) and reopened.round.decisions.is_empty())
     })
 
     tx.guard_rule("only the coder who holds a task adds to its evidence", evidence_is_human)

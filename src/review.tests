@@ -1,0 +1,66 @@
+import server/scenarios { Reply, TestClient, wait }
+import ./scenes {
+  ann_and_bo, choose, id_of, new_analyst, phrase_of, send, settle, task_texts, where_is, with_tree,
+}
+
+fn object_to(person: TestClient, phrase: Str, code: Str) -> Reply {
+  person.post("/phrases/{phrase}/objection", json.object().put("code", code).finish())
+}
+
+test "an objection reopens a code where the choices part, and takes back all that followed from it"
+    with scenarios {
+  with_tree(sue => {
+    (ann, bo) = ann_and_bo(sue)
+    phrase = settle(sue, (ann, bo), "baker", "632")
+    send(sue, [("a", "Baker"), ("b", "night baker")])
+    expect where_is(sue, "a") == "coded 632" and where_is(sue, "b") == "waiting 63"
+
+    expect object_to(sue, phrase, "651").status() == 200
+    wait(5s)
+    expect where_is(sue, "a") == "disputed 6" and where_is(sue, "b") == "waiting root"
+    expect not sue.get("/answers/a").contains("origin")
+    expect sue.get("/counts/6").int_at("own") == 2
+
+    // The objection isn't a vote, so it still takes two coders.
+    choose(ann, phrase, "651")
+    expect where_is(sue, "a") == "disputed 6"
+    choose(bo, phrase, "651")
+    wait(5s)
+    expect where_is(sue, "a") == "coded 651" and where_is(sue, "b") == "waiting 65"
+    expect sue.get("/answers/a").text_at("origin") == "agreement"
+  })
+}
+
+test "an objection lets coders try again when none is left to break a tie" with scenarios {
+  with_tree(sue => {
+    (ann, bo) = ann_and_bo(sue)
+    send(sue, [("a", "pastry cook")])
+    phrase = phrase_of(sue, "a")
+    choose(ann, phrase, "631")
+    expect object_to(sue, phrase, "632").text_at("error") == "still_open"
+    choose(bo, phrase, "632")
+    expect task_texts(ann).is_empty() and task_texts(bo).is_empty()
+
+    expect object_to(sue, phrase, "632").text_at("outcome.branch") == "63"
+    expect task_texts(ann) == ["pastry cook"] and task_texts(bo) == ["pastry cook"]
+    expect object_to(sue, phrase, "632").text_at("error") == "still_open"
+  })
+}
+
+test "analysts see every round, and only the supervisor objects" with scenarios {
+  with_tree(sue => {
+    (ann, bo) = ann_and_bo(sue)
+    ada = new_analyst(sue, "ada")
+    phrase = settle(sue, (ann, bo), "baker", "632")
+    expect [ann, ada].all(person => object_to(person, phrase, "631").status() == 403)
+    expect object_to(sue, phrase, "632").text_at("error") == "same_code"
+    expect object_to(sue, phrase, "63").text_at("error") == "not_an_occupation"
+    expect object_to(sue, phrase, "631").status() == 200
+
+    shown = ada.get("/phrases/{phrase}")
+    expect shown.text_at("rounds.0.decisions.1.by") == id_of(bo)
+    expect shown.text_at("rounds.0.objection.code") == "631"
+    expect shown.int_at("rounds.1.decisions.size") == 0
+    expect ann.get("/phrases/{phrase}").status() == 403
+  })
+}
