@@ -21,6 +21,7 @@ pub data Phrase {
   answers_at_last_decision: Size = 0,
   round: Round,
   set_aside: List<SetAside> = [],
+  parted_at: List<Text> = [],  // each branch where it has ever been disputed
   hold: Hold? = none,
 }
 
@@ -77,6 +78,11 @@ pub fn Phrase.decide(edit self, coder: Str, place: Place, now: Moment) {
   @release(coder, now)
   @round.add(Decision { coder, place, at: now })
   @answers_at_last_decision = @answers
+  @note_disagreement()
+}
+
+fn Phrase.note_disagreement(edit self) {
+  if @status() is :disputed(branch) { @parted_at.push_unique(tree.code_at(branch)) }
 }
 
 pub type BadObjection = still_open | same_code
@@ -109,6 +115,7 @@ pub fn Phrase.reopen(edit self, objection: Decision, quorum: Quorum) {
   choices.push(objection.place)
   round = replace(edit @round, Round(quorum, tree.shared_ancestor(choices)))
   @set_aside.push(SetAside { round, objection })
+  @note_disagreement()
 }
 
 // An answer has no code of its own. It has its phrase's, so the two can't differ. `position` is how

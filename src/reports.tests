@@ -1,5 +1,5 @@
 import server/scenarios { TestClient }
-import ./scenes { ann_and_bo, choose, new_coder, phrase_of, send, with_tree }
+import ./scenes { ann_and_bo, choose, new_coder, phrase_of, send, settle, with_tree }
 
 // Returns a branch's count, its own answers and its children's counts.
 fn counts_at(analyst: TestClient, code: Str) -> (Int, Int, List<Int>) {
@@ -29,5 +29,42 @@ test "counts follow answers down the tree, until they're coded" with scenarios {
     expect counts_at(sue, "root") == (2, 1, [1, 0])
     expect counts_at(sue, "632") == (0, 0, [])
     expect sue.get("/counts/9").status() == 404
+  })
+}
+
+// Returns each confused branch's code, phrases, answers and phrases that are still disputed.
+fn ranking(analyst: TestClient) -> List<(Text, Int, Int, Int)> {
+  reply = analyst.get("/confusion")
+  List.filled_by(reply.int_at("branches.size"), i => {
+    at = "branches.{i}"
+    (
+      reply.text_at("{at}.code"),
+      reply.int_at("{at}.phrases"),
+      reply.int_at("{at}.answers"),
+      reply.int_at("{at}.still_disputed"),
+    )
+  })
+}
+
+test "branches are ranked by the phrases that were ever disputed there" with scenarios {
+  with_tree(sue => {
+    (ann, bo) = ann_and_bo(sue)
+    cy = new_coder(sue, "cy")
+    cashier = settle(sue, (ann, bo), "cashier", "651")
+    expect ranking(sue).is_empty()
+
+    send(sue, [("a", "driver"), ("b", "hauler"), ("c", "cook"), ("d", "cook"), ("e", "cook")])
+    for (answer, first, second) in [("a", "731", "732"), ("b", "731", "732"), ("c", "631", "632")] {
+      choose(ann, phrase_of(sue, answer), first)
+      choose(bo, phrase_of(sue, answer), second)
+    }
+
+    expect ranking(sue) == [("73", 2, 2, 2), ("63", 1, 3, 1)]
+
+    choose(cy, phrase_of(sue, "a"), "731")
+    choose(cy, phrase_of(sue, "c"), "731")
+    expect sue.post("/phrases/{cashier}/objection", `{"code":"632"}`).status() == 200
+    expect ranking(sue) == [("73", 2, 2, 1), ("63", 1, 3, 0), ("root", 1, 3, 1), ("6", 1, 1, 1)]
+    expect sue.get("/confusion?limit=1").int_at("branches.size") == 1
   })
 }

@@ -21,6 +21,8 @@ pub data PhraseIndexes {
   word: store.Index<(Text, Text)>,  // each word of a phrase that new evidence could move
   queue: store.Index<(Text, Int)>,  // tasks under each branch, those with the most answers first
   backlog: store.Index<Text>,       // adds up the unresolved answers at exactly each branch
+  disputed: store.Index<Text>,      // the branch where a phrase is disputed now
+  parted: store.Index<Text>,        // each branch where it ever was, which adds up their answers
 }
 
 pub PhraseIndexes is store.Indexes<Text, Phrase> {
@@ -38,6 +40,9 @@ pub PhraseIndexes is store.Indexes<Text, Phrase> {
     if status is :waiting(_) {
       for word in phrase.wording.words() { @word.add((phrase.language.name, word)) }
     }
+
+    if status is :disputed(branch) { @disputed.add(tree.code_at(branch)) }
+    for branch in phrase.parted_at { @parted.add_amount(branch, phrase.answers) }
   }
 }
 
