@@ -106,10 +106,9 @@ pub State is saved_state.Stored {
       message: "There are answers already, so no code can be removed, moved or split.",
     )
 
-    tx.guard_rule(
-      "an answer is never changed or removed",
-      answers.all_old_rows(before.answers, _ => false),
-    )
+    answers_stay = answers.all_old_rows(before.answers, _ => false)
+    kept_answers_stay = tx.keeps_rule("an answer is never changed or removed", answers_stay)
+    proved require kept_answers_stay
 
     counted_once = answers.totals_match(
       before.answers,
@@ -119,7 +118,8 @@ pub State is saved_state.Stored {
       totals_before: before.phrases,
       total: phrase => phrase.answers,
     )
-    tx.guard_rule("a phrase counts each of its answers once", counted_once)
+    kept_counted_once = tx.keeps_rule("a phrase counts each of its answers once", counted_once)
+    proved require kept_counted_once
 
     holds_are_kept = phrases.all_changes(before.phrases, (_, was, now) => {
       if was?.live_hold(tx.now) is some(hold) {
@@ -129,27 +129,37 @@ pub State is saved_state.Stored {
       }
     })
 
-    tx.guard_rule("nobody takes a task from the coder who holds it", holds_are_kept)
+    kept_holds_are_kept =
+      tx.keeps_rule("nobody takes a task from the coder who holds it", holds_are_kept)
+    proved require kept_holds_are_kept
 
     evidence_is_human = phrases.all_changes(before.phrases, (_, was, now) => {
-      follows_from(was, now, tx.user_id, before.coders.has(tx.user_id), tx.now)
-        or (is_supervisor and now is some(reopened) and reopened.round.decisions.is_empty())
+      now is some(phrase)
+        and (phrase.round.decisions.is_empty()
+          or (was is some(earlier) and follows_from(earlier, phrase, before, tx)))
     })
 
-    tx.guard_rule("only the coder who holds a task adds to its evidence", evidence_is_human)
+    kept_evidence_is_human =
+      tx.keeps_rule("only the coder who holds a task adds to its evidence", evidence_is_human)
+    proved require kept_evidence_is_human
+
+    evidence_stays = phrases.all_changes(before.phrases, (_, was, now) => {
+      (now?.round.decisions.size else 0) >= (was?.round.decisions.size else 0)
+    })
+
+    tx.guard_rule("only a supervisor sets decisions aside", is_supervisor or evidence_stays)
   }
 }
 
-// A phrase begins with no decisions, and gains them one at a time, each from the coder it names.
-fn follows_from(before: Phrase?, after: Phrase?, author: Str, is_coder: Bool, now: Moment) -> Bool {
-  new = after else return false
-  decisions = new.round.decisions
-  was = before else return decisions.is_empty()
-  if new.round.quorum != was.round.quorum { return false }
-  if decisions == was.round.decisions { return true }
+// Returns whether a phrase has the same quorum and decisions as it had, apart from at most one new
+// decision, which the coder who held its task has made in their own name.
+fn follows_from(earlier: Phrase, phrase: Phrase, before: State, tx: Tx) -> Bool {
+  if phrase.round.quorum != earlier.round.quorum { return false }
+  decisions = phrase.round.decisions
+  if decisions == earlier.round.decisions { return true }
   last = decisions.last() else return false
-  decisions[..decisions.size - 1] == was.round.decisions
-    and last.coder == author
-    and is_coder
-    and was.is_held_by(author, now)
+  decisions[..decisions.size - 1] == earlier.round.decisions
+    and last.coder == tx.user_id
+    and before.coders.has(tx.user_id)
+    and earlier.is_held_by(tx.user_id, tx.now)
 }
