@@ -1,5 +1,12 @@
-import server/scenarios { anonymous, kill, start }
-import ./scenes { codes, log_in, upload, with_server }
+import json
+import tasks
+import server/access_test { Customer }
+import server/request_search
+import server/scenarios { anonymous, kill, Reply, start, TestClient, wait }
+import ./scenes {
+  ann_and_bo, choose, codes, id_of, log_in, new_analyst, new_coder, phrase_of, send, settle, upload,
+  where_is, with_server, with_tree,
+}
 
 test "the supervisor uploads a tree" with scenarios {
   with_server(() => {
@@ -29,4 +36,93 @@ test "the tree is browsed a level at a time, and survives a crash" with scenario
     expect sue.get("/tree/63").status() == 404
     expect sue.get("/tree/6").int_at("children.size") == 0
   })
+}
+
+fn submit_pair(supervisor: TestClient, batch: Int) -> Reply {
+  answers = ["a", "b"].map(id => `{"language":"en","text":"baker","id":"` + "{id}{batch}\"}")
+  supervisor.post("/answers", `{"answers":[` + answers.join(",") + "]}")
+}
+
+// Each run has a different fault inside `simulate`: a crash, a power loss, a full disk or a failed
+// sync, at each write and sync in turn.
+test "whatever fails, an accepted batch is kept and a retry doesn't count it twice" with scenarios {
+  with_tree(sue => {
+    replies = simulate(() => tasks.map_index(2, batch => submit_pair(sue, batch)))
+    for batch, reply in replies {
+      saved = ["a", "b"].count(id => sue.get("/answers/{id}{batch}").status() == 200)
+      expect saved == 2 or (saved == 0 and reply.end is not :status(200))
+    }
+
+    for batch in 0..2 { expect submit_pair(sue, batch).status() == 200 }
+    expect sue.get("/counts/root").int_at("count") == 4
+  })
+}
+
+test "whatever fails, a decision counts once and waiting phrases follow it" with scenarios {
+  with_tree(sue => {
+    (ann, bo) = ann_and_bo(sue)
+    send(sue, [("a", "baker"), ("b", "night baker")])
+    phrase = phrase_of(sue, "a")
+    choose(ann, phrase, "632")
+    expect bo.put("/tasks/{phrase}/claim", "").status() == 200
+
+    (keyed, path) = (bo.with_header("idempotency-key", "k"), "/tasks/{phrase}/decision")
+    reply = simulate(() => {
+      sent = keyed.post(path, `{"code":"632"}`)
+      wait(2s)
+      sent
+    })
+
+    if reply.end is :status(200) { expect where_is(sue, "a") == "coded 632" }
+    expect keyed.post(path, `{"code":"632"}`).status() == 200
+    wait(2m)  // A step that failed is tried again within a minute.
+    expect sue.get("/phrases/{phrase}").int_at("rounds.0.decisions.size") == 2
+    expect where_is(sue, "b") == "waiting 63"
+  })
+}
+
+// Everyone works for one agency, so the two "customers" share a supervisor and a tree.
+fn set_up_team(name: Str) -> Customer {
+  sue = log_in("sue")
+  (first, second) = (new_coder(sue, "{name}1"), new_coder(sue, "{name}2"))
+  (analyst, spare) = (new_analyst(sue, "{name}3"), new_coder(sue, "{name}4"))
+  settled = settle(sue, (first, second), "{name} baker", "632")
+  expect sue.post("/phrases/{settled}/objection", `{"code":"631"}`).status() == 200
+  choose(first, settled, "631")
+  choose(second, settled, "631")
+  send(sue, [("{name}-open", "{name} cook")])
+  send(sue, [("{name}-fr", "{name} cuisinier")], language: "fr")
+  task = "/tasks/{phrase_of(sue, "{name}-open")}/claim"
+  expect spare.put(task, "").status() == 200 and spare.delete(task).status() == 204
+  expect first.put(task, "").status() == 200
+
+  password = json.object().put("old_password", "{name}5 password").put("password", "a new password")
+  expect new_coder(sue, "{name}5").put("/me/password", password.finish()).status() == 200
+
+  own_account = "/login /logout /me/* /healthz"
+  Customer {
+    people: [sue, analyst, first, second],
+    refused: [
+      (first, "/* except /tasks/* /tree/:code {own_account}"),
+      (analyst, "POST PUT DELETE /* except {own_account}"),
+      (analyst, "/people/*"),
+      (analyst, "/tasks/*"),
+      (sue, "/tasks/*"),
+    ],
+    leavers: [
+      (spare, sue.new_request("PUT", "/people/{id_of(spare)}/access", `{"is_enabled":false}`)),
+    ],
+  }
+}
+
+fn with_agency(scene: fn()) { with_tree(_ => scene()) }
+
+test "each route refuses the roles that it isn't for" with scenarios {
+  set_time_limit(5m)
+  access_test.run(with_agency, set_up_team, [:shared("/*")])
+}
+
+test "no sequence of requests breaks a rule" (seed: request_search.Seed) with scenarios {
+  set_time_limit(5m)
+  request_search.run(with_agency, seed, set_up_team)
 }
