@@ -29,17 +29,25 @@ fn branch_for(occupations: [Place]) -> Place {
 fn settled_inside(state: State, language: Language, normal: Str) -> List<Place> {
   words = normal.words().list()
   var found = Set<Place>()
+
+  // Whether a longer settled phrase begins with each run that has been looked up. Without this, an
+  // answer that repeats one word could take thousands of lookups.
+  var leads_on = Map<Text, Bool>()
   for first in 0..words.size {
     var run = ""
     for word in words[first..] {
       run.add(word)
-      if state.phrases.find(it => it.settled, (language.name, run)) is some((_, phrase)) {
-        found.add(phrase.status().place())
+      if not leads_on.has(run) {
+        if state.phrases.find(it => it.settled, (language.name, run)) is some((_, phrase)) {
+          found.add(phrase.status().place())
+        }
+
+        longer = state.phrases.all_by(it => it.settled).with_prefix((language.name, "{run} "))
+        leads_on[run] = longer.limit(1).count() > 0
       }
 
+      if not leads_on[run] { break }
       run.add(" ")
-      longer = state.phrases.all_by(it => it.settled).with_prefix((language.name, run))
-      if longer.limit(1).count() == 0 { break }
     }
   }
 
