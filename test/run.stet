@@ -1,0 +1,140 @@
+// Runs the built server on real sockets and files, with the largest tree and batches that it takes.
+import exec
+import json { Json }
+import settings
+import tasks
+import unix
+import web
+
+const password = "a long password"
+const tree_size = 10_000
+const batch_size = 500
+const batches = 40
+
+data Login is Json { name: Text, password: Text }
+data NewCoder is Json { name: Text, password: Text, specialties: List<Text> }
+data Session is Json { token: Text }
+data Titles is Json { en: Text, fr: Text }
+data Entry is Json { code: Text, parent: Text, title: Titles }
+data Upload is Json { codes: List<Entry> }
+data Answer is Json { id: Text, language: Text, text: Text }
+data Batch is Json { answers: List<Answer> }
+data Choice is Json { code: Text }
+data Task is Json { id: Text, text: Text }
+data Tasks is Json { tasks: List<Task> }
+data Counts is Json { count: Int, own: Int }
+data Result is Json { origin: Text? }
+data Results is Json { answers: List<Result>, next: Text? }
+
+// Starts the server, and waits until it says that it's ready.
+fn start() -> exec.Child {
+  program = settings.program("PROGRAM") else panic("PROGRAM isn't set")
+  options = exec.Start {
+    env: [
+      exec.Variable { name: "SUPERVISOR_NAME", value: "sue" },
+      exec.Variable { name: "SUPERVISOR_PASSWORD", value: password },
+    ],
+    output: :pipe,
+    error: :inherit,
+    overrides: exec.any_environment(),
+  }
+
+  :started(server) = exec.start(program, options) else panic("the server didn't start")
+  if Exec.stream(server, :output)?.next() is none { panic("the server didn't start") }
+  server
+}
+
+fn log_in(name: Str) -> web.Client {
+  url = settings.url("URL") else panic("URL isn't set")
+  var api = web.Client { site: web.site(url) }
+  token = api.post_json<Session>("/login", json.encode(Login { name, password })).token
+  api.auth = web.bearer_from_secret(copy token, url)
+  api
+}
+
+fn code(number: Int) -> Text { number.zero_pad(64) }
+
+// Codes 0 to 8 are a chain of branches, and all of the others are occupations under 8.
+fn upload_largest_tree(supervisor: web.Client) {
+  title = Titles { en: "e".repeat(300), fr: "é".repeat(300) }
+  codes = List.filled_by(tree_size, i => {
+    Entry { code: code(i), parent: if i == 0 { "root" } else { code(min(i - 1, 8)) }, title }
+  })
+
+  body = json.encode(Upload { codes })
+  _ = supervisor.request("/tree", web.Request { method: "PUT", body: :json(body) })
+}
+
+// Submits a full batch, and passes `text_of` each answer's number in the whole survey.
+fn submit(supervisor: web.Client, batch: Int, text_of: fn(Int) -> Text) {
+  answers = List.filled_by(batch_size, i => {
+    number = batch * batch_size + i
+    Answer { id: number.zero_pad(64), language: "en", text: text_of(number) }
+  })
+
+  _ = supervisor.post("/answers", :json(json.encode(Batch { answers })))
+}
+
+// Has each coder decide on the task that has the most answers.
+fn settle_first_task(coders: [web.Client]) {
+  for coder in coders {
+    task = coder.get_json<Tasks>("/tasks?limit=1000").tasks[0]
+    _ = coder.request("/tasks/{task.id}/claim", web.Request { method: "PUT" })
+    _ = coder.post("/tasks/{task.id}/decision", :json(json.encode(Choice { code: code(9) })))
+  }
+}
+
+fn wait_for_counts(supervisor: web.Client, expected: Counts) {
+  for _ in 0..600 {
+    if supervisor.get_json<Counts>("/counts/root") == expected { return }
+
+    _ = tasks.sleep(100ms)
+  }
+
+  panic("the waiting answers weren't sent down the tree")
+}
+
+// Reads every page, and returns how many answers there are and how many were coded by agreement.
+fn count_answers(analyst: web.Client) -> (Int, Int) {
+  var total = 0, agreed = 0, cursor = ""
+  loop {
+    page = analyst.get_json<Results>("/answers?limit=1000&from={cursor}")
+    total += page.answers.size
+    agreed += page.answers.count(answer => answer.origin == "agreement")
+    cursor = page.next else return (total, agreed)
+  }
+}
+
+fn main() {
+  var server = start()
+  sue = log_in("sue")
+  upload_largest_tree(sue)
+  coders = ["ann", "bo"].map(name => {
+    _ = sue.post("/coders", :json(json.encode(NewCoder { name, password, specialties: ["root"] })))
+    log_in(name)
+  })
+
+  // The longest answers, and then some that begin like those at every word but never match.
+  submit(sue, 0, _ => "a ".repeat(100))
+  settle_first_task(coders)
+  submit(sue, 1, number => "a ".repeat(98) + "{number}")
+
+  submit(sue, 2, _ => "baker")
+  for batch in 3..batches { submit(sue, batch, number => "baker {number}") }
+  settle_first_task(coders)
+
+  // The kill comes while those are being matched again.
+  _ = exec.stop(server, :kill, 0s)
+  server = start()
+
+  // Two batches have been coded, and one matches nothing.
+  wait_for_counts(sue, Counts { count: (batches - 2) * batch_size, own: batch_size })
+  expected = (batches * batch_size, 2 * batch_size)
+  if count_answers(sue) != expected { panic("an answer or a code has been lost") }
+
+  // On Windows, :term is a kill.
+  stopped = exec.stop(server, :term, 10s)
+  if stopped is not :exited(0) and Process.system() is not :windows {
+    panic("the server didn't stop cleanly")
+  }
+}
