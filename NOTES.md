@@ -26,3 +26,26 @@ The brief leaves these open. Each has the answer that the service gives today.
 7. A code never changes its place in the tree once there are answers.
 
 ## Other rules
+- Wording ignores case, accents, spacing and punctuation. Word order, spelling, plurals and gender
+  all matter, so "boulanger" and "boulangère" are two phrases. Answers that are all punctuation are
+  one phrase in each language.
+- A settled phrase is inside another if its words are there whole, in order and side by side.
+- A waiting phrase moves, usually within seconds, when a phrase inside it gains or loses its code. A
+  disputed one moves only by a decision or an objection.
+- A coder may choose an occupation outside the task's branch, since the routing can be wrong.
+- There's no built-in code for an answer that can't be coded. The supervisor can put one in the tree.
+- A specialty covers its branch and all below it, so tasks at the top need a coder who has `root`.
+- Claiming a task again renews the claim. A claim lasts its 30 minutes even if the task moves or the
+  coder's specialties change.
+- An objection isn't a vote. It sets the phrase's decisions aside, and every coder may decide again,
+  so it's also the way out of a tie that nobody is left to break. It's refused until the decisions
+  since the last one have settled or split.
+- A new quorum applies to new phrases, and to those that are reopened afterward.
+- A batch is saved whole or not at all. An answer that's sent again under its id is skipped, and
+  different text or another language under that id is refused.
+- A branch's confusion counts each phrase that was ever disputed at exactly that branch, once.
+- A tree is refused if a coder's specialty would no longer be a branch in it.
+- A person's role never changes, and supervisors and analysts can't code. A disabled coder's
+  decisions still count.
+- The supervisor sets first passwords and resets them, and so is trusted to give each person one
+  account and not to sign in as a coder.
