@@ -37,10 +37,15 @@ pub fn Phrase.status(self) -> Status {
 }
 
 pub fn Phrase.live_hold(self, now: Moment) -> Hold? {
+  claim result is none or result == @hold
+  claim (result is not none) == (@hold is some(held) and held.until > now)
+
   if @hold is some(hold) and now < hold.until { hold } else { none }
 }
 
 pub fn Phrase.is_held_by(self, coder: Str, now: Moment) -> Bool {
+  claim result == (@hold is some(held) and held.coder == coder and held.until > now)
+
   @live_hold(now) is some(hold) and hold.coder == coder
 }
 

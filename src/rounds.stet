@@ -40,7 +40,12 @@ pub fn Round.votes_for(self, place: Place) -> Int {
   @decisions.count(decision => decision.place == place)
 }
 
-pub fn Round.choices(self) -> List<Place> { @decisions.map(decision => decision.place) }
+pub fn Round.choices(self) -> List<Place> {
+  claim result.size == @decisions.size
+  claim every at in 0..result.size { result[at] == @decisions[at].place }
+
+  @decisions.map(decision => decision.place)
+}
 
 // A coded phrase is at its occupation, and any other is at the branch where its task waits.
 pub type Status = waiting(Place) | disputed(Place) | coded(Place)

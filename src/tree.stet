@@ -32,8 +32,12 @@ pub type Place = List<Text>
 
 pub fn code_at(place: [Text]) -> Text { place.last() else root }
 
-// The place of the branch just above `place`, which mustn't be the root's.
-pub fn parent_of(place: [Text]) -> Place { place[..place.size - 1] }
+pub fn parent_of(place: [Text]) -> Place {
+  require not place.is_empty()
+  claim result.is_prefix_of(place) and result.size == place.size - 1
+
+  place[..place.size - 1]
+}
 
 // Every one of `places` is at or below `branch`, and that's true of nothing deeper.
 pub spec fn is_deepest_shared(branch: [Text], places: [Place]) -> Bool {
