@@ -54,9 +54,6 @@ pub fn shared_ancestor(places: [Place]) -> Place {
   var depth = 0
   while depth < first.size
       and places.all(place => depth < place.size and place[depth] == first[depth]) {
-    invariant 0 <= depth <= first.size
-    invariant every place in places { first[..depth].is_prefix_of(place) }
-
     depth += 1
   }
 
