@@ -2,55 +2,101 @@
 // The model calls none of the service's code. In the test tree a code begins with its ancestors'
 // codes, so here a branch is just a prefix, and the root is "".
 import json
-import server/scenarios { TestClient, kill, start, wait }
-import ./scenes { codes, new_coder, phrase_of, send, task_texts, where_is, with_tree }
+import server/scenarios { Reply, TestClient, kill, start, wait }
+import ./scenes { codes, id_of, new_coder, phrase_of, send, upload, where_is, with_tree }
 
-table Title   | text: Str {
-  baker       | "baker"
-  cook        | "cook"
-  night_baker | "night baker"
-  both        | "cook night baker"
+// "Cook" is said in both languages, and is a different phrase in each.
+table Title     | text: Str          | language: Str {
+  baker         | "baker"            | "en"
+  cook          | "cook"             | "en"
+  night_baker   | "night baker"      | "en"
+  both          | "cook night baker" | "en"
+  cook_fr       | "cook"             | "fr"
+  night_cook_fr | "cook de nuit"     | "fr"
 }
 
-table Job | code: Str {
-  baker   | "632"
-  cook    | "631"
-  cashier | "651"
-  trucker | "731"
+// The last three are at other depths, and are only in some editions of the tree.
+table Job     | code: Str {
+  baker       | "632"
+  cook        | "631"
+  cashier     | "651"
+  trucker     | "731"
+  soldier     | "8"
+  butcher     | "64"
+  pastry_chef | "6331"
 }
 
-table Person | specialty: Str {
-  ann        | ""
-  bo         | ""
-  cy         | ""
-  di         | "6"
-  eve        | "63"
+type Edition = first | uneven | grown | split_baker
+
+fn Edition.codes(self) -> List<Text> {
+  match self {
+    :first => codes
+    :uneven => codes + ["64", "8"]
+    :grown => codes + ["64", "8", "633", "6331"]
+    :split_baker => codes + ["64", "8", "6321"]
+  }
 }
+
+type Field = everything | services | kitchens | tills_and_trucks | pastry | nothing
+
+fn Field.branches(self) -> List<Text> {
+  match self {
+    :everything => [""]
+    :services => ["6"]
+    :kitchens => ["63"]
+    :tills_and_trucks => ["65", "7"]
+    :pastry => ["633"]
+    :nothing => []
+  }
+}
+
+table Person | first_field: Field {
+  ann        | :everything
+  bo         | :everything
+  cy         | :everything
+  di         | :services
+  eve        | :kitchens
+}
+
+type SmallQuorum = Int where 2 <= it <= 4
 
 type Step =
   | submit(Title)
-  | decide(Person, Title, Job)
+  | hold(Person, Title)
+  | release(Person, Title)
+  | decide(Person, Title, Job)  // claims the task first
+  | decide_without_claiming(Person, Title, Job)
+  | holder_decides(Title, Job)
   | everyone_decides(Title, Job)
   | object(Title, Job)
+  | set_quorum(SmallQuorum)
+  | reassign(Person, Field)
+  | revise(Edition)
+  | twenty_minutes_pass
   | crash
 
-type Steps = List<Step> where it.size <= 20
+type Steps = List<Step> where it.size <= 30
 
 data Entry {
+  quorum: Int,
   answers: List<(Text, Bool)> = [],  // each id, and whether it came after the phrase was coded
   votes: List<(Person, Text)> = [],
   reopened_at: Text? = none,
   parted_at: Set<Text> = Set(),
+  holder: Person? = none,
+  minutes_held: Int = 0,
 }
 
 fn Entry.code(self) -> Text? {
   Job.all.map(job => "{job.code}").first_where(code => {
     agreeing = @votes.count(vote => vote.1 == code)
-    agreeing >= 2 and 2 * agreeing > @votes.size
+    agreeing >= @quorum and 2 * agreeing > @votes.size
   })
 }
 
 fn Entry.is_split(self) -> Bool { Set.of(@votes.map(vote => vote.1)).size > 1 }
+
+fn Entry.has_vote_by(self, person: Person) -> Bool { @votes.any(vote => vote.0 == person) }
 
 fn common_prefix(texts: [Text]) -> Text {
   var prefix = copy texts[0]
@@ -62,7 +108,19 @@ fn named(branch: Str) -> Text {
   if branch.is_empty() { "root" } else { branch }
 }
 
-data Model { entries: Map<Title, Entry> = Map(), submitted: Int = 0 }
+fn is_branch(tree: [Text], code: Str) -> Bool {
+  tree.any(other => other != code and other.starts_with(code))
+}
+
+fn is_occupation(tree: [Text], code: Str) -> Bool { tree.has(code) and not is_branch(tree, code) }
+
+data Model {
+  entries: Map<Title, Entry> = Map(),
+  submitted: Int = 0,
+  quorum: Int = 2,
+  tree: List<Text>,
+  fields: List<Field>,  // by person
+}
 
 fn Model.status(self, title: Title) -> (Text, Text) {
   entry = @entries[title]
@@ -75,17 +133,24 @@ fn Model.status(self, title: Title) -> (Text, Text) {
 
   var branches = List<Text>()
   for other, settled in @entries {
-    if title.text.contains(other.text) and settled.code() is some(code) { branches.push(code[..2]) }
+    is_inside = title.language == other.language and title.text.contains(other.text)
+    if is_inside and settled.code() is some(code) { branches.push(code[..code.size - 1]) }
   }
 
   ("waiting", if branches.is_empty() { "" } else { common_prefix(branches) })
 }
 
-fn Model.may_claim(self, person: Person, title: Title) -> Bool {
+// Returns the error that a claim gets, or "ok".
+fn Model.answer_to_claim(self, person: Person, title: Title) -> Text {
   (status, branch) = @status(title)
-  status != "coded"
-    and branch.starts_with(person.specialty)
-    and @entries[title].votes.all(vote => vote.0 != person)
+  entry = @entries[title]
+  if status == "coded" { return "already_coded" }
+  if not @fields[Int(person)].branches().any(specialty => branch.starts_with(specialty)) {
+    return "outside_specialty"
+  }
+
+  if entry.has_vote_by(person) { return "already_decided" }
+  if entry.holder is some(holder) and holder != person { "held_by_another" } else { "ok" }
 }
 
 fn Model.note_dispute(edit self, title: Title) {
@@ -100,13 +165,19 @@ fn Model.unresolved(self, is_counted: fn(Str) -> Bool) -> Int {
   })
 }
 
-data World { sue: TestClient, coders: List<TestClient>, model: Model = Model {} }
+data World { sue: TestClient, coders: List<TestClient>, model: Model }
+
+// Returns a refusal's status and error, or just the status of a success.
+fn ending(reply: Reply) -> Text {
+  if reply.status() < 300 { return "{reply.status()}" }
+  "{reply.status()} {reply.text_at("error")}"
+}
 
 fn World.submit(edit self, title: Title) {
   id = "{@model.submitted}"
   @model.submitted += 1
-  send(@sue, [(id, title.text)])
-  edit entry = @model.entries.get_or_insert(title, Entry {})
+  send(@sue, [(id, title.text)], title.language)
+  edit entry = @model.entries.get_or_insert(title, Entry { quorum: @model.quorum })
   entry.answers.push((id, entry.code() is not none))
 }
 
@@ -118,15 +189,52 @@ fn World.phrase(edit self, title: Title) -> Text {
 
 fn body_for(job: Job) -> Text { json.object().put("code", job.code).finish() }
 
-fn World.decide(edit self, person: Person, title: Title, job: Job) {
-  task = "/tasks/{@phrase(title)}"
-  (coder, may) = (@coders[Int(person)], @model.may_claim(person, title))
-  expect (coder.put("{task}/claim", "").status() == 200) == may
-  expect coder.post("{task}/decision", body_for(job)).status() == if may { 200 } else { 409 }
-  if may {
-    @model.entries[title].votes.push((person, job.code))
+fn World.hold(edit self, person: Person, title: Title) {
+  path = "/tasks/{@phrase(title)}/claim"
+  reply = @coders[Int(person)].put(path, "")
+  answer = @model.answer_to_claim(person, title)
+  if answer != "ok" {
+    expect ending(reply) == "{if answer == "outside_specialty" { 403 } else { 409 }} {answer}"
+    return
+  }
+
+  expect reply.text_at("question.code") == named(@model.status(title).1)
+  @model.entries[title].holder = person
+  @model.entries[title].minutes_held = 0
+}
+
+fn World.release(edit self, person: Person, title: Title) {
+  path = "/tasks/{@phrase(title)}/claim"
+  edit entry = @model.entries[title]
+  may = entry.holder == person
+  expect ending(@coders[Int(person)].delete(path)) == if may { "204" } else { "409 not_held" }
+  if may { entry.holder = none }
+}
+
+fn World.send_decision(edit self, person: Person, title: Title, job: Job) {
+  path = "/tasks/{@phrase(title)}/decision"
+  edit entry = @model.entries[title]
+  expected = if not is_occupation(@model.tree, job.code) {
+    "400 not_an_occupation"
+  } else if entry.has_vote_by(person) {
+    "409 already_decided"
+  } else if entry.holder != person {
+    "409 not_held"
+  } else {
+    "200"
+  }
+
+  expect ending(@coders[Int(person)].post(path, body_for(job))) == expected
+  if expected == "200" {
+    entry.votes.push((person, job.code))
+    entry.holder = none
     @model.note_dispute(title)
   }
+}
+
+fn World.decide(edit self, person: Person, title: Title, job: Job) {
+  @hold(person, title)
+  @send_decision(person, title, job)
 }
 
 fn World.object(edit self, title: Title, job: Job) {
@@ -138,13 +246,75 @@ fn World.object(edit self, title: Title, job: Job) {
     entry.votes.map(vote => vote.1)
   }
 
-  may = if entry.code() is some(code) { code != job.code } else { entry.is_split() }
-  expect @sue.post(path, body_for(job)).status() == if may { 200 } else { 409 }
-  if may {
+  expected = if not is_occupation(@model.tree, job.code) {
+    "400 not_an_occupation"
+  } else if entry.code() is some(code) {
+    if code == job.code { "409 same_code" } else { "200" }
+  } else {
+    if entry.is_split() { "200" } else { "409 still_open" }
+  }
+
+  expect ending(@sue.post(path, body_for(job))) == expected
+  if expected == "200" {
     entry.reopened_at = common_prefix(choices + ["{job.code}"])
+    entry.quorum = @model.quorum
     entry.votes.clear()
     for edit answer in entry.answers { answer.1 = false }
     @model.note_dispute(title)
+  }
+}
+
+fn World.reassign(edit self, person: Person, field: Field) {
+  path = "/people/{id_of(@coders[Int(person)])}/specialties"
+  body = json.object().put("specialties", field.branches().map(code => named(code))).finish()
+  may = field.branches().all(code => is_branch(@model.tree, code))
+  expect ending(@sue.put(path, body)) == if may { "204" } else { "400 not_a_branch" }
+  if may { @model.fields[Int(person)] = field }
+}
+
+fn World.revise(edit self, tree: [Text]) {
+  keeps_specialties =
+    @model.fields.all(field => field.branches().all(code => is_branch(tree, code)))
+  keeps_codes = @model.tree.all(
+    code => tree.has(code) and is_branch(tree, code) == is_branch(@model.tree, code)
+  )
+  may = keeps_specialties and (keeps_codes or @model.submitted == 0)
+  expect upload(@sue, tree).status() == if may { 200 } else { 409 }
+  if may { @model.tree = tree }
+}
+
+fn World.run(edit self, step: Step) {
+  match step {
+    :submit(title) => @submit(title)
+    :hold(person, title) => @hold(person, title)
+    :release(person, title) => @release(person, title)
+    :decide(person, title, job) => @decide(person, title, job)
+    :decide_without_claiming(person, title, job) => @send_decision(person, title, job)
+    :holder_decides(title, job) => if @model.entries.get(title)?.holder is some(holder) {
+      @send_decision(holder, title, job)
+    }
+    :everyone_decides(title, job) => for person in Person.all { @decide(person, title, job) }
+    :object(title, job) => @object(title, job)
+    :set_quorum(quorum) => {
+      expect @sue.put("/policy", json.object().put("quorum", quorum).finish()).status() == 200
+      @model.quorum = quorum
+    }
+    :reassign(person, field) => @reassign(person, field)
+    :revise(edition) => @revise(edition.codes())
+
+    // All of the other steps together take less than ten minutes, so the model doesn't time them.
+    :twenty_minutes_pass => {
+      wait(20m)
+      for title in @model.entries.keys() {
+        edit entry = @model.entries[title]
+        entry.minutes_held += 20
+        if entry.minutes_held >= 30 { entry.holder = none }
+      }
+    }
+    :crash => {
+      kill()
+      start([])
+    }
   }
 }
 
@@ -154,7 +324,10 @@ fn World.compare_answers(self) {
     for (id, came_later) in entry.answers {
       expect where_is(@sue, id) == "{status} {named(place)}"
       if status != "coded" { continue }
-      expect @sue.get("/answers/{id}").text_at("origin")
+      reply = @sue.get("/answers/{id}")
+      expect reply.int_at("outcome.agreeing") == entry.votes.count(vote => vote.1 == place)
+      expect reply.int_at("outcome.decisions") == entry.votes.size
+      expect reply.text_at("origin")
         == if came_later {
           "automatic"
         } else if entry.is_split() {
@@ -168,19 +341,30 @@ fn World.compare_answers(self) {
 
 fn World.compare_tasks(self) {
   for person in Person.all {
-    titles = @model.entries.keys().filter(title => @model.may_claim(person, title))
-    in_order = titles.sorted_by(title => -@model.entries[title].answers.size)
-    expect task_texts(@coders[Int(person)]) == in_order.map(title => "{title.text}")
+    titles = @model.entries.keys().filter(title => @model.answer_to_claim(person, title) == "ok")
+    expected = titles.sorted_by(title => -@model.entries[title].answers.size).map(title => {
+      "{title.language} {title.text} at {named(@model.status(title).1)}"
+    })
+
+    reply = @coders[Int(person)].get("/tasks")
+    listed = List.filled_by(reply.int_at("tasks.size"), i => {
+      fields = ["language", "text", "branch"].map(name => reply.text_at("tasks.{i}.{name}"))
+      "{fields[0]} {fields[1]} at {fields[2]}"
+    })
+
+    expect listed == expected
   }
 }
 
 fn World.compare_reports(self) {
-  for branch in codes.filter(code => code.size < 3) + [""] {
+  for branch in @model.tree.filter(code => is_branch(@model.tree, code)) + [""] {
     reply = @sue.get("/counts/{named(branch)}")
     expect reply.int_at("count") == @model.unresolved(at => at.starts_with(branch))
     expect reply.int_at("own") == @model.unresolved(at => at == branch)
-    for i in 0..reply.int_at("children.size") {
-      child = reply.text_at("children.{i}.code")
+    children = @model.tree.filter(code => code[..code.size - 1] == branch).sorted()
+    expect reply.int_at("children.size") == children.size
+    for i, child in children {
+      expect reply.text_at("children.{i}.code") == child
       expect reply.int_at("children.{i}.count") == @model.unresolved(at => at.starts_with(child))
     }
   }
@@ -198,29 +382,71 @@ fn World.compare_reports(self) {
   expect ranked == expected and ranked.values().reversed().is_sorted()
 }
 
-test "the server agrees with a plain model" (steps: Steps) with scenarios {
-  set_time_limit(5m)
+fn compare_with_model(edition: Edition, steps: [Step]) {
   with_tree(sue => {
-    coders = Person.all.map(person => new_coder(sue, person.name, [named(person.specialty)]))
-    var world = World { sue, coders }
-    for step in steps {
-      match step {
-        :submit(title) => world.submit(title)
-        :decide(person, title, job) => world.decide(person, title, job)
-        :everyone_decides(title, job) => for person in Person.all {
-          world.decide(person, title, job)
-        }
-        :object(title, job) => world.object(title, job)
-        :crash => {
-          kill()
-          start([])
-        }
-      }
+    fields = Person.all.map(person => person.first_field)
+    coders = Person.all.map(person => {
+      new_coder(sue, person.name, person.first_field.branches().map(code => named(code)))
+    })
 
+    var world = World { sue, coders, model: Model { tree: codes, fields } }
+    world.revise(edition.codes())
+    for step in steps {
+      world.run(step)
       wait(2s)  // for waiting phrases to be matched again
       world.compare_answers()
       world.compare_tasks()
       world.compare_reports()
     }
   })
+}
+
+test "the server agrees with a plain model" (edition: Edition, steps: Steps) with scenarios {
+  set_time_limit(5m)
+  compare_with_model(edition, steps)
+}
+
+// Generated steps seldom line up as they do in the tests below.
+test "a claim outlasts a move, new specialties, an objection and a crash" with scenarios {
+  compare_with_model(:first, [
+    :everyone_decides(:baker, :baker),
+    :hold(:eve, :night_baker),
+    :object(:baker, :trucker),
+    :hold(:eve, :night_baker),
+    :reassign(:eve, :nothing),
+    :twenty_minutes_pass,
+    :crash,
+    :holder_decides(:night_baker, :cook),
+    :decide(:ann, :night_baker, :baker),
+    :hold(:di, :night_baker),
+    :object(:night_baker, :trucker),
+    :release(:bo, :night_baker),
+    :holder_decides(:night_baker, :baker),
+    :hold(:bo, :night_baker),
+    :twenty_minutes_pass,
+    :twenty_minutes_pass,
+    :decide_without_claiming(:bo, :night_baker, :baker),
+    :hold(:cy, :night_baker),
+    :release(:cy, :night_baker),
+  ])
+}
+
+test "a tree grows to uneven depths, under a changing quorum, in both languages" with scenarios {
+  compare_with_model(:uneven, [
+    :submit(:night_cook_fr),
+    :submit(:both),
+    :everyone_decides(:cook, :butcher),
+    :reassign(:eve, :pastry),
+    :revise(:split_baker),
+    :revise(:grown),
+    :reassign(:eve, :pastry),
+    :set_quorum(3),
+    :everyone_decides(:cook_fr, :pastry_chef),
+    :decide(:eve, :night_cook_fr, :pastry_chef),
+    :decide(:ann, :night_cook_fr, :cook),
+    :everyone_decides(:baker, :soldier),
+    :object(:cook, :pastry_chef),
+    :everyone_decides(:cook, :cook),
+    :revise(:uneven),
+  ])
 }
