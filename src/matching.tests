@@ -1,4 +1,6 @@
 import server/scenarios
+import ./phrases { Phrase }
+import ./rounds { Decision, Round }
 import ./scenes { ann_and_bo, choose, phrase_of, send, settle, where_is, with_tree }
 
 test "new wording goes as far down as the settled phrases inside it agree" with scenarios {
@@ -60,4 +62,86 @@ test "coders can overrule the branch that a task was sent to" with scenarios {
     choose(bo, phrase_of(sue, "a"), "732")
     expect where_is(sue, "a") == "disputed 73"
   })
+}
+
+// There are few words, so that runs repeat and overlap, and "a" is the start of "ab" and of "a+".
+table Word | text: Str {
+  a        | "a"
+  ab       | "ab"
+  a_plus   | "a+"
+  b        | "b"
+}
+
+type ShortWording = List<Word> where it.size <= 4
+type LongWording = List<Word> where it.size <= 12
+type Standing = settled | undecided | one_vote | split
+
+data Known { language: Language, words: ShortWording, standing: Standing = :settled }
+
+fn spelled(words: [Word]) -> Text { words.map(word => "{word.text}").join(" ") }
+
+// Each phrase has an occupation of its own, so a result says exactly which were found.
+fn occupation_of(known: Known) -> Place { [known.language.name, spelled(known.words)] }
+
+fn stored(known: Known) -> Phrase {
+  own = occupation_of(known)
+  choices: List<Place> = match known.standing {
+    :settled => [own, own]
+    :undecided => []
+    :one_vote => [own]
+    :split => [own, ["other"]]
+  }
+
+  var round = Round(2, [])
+  for at, place in choices {
+    round.add(Decision { coder: "{at}", place, at: Moment.epoch() })
+  }
+
+  normal = spelled(known.words)
+  Phrase { language: known.language, wording: normal, sample: normal, round }
+}
+
+// Compares the search with one that tries every phrase at every word.
+fn expect_plain_result(phrases: [Known], language: Language, words: [Word]) {
+  by_id = Map.of(phrases, known => (occupation_of(known).join("/"), known))
+  var state = State {}, expected = Set<Place>()
+  for id, known in by_id {
+    state.phrases.insert(id, stored(known))
+    if known.standing is not :settled or known.language != language { continue }
+    for first in 0..words.size {
+      if not known.words.is_empty() and words[first..].starts_with(known.words) {
+        expected.add(occupation_of(known))
+      }
+    }
+  }
+
+  expect Set.of(settled_inside(state, language, spelled(words))) == expected
+}
+
+test "the search finds just what a plain one does" (
+  phrases: List<Known>,
+  language: Language,
+  words: LongWording,
+) {
+  expect_plain_result(phrases, language, words)
+}
+
+// Returns every list of up to `size` of these words.
+fn wordings_up_to(size: Int, words: [Word]) -> List<List<Word>> {
+  var all: List<List<Word>> = [[]]
+  for _ in 0..size {
+    all = all.flat_map(rest => words.map(word => [word] + rest))
+    all.push([])
+  }
+
+  all
+}
+
+test "the search is right for every pair of short phrases, in every wording of up to five words" {
+  phrases = wordings_up_to(3, [:a, :ab]).map(words => Known { language: :fr, words })
+  for at, first in phrases {
+    for second in phrases[at..] {
+      for words in wordings_up_to(5, [:a, :ab]) { expect_plain_result([first, second], :fr, words) }
+    }
+  }
 }
