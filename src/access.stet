@@ -16,6 +16,11 @@ pub type Supervisor = http.Staff<Text>
 pub check Coder { pub readonly id: Text, pub readonly specialties: List<Text> }
 
 pub fn coder(state: State, id: Str) -> Coder {
+  claim succeeds == (state.coders.row(id) is not none)
+  claim if succeeds {
+    result.id == id and state.coders.row(id) == result.specialties
+  }
+
   specialties = state.coders.get(id) else fail error.forbidden("only a coder may do this")
   Coder { id, specialties }
 }

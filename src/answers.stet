@@ -96,6 +96,12 @@ data AnswerView is Json {
 }
 
 fn view(state: State, id: Str, answer: Answer) -> AnswerView {
+  claim result.id == id and result.text == answer.text
+  claim state.phrases.row(answer.phrase) is some(saved)
+    and outcomes.is_true_of(result.outcome, saved)
+    and result.origin == saved.origin_of(answer)
+    and result.language == saved.language
+
   phrase = state.phrase(answer.phrase)
   AnswerView {
     id,

@@ -71,6 +71,9 @@ fn show(_: SignedIn<Text>, request: Request, code: Str) -> NodeView {
 
 // Returns the place of the occupation that a request names in its field `code`.
 pub fn occupation(state: State, code: Str) -> Place {
+  claim succeeds == (state.nodes.row(code)?.is_occupation == true)
+  claim if succeeds { state.nodes.row(code)?.place == result }
+
   if state.nodes.get(code) is some(node) and node.is_occupation { return node.place }
   fail error.with_field(error.bad_request("isn't an occupation", "not_an_occupation"), "code")
 }

@@ -1,6 +1,7 @@
 // How a phrase's status is shown to clients.
 import json { Json }
 import ./phrases { Phrase }
+import ./rounds
 import ./state { State }
 import ./tree { Place, Titles }
 
@@ -11,7 +12,23 @@ pub Outcome is Json { tag = :member("status") }
 pub data Unresolved { branch: Text, title: Titles, path: Place }
 pub data Coded { code: Text, title: Titles, path: Place, agreeing: Int, decisions: Int }
 
+// A code is shown only if it won. Anything else is shown at the branch where its task is.
+pub spec fn is_true_of(outcome: Outcome, phrase: Phrase) -> Bool {
+  match outcome {
+    :coded(shown) => rounds.is_agreed(phrase.round, shown.path)
+      and shown.code == tree.code_at(shown.path)
+      and shown.agreeing == phrase.round.decisions.count(decision => decision.place == shown.path)
+      and shown.decisions == phrase.round.decisions.size
+    :disputed(shown) =>
+      phrase.status() == :disputed(shown.path) and shown.branch == tree.code_at(shown.path)
+    :waiting(shown) =>
+      phrase.status() == :waiting(shown.path) and shown.branch == tree.code_at(shown.path)
+  }
+}
+
 pub fn of(state: State, phrase: Phrase) -> Outcome {
+  claim is_true_of(result, phrase)
+
   status = phrase.status()
   path = status.place()
   code = tree.code_at(path)

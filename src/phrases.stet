@@ -28,6 +28,7 @@ pub data Phrase {
 pub fn Phrase.status(self) -> Status {
   claim result.place() == @round.status().place()
   claim (result is :coded(_)) == (@round.status() is :coded(_))
+  claim (result is :waiting(_)) == (@round.status() is :waiting(_) and @set_aside.is_empty())
 
   // A round that follows an objection begins as a disagreement.
   match @round.status() {
@@ -53,6 +54,12 @@ pub type Refusal = already_coded | outside_specialty | already_decided | held_by
 
 // Returns why the coder can't claim this phrase's task, or none if they can.
 pub fn Phrase.refusal(self, coder: Coder, now: Moment) -> Refusal? {
+  claim (result is none)
+    == (@status() is not :coded(_)
+      and coder.covers(@status().place())
+      and (every decision in @round.decisions { decision.coder != coder.id })
+      and (if @hold is some(held) { held.coder == coder.id or held.until <= now }))
+
   status = @status()
   if status is :coded(_) { return :already_coded }
   if not coder.covers(status.place()) { return :outside_specialty }
@@ -62,23 +69,38 @@ pub fn Phrase.refusal(self, coder: Coder, now: Moment) -> Refusal? {
 }
 
 pub fn Phrase.hold_for(edit self, coder: Coder, now: Moment) {
-  claim succeeds
-    == ((old self).status() is not :coded(_)
-      and coder.covers((old self).status().place())
-      and (every decision in @round.decisions { decision.coder != coder.id })
-      and (if old @hold is some(hold) { hold.coder == coder.id or hold.until <= now }))
+  claim succeeds == ((old self).refusal(coder, now) is none)
+  claim if succeeds {
+    @hold is some(hold) and hold.coder == coder.id and hold.until == now + 30m
+  }
+
+  claim identical(self, Phrase { ..old self, hold: if succeeds { @hold } else { old @hold } })
 
   if @refusal(coder, now) is some(refusal) { fail refusal }
   @hold = Hold { coder: coder.id, until: now + hold_time }
 }
 
 pub fn Phrase.release(edit self, coder: Str, now: Moment) {
+  claim succeeds == (old self).is_held_by(coder, now)
+  claim identical(self, Phrase { ..old self, hold: if succeeds { none } else { old @hold } })
+
   if not @is_held_by(coder, now) { fail Refusal.not_held }
   @hold = none
 }
 
 // Adds the decision of the coder who holds the task, and frees the task for the next one.
 pub fn Phrase.decide(edit self, coder: Str, place: Place, now: Moment) {
+  claim succeeds
+    == ((old self).is_held_by(coder, now)
+      and every decision in old @round.decisions { decision.coder != coder })
+  claim if succeeds {
+    @round.decisions == old @round.decisions + [Decision { coder, place, at: now }]
+      and @hold is none
+      and @answers_at_last_decision == @answers
+  } else {
+    identical(self, old self)
+  }
+
   if @round.has_decided(coder) { fail Refusal.already_decided }
   @release(coder, now)
   @round.add(Decision { coder, place, at: now })
@@ -133,6 +155,19 @@ pub type Origin = agreement | majority | automatic
 
 // Returns none if the answer has no code.
 pub fn Phrase.origin_of(self, answer: Answer) -> Origin? {
+  claim (result is not none) == (@status() is :coded(_))
+  claim if result is some(origin) {
+    (origin is :automatic) == (answer.position >= @answers_at_last_decision)
+  }
+
+  claim if result is some(:agreement) {
+    every decision in @round.decisions { decision.place == @status().place() }
+  }
+
+  claim if result is some(:majority) {
+    any decision in @round.decisions { decision.place != @status().place() }
+  }
+
   :coded(place) = @status() else return none
   if answer.position >= @answers_at_last_decision { return :automatic }
   if @round.votes_for(place) == @round.decisions.size { :agreement } else { :majority }

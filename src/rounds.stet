@@ -56,7 +56,7 @@ pub fn Status.place(self) -> Place {
   }
 }
 
-spec fn is_agreed(round: Round, place: Place) -> Bool {
+pub spec fn is_agreed(round: Round, place: Place) -> Bool {
   in_favor = round.decisions.count(decision => decision.place == place)
   in_favor >= round.quorum and in_favor > round.decisions.size - in_favor
 }

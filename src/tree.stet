@@ -30,7 +30,11 @@ pub data Titles is Json { en: Title, fr: Title }
 // The codes on the way down to a code, ending with that code. The root's place is empty.
 pub type Place = List<Text>
 
-pub fn code_at(place: [Text]) -> Text { place.last() else root }
+pub fn code_at(place: [Text]) -> Text {
+  claim if place.is_empty() { result == "root" } else { result == place[place.size - 1] }
+
+  place.last() else root
+}
 
 pub fn parent_of(place: [Text]) -> Place {
   require not place.is_empty()

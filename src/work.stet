@@ -6,11 +6,12 @@ import server/http { Request, Response, SignedIn }
 import server/verbs { Verbs }
 import ./access
 import ./branches { NodeView }
-import ./outcomes
+import ./outcomes { Outcome }
 import ./paging { Top }
-import ./phrases { Phrase, Refusal }
+import ./phrases { Hold, Phrase, Refusal }
 import ./rematching
-import ./state { database }
+import ./rounds { Decision }
+import ./state { database, State }
 import ./tree
 import ./wording { Language }
 
@@ -73,42 +74,81 @@ fn list(caller: SignedIn<Text>, request: Request, top: Top) -> Tasks {
 // `question` is the task's branch, whose children are the first level that's still uncertain.
 data Claimed is Json { task: Task, question: NodeView }
 
+// These three handlers only pass on their inputs, since a claim can't see through `database.write`.
 fn claim_task(caller: SignedIn<Text>, request: Request, id: Str) -> Response {
   database.write(request, caller, (state, tx) => {
-    coder = access.coder(state, tx.user_id)
-    var phrase = error.found(state.phrases.get(id))
-    phrase.hold_for(coder, tx.now) catch refusal { fail refused(refusal) }
-    task = task_of(id, phrase, tx.now)
-    question = branches.view(state, task.branch) else panic("a task's branch is in the tree")
-    state.phrases.put(id, phrase)
-    http.json_of(200, Claimed { task, question })
+    http.json_of(200, hold_task(edit state, tx.user_id, id, tx.now))
   })
 }
 
 fn release(caller: SignedIn<Text>, request: Request, id: Str) -> Response {
   database.write(request, caller, (state, tx) => {
-    coder = access.coder(state, tx.user_id)
-    var phrase = error.found(state.phrases.get(id))
-    phrase.release(coder.id, tx.now) catch refusal { fail refused(refusal) }
-    state.phrases.put(id, phrase)
+    release_task(edit state, tx.user_id, id, tx.now)
     http.empty(204)
   })
 }
 
 data Chosen is Json { code: tree.Code }
 
-// The occupation may be outside the task's branch. Otherwise a task that was sent down the wrong
-// branch would turn the service's mistake into a coder's evidence.
 fn decide(caller: SignedIn<Text>, request: Request, id: Str, chosen: Chosen) -> Response {
   database.write(request, caller, (state, tx) => {
-    coder = access.coder(state, tx.user_id)
-    var phrase = error.found(state.phrases.get(id))
-    place = branches.occupation(state, chosen.code)
-    phrase.decide(coder.id, place, tx.now) catch refusal { fail refused(refusal) }
-    state.phrases.put(id, phrase)
-    if phrase.status() is :coded(_) { rematching.schedule(edit state, id, phrase, tx.now) }
-    http.json_of(200, outcomes.of(state, phrase))
+    http.json_of(200, save_decision(edit state, tx.user_id, id, chosen.code, tx.now))
   })
+}
+
+fn hold_task(edit state: State, user: Str, id: Str, now: Moment) -> Claimed {
+  claim succeeds
+    == (access.coder(old state, user) returns asking
+      and (old state).phrases.row(id) is some(was)
+      and was.refusal(asking, now) is none)
+  claim if succeeds {
+    state.phrases.row(id)?.hold == Hold { coder: user, until: now + 30m }
+  }
+
+  coder = access.coder(state, user)
+  var phrase = error.found(state.phrases.get(id))
+  phrase.hold_for(coder, now) catch refusal { fail refused(refusal) }
+  task = task_of(id, phrase, now)
+  question = branches.view(state, task.branch) else panic("a task's branch is in the tree")
+  state.phrases.put(id, phrase)
+  Claimed { task, question }
+}
+
+fn release_task(edit state: State, user: Str, id: Str, now: Moment) {
+  coder = access.coder(state, user)
+  var phrase = error.found(state.phrases.get(id))
+  phrase.release(coder.id, now) catch refusal { fail refused(refusal) }
+  state.phrases.put(id, phrase)
+}
+
+// The occupation may be outside the task's branch. Otherwise a task that was sent down the wrong
+// branch would turn the service's mistake into a coder's evidence.
+fn save_decision(edit state: State, user: Str, id: Str, code: Str, now: Moment) -> Outcome {
+  claim succeeds
+    == ((old state).coders.row(user) is not none
+      and (old state).nodes.row(code)?.is_occupation == true
+      and (old state).phrases.row(id) is some(was)
+      and was.is_held_by(user, now)
+      and every decision in was.round.decisions { decision.coder != user })
+
+  // What's saved is the occupation that was sent, and it's saved for this task alone.
+  claim if succeeds {
+    state.nodes.row(code) is some(sent)
+      and (old state).phrases.row(id) is some(was)
+      and state.phrases.row(id) is some(saved)
+      and saved.round.decisions
+        == was.round.decisions + [Decision { coder: user, place: sent.place, at: now }]
+      and state.phrases.differs_only_at((old state).phrases, id)
+      and outcomes.is_true_of(result, saved)
+  }
+
+  coder = access.coder(state, user)
+  var phrase = error.found(state.phrases.get(id))
+  place = branches.occupation(state, code)
+  phrase.decide(coder.id, place, now) catch refusal { fail refused(refusal) }
+  state.phrases.put(id, phrase)
+  if phrase.status() is :coded(_) { rematching.schedule(edit state, id, phrase, now) }
+  outcomes.of(state, phrase)
 }
 
 fn refused(refusal: Refusal) -> error.Error {
