@@ -36,7 +36,7 @@ fn rematch_some(edit state: State, edit _tx: Tx, id: Str) {
     phrase = state.phrase(candidate)
     start = matching.start_for(state, phrase.language, phrase.wording)
     if start != phrase.round.start {
-      _ = state.phrases.update(candidate, row => { row.round.start = start })
+      _ = state.phrases.update(candidate, row => row.round.move_to(start))
     }
   }
 

@@ -10,7 +10,7 @@ pub data Decision { coder: Text, place: Place, at: Moment }
 // One attempt to code a phrase. `start` is the branch where its task waits until coders disagree.
 pub type Round {
   pub readonly quorum: Quorum,
-  pub start: Place,
+  pub readonly start: Place,
   pub readonly decisions: List<Decision> = [],
 }
   // No coder is counted twice.
@@ -23,6 +23,9 @@ pub Round is store.Row
 pub Round is Equal
 
 pub fn Round.new(quorum: Quorum, take start: Place) -> Round { Round { quorum, start } }
+
+// Sends a waiting task to another branch. `State.rules` keeps this away from any other.
+pub fn Round.move_to(edit self, take start: Place) { @start = start }
 
 pub fn Round.has_decided(self, coder: Str) -> Bool {
   @decisions.any(decision => decision.coder == coder)

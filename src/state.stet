@@ -2,9 +2,9 @@
 import server/saved_state { Tx }
 import server/store
 import ./access { supervisor_role }
-import ./phrases { Answer, Phrase }
-import ./rounds { Quorum }
-import ./tree { Node }
+import ./phrases { Answer, Phrase, SetAside }
+import ./rounds { Quorum, Round }
+import ./tree { Node, Place }
 import ./wording { Language }
 
 pub data NodeIndexes { parent: store.Index<Text> }
@@ -27,6 +27,10 @@ pub data PhraseIndexes {
 
 pub PhraseIndexes is store.Indexes<Text, Phrase> {
   fn add_keys(edit self, _id: Text, phrase: Phrase) {
+    claim every key: (Text, Text) {
+      if @word.has(key) { (old @word).has(key) or phrase.status() is :waiting(_) }
+    }
+
     @wording.add_unique((phrase.language.name, phrase.wording))
     status = phrase.status()
     if status is :coded(_) {
@@ -148,7 +152,41 @@ pub State is saved_state.Stored {
     })
 
     tx.guard_rule("only a supervisor sets decisions aside", is_supervisor or evidence_stays)
+
+    rounds_follow = phrases.all_changes(before.phrases, (_, was, now) => match (was, now) {
+      (none, some(phrase)) => phrase.set_aside.is_empty() and phrase.round.quorum == quorum
+      (some(earlier), some(phrase)) =>
+        is_same_round(earlier, phrase) or is_reopened(earlier, phrase, quorum, tx)
+      else => false
+    })
+
+    kept_rounds_follow =
+      tx.keeps_rule("only a decision or an objection moves a disagreement", rounds_follow)
+    proved require kept_rounds_follow
   }
+}
+
+// Returns whether a phrase's round has gone on, and has only been sent elsewhere if it was waiting.
+fn is_same_round(earlier: Phrase, phrase: Phrase) -> Bool {
+  phrase.set_aside == earlier.set_aside
+    and phrase.round.quorum == earlier.round.quorum
+    and phrase.round.decisions.starts_with(earlier.round.decisions)
+    and (phrase.round.start == earlier.round.start or earlier.status() is :waiting(_))
+}
+
+// Returns whether the user's objection has put a phrase's round on record, and begun an empty one
+// at the deepest branch that the objection shares with the code, or with the disputed choices.
+fn is_reopened(earlier: Phrase, phrase: Phrase, quorum: Quorum, tx: Tx) -> Bool {
+  objection = phrase.set_aside.last()?.objection else return false
+  choices: List<Place> = match earlier.round.status() {
+    :coded(place) if place != objection.place => [place]
+    :disputed(_) => earlier.round.choices()
+    else => return false
+  }
+
+  objection.coder == tx.user_id
+    and phrase.set_aside == earlier.set_aside + [SetAside { round: earlier.round, objection }]
+    and phrase.round == Round(quorum, tree.shared_ancestor(choices + [objection.place]))
 }
 
 // Returns whether a phrase has the same quorum and decisions as it had, apart from at most one new

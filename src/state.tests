@@ -5,6 +5,8 @@ import ./rounds { Decision, Round }
 import ./tree { Titles }
 
 const now = Moment.epoch()
+const baker: Place = ["63", "632"]
+const cook: Place = ["63", "631"]
 
 fn node(place: [Text]) -> Node {
   Node { place, title: Titles { en: "Baker", fr: "Boulanger" }, is_occupation: true }
@@ -14,31 +16,43 @@ fn phrase(text: Str) -> Phrase {
   Phrase { language: :en, wording: text, sample: text, round: Round(2, []) }
 }
 
-// Returns whether the rules let `user` make this edit. Sue is the supervisor, "" is a background
-// job, and Ann and Bo are coders. Ann holds the task "p", which has the answer "a" and Cy's
-// decision.
-fn is_allowed(user: Str, make_edit: fn(edit State)) -> Bool {
+// Returns the name of the first rule that `user` would break by this edit. Sue is the supervisor,
+// "" is a background job, and Ann and Bo are coders. Ann holds the task "p", which has the answer
+// "a" and Cy's decision. `prepare` changes that before the edit.
+fn broken_rule(user: Str, prepare: fn(edit State), make_edit: fn(edit State)) -> Text? {
   var before = State {}
-  before.nodes.put("632", node(["632"]))
+  before.nodes.put("632", node(baker))
   for coder in ["ann", "bo"] { before.coders.put(coder, ["root"]) }
   before.answers.put("a", Answer { text: "baker", phrase: "p", position: 0 })
   hold = Hold { coder: "ann", until: now + 1m }
   before.phrases.put("p", Phrase { ..phrase("baker"), answers: 1, hold })
   add_decision(edit before, "cy")
+  prepare(edit before)
 
   role = if user == "sue" { supervisor_role } else { 0 }
   var after = copy before, tx = saved_state.fake_tx(user, now, role)
   make_edit(edit after)
   saved_state.run_rules(before, after, edit tx)
-  tx.broken_rule is none
+  tx.broken_rule.map(problem => "{problem.text()}")
+}
+
+fn is_allowed(user: Str, make_edit: fn(edit State)) -> Bool {
+  broken_rule(user, _ => {}, make_edit) is none
 }
 
 fn edit_phrase(edit state: State, change: fn(edit Phrase)) {
   expect state.phrases.update("p", change)
 }
 
-fn add_decision(edit state: State, coder: Str) {
-  edit_phrase(edit state, row => row.round.add(Decision { coder, place: ["632"], at: now }))
+fn add_decision(edit state: State, coder: Str, place: Place = baker) {
+  edit_phrase(edit state, row => row.round.add(Decision { coder, place, at: now }))
+}
+
+fn object(edit state: State, by: Str, place: Place) {
+  quorum = state.quorum
+  edit_phrase(edit state, row => {
+    row.reopen(Decision { coder: by, place, at: now }, quorum) catch _ { panic("it's still open") }
+  })
 }
 
 test "only a supervisor changes the tree, the coders or the quorum" {
@@ -52,18 +66,18 @@ test "a code keeps its place once there are answers" {
   expect not is_allowed("sue", state => state.nodes.remove("632"))
   expect not is_allowed("sue", state => state.nodes.put("632", node(["7", "632"])))
   expect not is_allowed("sue", state => state.nodes.put("632", Node {
-    ..node(["632"]),
+    ..node(baker),
     is_occupation: false,
   }))
 
   title = Titles { en: "Bakers", fr: "Boulangers" }
-  expect is_allowed("sue", state => state.nodes.put("632", Node { ..node(["632"]), title }))
+  expect is_allowed("sue", state => state.nodes.put("632", Node { ..node(baker), title }))
 }
 
 test "an answer is never changed, removed or miscounted" {
-  cook = Answer { text: "cook", phrase: "p", position: 0 }
-  expect not is_allowed("sue", state => state.answers.put("a", cook))
-  expect not is_allowed("sue", state => state.answers.put("b", cook))
+  other = Answer { text: "cook", phrase: "p", position: 0 }
+  expect not is_allowed("sue", state => state.answers.put("a", other))
+  expect not is_allowed("sue", state => state.answers.put("b", other))
   expect not is_allowed("sue", state => edit_phrase(edit state, row => row.answers = 2))
   expect not is_allowed("sue", state => {
     state.answers.remove("a")
@@ -87,16 +101,73 @@ test "only the coder who holds a task adds to its evidence" {
   )
   expect not is_allowed("ann", state => edit_phrase(edit state, row => {
     row.round = Round(2, [])
-    row.round.add(Decision { coder: "ann", place: ["632"], at: now })
+    row.round.add(Decision { coder: "ann", place: baker, at: now })
   }))
 
   var decided = phrase("cook")
-  decided.round.add(Decision { coder: named, place: ["632"], at: now })
+  decided.round.add(Decision { coder: named, place: baker, at: now })
   expect not is_allowed(user, state => state.phrases.put("q", decided))
 }
 
 test "only a supervisor sets decisions aside" {
   user = each("sue", "ann", "")
-  expect is_allowed(user, state => edit_phrase(edit state, row => row.round = Round(2, [])))
-    == (user == "sue")
+  broken = broken_rule(
+    user,
+    state => add_decision(edit state, "di"),
+    state => object(edit state, user, cook),
+  )
+
+  expect broken == if user == "sue" { none } else { "only a supervisor sets decisions aside" }
+}
+
+const moves_a_disagreement = "only a decision or an objection moves a disagreement"
+
+test "a waiting task may be moved, but not one that's disputed, reopened or coded" {
+  user = each("sue", "ann", "")
+  standing = each("waiting", "disputed", "reopened", "coded")
+  broken = broken_rule(
+    user,
+    state => {
+      if standing == "disputed" { add_decision(edit state, "di", cook) }
+      if standing is "coded" | "reopened" { add_decision(edit state, "di") }
+      if standing == "reopened" { object(edit state, "sue", cook) }
+    },
+    state => edit_phrase(edit state, row => row.round.move_to(["7"])),
+  )
+
+  expect broken == if standing == "waiting" { none } else { moves_a_disagreement }
+}
+
+test "even a supervisor reopens only on the record, and at the deepest shared branch" {
+  (second_choice, slip) = (each(baker, cook), each(0..6))
+  broken = broken_rule(
+    "sue",
+    state => add_decision(edit state, "di", second_choice),
+    state => {
+      object(edit state, if slip == 1 { "ann" } else { "sue" }, cook)
+      edit_phrase(edit state, row => match slip {
+        2 => row.round.move_to([])
+        3 => row.round = Round(3, row.round.start)
+        4 => row.set_aside.clear()
+        5 => row.set_aside[0].round = Round(2, [])
+        else => {}
+      })
+    },
+  )
+
+  expect broken == if slip == 0 { none } else { moves_a_disagreement }
+}
+
+test "a round begins with the quorum that's in force, and keeps it" {
+  quorum: Quorum = each(2, 3)
+  fresh = Phrase { ..phrase("cook"), round: Round(quorum, []) }
+  expect is_allowed("sue", state => state.phrases.put("q", fresh)) == (quorum == 2)
+
+  broken = broken_rule(
+    "sue",
+    state => state.phrases.put("q", phrase("cook")),
+    state => state.phrases.put("q", fresh),
+  )
+
+  expect broken == if quorum == 2 { none } else { moves_a_disagreement }
 }
