@@ -2,7 +2,7 @@
 import server/saved_state { Tx }
 import server/store
 import ./access { supervisor_role }
-import ./phrases { Answer, Phrase, SetAside }
+import ./phrases { Answer, Hold, hold_time, Phrase, SetAside }
 import ./rounds { Quorum, Round }
 import ./tree { Node, Place }
 import ./wording { Language }
@@ -137,6 +137,15 @@ pub State is saved_state.Stored {
       tx.keeps_rule("nobody takes a task from the coder who holds it", holds_are_kept)
     proved require kept_holds_are_kept
 
+    holds_are_earned = phrases.all_changes(before.phrases, (_, was, now) => {
+      hold = now?.hold else return true
+      was is some(earlier) and (earlier.hold == hold or may_hold(earlier, hold, before, tx))
+    })
+
+    kept_holds_are_earned =
+      tx.keeps_rule("a coder claims only open tasks in their specialties", holds_are_earned)
+    proved require kept_holds_are_earned
+
     evidence_is_human = phrases.all_changes(before.phrases, (_, was, now) => {
       now is some(phrase)
         and (phrase.round.decisions.is_empty()
@@ -164,6 +173,17 @@ pub State is saved_state.Stored {
       tx.keeps_rule("only a decision or an objection moves a disagreement", rounds_follow)
     proved require kept_rounds_follow
   }
+}
+
+// Returns whether a new hold is the user's own, lasts the usual time, and is on an open task that
+// they haven't decided, at or below one of their specialties.
+fn may_hold(task: Phrase, hold: Hold, before: State, tx: Tx) -> Bool {
+  specialties = before.coders.get(tx.user_id) else return false
+  status = task.status()
+  hold == Hold { coder: tx.user_id, until: tx.now + hold_time }
+    and status is not :coded(_)
+    and not task.round.has_decided(tx.user_id)
+    and specialties.any(code => code == tree.root or status.place().has(code))
 }
 
 // Returns whether a phrase's round has gone on, and has only been sent elsewhere if it was waiting.

@@ -1,6 +1,5 @@
 // These tests break each rule in `State.rules` on purpose. The routes never do, so nothing else
 // would notice if a rule were weakened or removed.
-import ./phrases { Hold }
 import ./rounds { Decision, Round }
 import ./tree { Titles }
 
@@ -89,6 +88,43 @@ test "nobody takes a task from the coder who holds it" {
   user = each("sue", "ann", "bo", "")
   expect is_allowed(user, state => edit_phrase(edit state, row => row.hold = none))
     == (user == "ann")
+}
+
+const claims_a_task = "a coder claims only open tasks in their specialties"
+
+// Returns the rule that's broken when `user` puts this hold on "p", which is free and waits at 63.
+fn broken_by_hold(user: Str, hold: Hold, prepare: fn(edit State)) -> Text? {
+  broken_rule(
+    user,
+    state => {
+      edit_phrase(edit state, row => {
+        row.hold = none
+        row.round.move_to(["6", "63"])
+      })
+
+      prepare(edit state)
+    },
+    state => edit_phrase(edit state, row => row.hold = hold),
+  )
+}
+
+test "a coder claims only at or below their specialties" {
+  specialty = each("root", "6", "63", "633", "65", "7")
+  hold = Hold { coder: "bo", until: now + 30m }
+  expect broken_by_hold("bo", hold, state => state.coders.put("bo", ["8", specialty]))
+    == if specialty is "root" | "6" | "63" { none } else { claims_a_task }
+}
+
+test "a coder claims only for themselves, for 30 minutes, and a task that's open to them" {
+  (user, named) = (each("sue", "ann", "bo", ""), each("sue", "bo"))
+  expect broken_by_hold(user, Hold { coder: named, until: now + 30m }, _ => {})
+    == if user == "bo" and named == "bo" { none } else { claims_a_task }
+
+  hold = Hold { coder: "bo", until: now + 30m }
+  expect broken_by_hold("bo", Hold { ..hold, until: now + 31m }, _ => {}) == claims_a_task
+  expect broken_by_hold("bo", hold, state => add_decision(edit state, "di")) == claims_a_task
+  expect broken_by_hold("bo", hold, state => add_decision(edit state, "bo", cook)) == claims_a_task
+  expect not is_allowed("bo", state => state.phrases.put("q", Phrase { ..phrase("cook"), hold }))
 }
 
 test "only the coder who holds a task adds to its evidence" {
