@@ -57,7 +57,9 @@ test "once there are answers, a tree can grow but its codes stay as they are" wi
   with_tree(sue => {
     send(sue, [("a", "baker")])
     expect upload(sue, codes + ["633", "8", "81"]).status() == 200
-    expect upload(sue, codes).status() == 409
+    refusal = upload(sue, codes)
+    expect refusal.status() == 409 and refusal.text_at("error") == "conflict"
+    expect refusal.text_at("message").contains("no code can be removed, moved or split")
     expect upload(sue, codes + ["633", "8", "81", "6321"]).status() == 409
   })
 }

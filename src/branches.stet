@@ -5,7 +5,7 @@ import server/http { Request, Response, SignedIn }
 import server/verbs { Verbs }
 import ./access { Supervisor }
 import ./state { database, State }
-import ./tree { Place, Titles }
+import ./tree { Node, Place, Titles }
 
 pub fn add_routes(edit router: http.Router<Text>) {
   router.with(http.Options { max_body: 32 << 20, cpu: 5s }, group => {
@@ -22,20 +22,46 @@ fn upload(supervisor: Supervisor, request: Request, body: Upload) -> Response {
   nodes = tree.build(body.codes)
   occupations = nodes.count((_, node) => node.is_occupation)
   database.write(request, supervisor, (state, _) => {
-    for code in state.nodes.all().keys() {
-      if not nodes.has(code) { state.nodes.remove(code) }
-    }
-
-    for code, node in nodes { state.nodes.put(code, node) }
-
+    would_move_codes = state.answers.size() > 0 and not keeps_every_code(state, nodes)
+    replace_tree(edit state, nodes)
     for specialties in state.coders.all().values() {
       if not specialties.all(code => state.has_branch(code)) {
         fail error.conflict("a coder's specialty would no longer be a branch", "specialty_in_use")
       }
     }
 
+    if would_move_codes {
+      fail error.conflict("There are answers already, so no code can be removed, moved or split.")
+    }
+
     http.json_of(200, Uploaded { codes: body.codes.size, occupations })
   })
+}
+
+fn keeps_every_code(state: State, nodes: Map<Text, Node>) -> Bool {
+  claim result == every code: Text {
+    if state.nodes.row(code) is some(was) {
+      nodes.get(code) is some(now)
+        and now.place == was.place
+        and now.is_occupation == was.is_occupation
+    }
+  }
+
+  state.nodes.all().to_list().all(((code, was)) => {
+    nodes.get(code) is some(now)
+      and now.place == was.place
+      and now.is_occupation == was.is_occupation
+  })
+}
+
+fn replace_tree(edit state: State, nodes: Map<Text, Node>) {
+  claim every code: Text { state.nodes.row(code) == nodes.get(code) }
+
+  for code in state.nodes.all().keys() {
+    if not nodes.has(code) { state.nodes.remove(code) }
+  }
+
+  for code, node in nodes { state.nodes.put(code, node) }
 }
 
 pub data Choice is Json { code: Text, title: Titles, is_occupation: Bool }

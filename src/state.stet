@@ -100,15 +100,12 @@ pub State is saved_state.Stored {
     )
 
     // Phrases and decisions store places, which this keeps true.
-    codes_stay = before.answers.size() == 0 or nodes.all_changes(before.nodes, (_, was, now) => {
+    codes_stay = answers.size() == 0 or nodes.all_changes(before.nodes, (_, was, now) => {
       was is none or (now?.place == was?.place and now?.is_occupation == was?.is_occupation)
     })
 
-    tx.guard_rule(
-      "a code keeps its place once there are answers",
-      codes_stay,
-      message: "There are answers already, so no code can be removed, moved or split.",
-    )
+    kept_codes_stay = tx.keeps_rule("a code keeps its place once there are answers", codes_stay)
+    proved require kept_codes_stay
 
     answers_stay = answers.all_old_rows(before.answers, _ => false)
     kept_answers_stay = tx.keeps_rule("an answer is never changed or removed", answers_stay)
