@@ -41,23 +41,42 @@ data Receipt is Json { added: Int, repeated: Int }
 
 fn submit(supervisor: Supervisor, request: Request, batch: Batch) -> Response {
   database.write(request, supervisor, (state, tx) => {
-    if not state.nodes.has(tree.root) { fail error.conflict("upload a tree first", "no_tree") }
-
-    var added = 0
-    for at, new in batch.answers {
-      if state.answers.get(new.id) is some(saved) {
-        if saved.text != new.text or state.phrase(saved.phrase).language != new.language {
-          problem = error.conflict("belongs to a different answer", "id_in_use")
-          fail error.with_field(problem, "answers[{at}].id")
-        }
-      } else {
-        add(edit state, edit tx, new)
-        added += 1
-      }
-    }
-
-    http.json_of(200, Receipt { added, repeated: batch.answers.size - added })
+    http.json_of(200, take_in(edit state, edit tx, batch.answers))
   })
+}
+
+spec fn is_saved(state: State, new: NewAnswer) -> Bool {
+  state.answers.row(new.id) is some(answer)
+    and answer.text == new.text
+    and state.phrases.row(answer.phrase)?.language == new.language
+}
+
+fn take_in(edit state: State, edit tx: Tx, answers: [NewAnswer]) -> Receipt {
+  claim if succeeds {
+    every new in answers { is_saved(state, new) }
+  }
+
+  claim if succeeds {
+    result.added == state.answers.size() - (old state).answers.size()
+      and result.added + result.repeated == answers.size
+  }
+
+  if not state.nodes.has(tree.root) { fail error.conflict("upload a tree first", "no_tree") }
+
+  var added = 0
+  for at, new in answers {
+    if state.answers.get(new.id) is some(saved) {
+      if saved.text != new.text or state.phrase(saved.phrase).language != new.language {
+        problem = error.conflict("belongs to a different answer", "id_in_use")
+        fail error.with_field(problem, "answers[{at}].id")
+      }
+    } else {
+      add(edit state, edit tx, new)
+      added += 1
+    }
+  }
+
+  Receipt { added, repeated: answers.size - added }
 }
 
 fn add(edit state: State, edit tx: Tx, new: NewAnswer) {

@@ -28,6 +28,11 @@ pub data PhraseIndexes {
 pub PhraseIndexes is store.Indexes<Text, Phrase> {
   fn add_keys(edit self, _id: Text, phrase: Phrase) {
     claim every key: (Text, Text) {
+      @wording.has(key)
+        == ((old @wording).has(key) or (key.0 == phrase.language.name and key.1 == phrase.wording))
+    }
+
+    claim every key: (Text, Text) {
       if @word.has(key) { (old @word).has(key) or phrase.status() is :waiting(_) }
     }
 
@@ -110,6 +115,23 @@ pub State is saved_state.Stored {
     answers_stay = answers.all_old_rows(before.answers, _ => false)
     kept_answers_stay = tx.keeps_rule("an answer is never changed or removed", answers_stay)
     proved require kept_answers_stay
+
+    // An answer has its phrase's language and code, so these two keep it from getting another's.
+    wording_stays = phrases.all_changes(before.phrases, (_, was, now) => {
+      was is none or (now?.language == was?.language and now?.wording == was?.wording)
+    })
+
+    kept_wording_stays = tx.keeps_rule("a phrase keeps its language and wording", wording_stays)
+    proved require kept_wording_stays
+
+    filed_by_wording = answers.all_changes(before.answers, (_, _, now) => {
+      answer = now else return true
+      phrases.get(answer.phrase)?.wording == wording.normalize(answer.text)
+    })
+
+    kept_filed_by_wording =
+      tx.keeps_rule("an answer belongs to a phrase with its own wording", filed_by_wording)
+    proved require kept_filed_by_wording
 
     counted_once = answers.totals_match(
       before.answers,

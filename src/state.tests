@@ -74,7 +74,7 @@ test "a code keeps its place once there are answers" {
 }
 
 test "an answer is never changed, removed or miscounted" {
-  other = Answer { text: "cook", phrase: "p", position: 0 }
+  other = Answer { text: "Baker", phrase: "p", position: 0 }
   expect not is_allowed("sue", state => state.answers.put("a", other))
   expect not is_allowed("sue", state => state.answers.put("b", other))
   expect not is_allowed("sue", state => edit_phrase(edit state, row => row.answers = 2))
@@ -82,6 +82,34 @@ test "an answer is never changed, removed or miscounted" {
     state.answers.remove("a")
     edit_phrase(edit state, row => row.answers = 0)
   })
+}
+
+test "a phrase keeps its language and wording" {
+  is_french = each(true, false)
+  broken = broken_rule(
+    "sue",
+    _ => {},
+    state => edit_phrase(edit state, row => {
+      if is_french { row.language = :fr } else { row.wording = "cook" }
+    }),
+  )
+
+  expect broken == "a phrase keeps its language and wording"
+}
+
+test "an answer belongs to a phrase with its own wording" {
+  text = each("BAKER!", "night baker")
+  broken = broken_rule(
+    "sue",
+    _ => {},
+    state => {
+      state.answers.put("b", Answer { text, phrase: "p", position: 1 })
+      edit_phrase(edit state, row => row.answers = 2)
+    },
+  )
+
+  expect broken
+    == if text == "BAKER!" { none } else { "an answer belongs to a phrase with its own wording" }
 }
 
 test "nobody takes a task from the coder who holds it" {
