@@ -1,16 +1,18 @@
 // The coders' routes. Each phrase that has no code is a task, under the phrase's id. Nothing here
 // shows a coder what anyone else chose before they've decided themselves.
+part independence
+
 import error
 import json { Json }
 import server/http { Request, Response, SignedIn }
 import server/verbs { Verbs }
-import ./access
+import ./access { Coder }
 import ./branches { NodeView }
 import ./outcomes { Outcome }
-import ./paging { Top }
+import ./paging { PageSize, Top }
 import ./phrases { Hold, Phrase, Refusal }
 import ./rematching
-import ./rounds { Decision }
+import ./rounds { Decision, Round }
 import ./state { database, State }
 import ./tree
 import ./wording { Language }
@@ -45,30 +47,35 @@ fn task_of(id: Str, phrase: Phrase, now: Moment) -> Task {
   }
 }
 
+// Returns the task's line in a coder's list, or none if they can't claim it.
+fn offer(id: Str, phrase: Phrase, coder: Coder, now: Moment) -> Task? {
+  if phrase.refusal(coder, now) is none { task_of(id, phrase, now) } else { none }
+}
+
 data Tasks is Json { tasks: List<Task> }
 
-// Lists the tasks that the coder could claim or already holds, those with the most answers first.
 fn list(caller: SignedIn<Text>, request: Request, top: Top) -> Tasks {
   now = Clock.now()
-  database.read(request, state => {
-    coder = access.coder(state, caller.id)
+  database.read(request, state => tasks_for(state, caller.id, top.limit, now))
+}
 
-    // One specialty may be inside another, so a task can be found twice.
-    var found = Map<Text, Task>()
-    for specialty in coder.specialties {
-      var count = 0
-      for row in state.phrases.all_by(it => it.queue).under(specialty) {
-        phrase = row.value()
-        if phrase.refusal(coder, now) is not none { continue }
-        found[row.key()] = task_of(row.key(), phrase, now)
-        count += 1
-        if count == top.limit { break }
-      }
+// Lists the tasks that the coder could claim or renew, those with the most answers first.
+fn tasks_for(state: State, user: Str, limit: PageSize, now: Moment) -> Tasks {
+  coder = access.coder(state, user)
+
+  // One specialty may be inside another, so a task can be found twice.
+  var found = Map<Text, Task>()
+  for specialty in coder.specialties {
+    var count = 0
+    for row in state.phrases.all_by(it => it.queue).under(specialty) {
+      found[row.key()] = offer(row.key(), row.value(), coder, now) else continue
+      count += 1
+      if count == limit { break }
     }
+  }
 
-    tasks = found.values().sorted_by(task => (-task.answers, task.id[..]))
-    Tasks { tasks: tasks.first_items(top.limit) }
-  })
+  tasks = found.values().sorted_by(task => (-task.answers, task.id[..]))
+  Tasks { tasks: tasks.first_items(limit) }
 }
 
 // `question` is the task's branch, whose children are the first level that's still uncertain.

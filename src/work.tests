@@ -1,7 +1,9 @@
 import tasks
-import server/scenarios { wait }
+import server/scenarios { Reply, TestClient, wait }
+import server/two_worlds
 import ./scenes {
   ann_and_bo, choose, new_analyst, new_coder, phrase_of, send, task_texts, where_is, with_tree,
+  codes, log_in, upload, with_server,
 }
 
 test "a coder sees each phrase once, those with the most answers first" with scenarios {
@@ -148,5 +150,61 @@ test "a phrase keeps the quorum that it began with" with scenarios {
     expect where_is(sue, "a") == "coded 632" and where_is(sue, "b") == "waiting root"
     choose(new_coder(sue, "cy"), phrase_of(sue, "b"), "632")
     expect where_is(sue, "b") == "coded 632"
+  })
+}
+
+// Has each coder decide in turn, and returns the last reply.
+fn choose_in_turn(coders: [TestClient], phrase: Str, choices: [Text]) -> Reply {
+  for at, code in choices[1..] { choose(coders[at + 1], phrase, code) }
+  expect coders[0].put("/tasks/{phrase}/claim", "").status() == 200
+  coders[0].post("/tasks/{phrase}/decision", json.object().put("code", choices[0]).finish())
+}
+
+// What the first coders chose in each of two worlds, which the other coders can't tell apart.
+table Secret   | quorum: Int | one: Str  | other: Str {
+  first_choice | 2           | "632"     | "731"
+  agreement    | 3           | "632 632" | "731 731"
+  dispute      | 2           | "632 651" | "651 631"
+  settled_code | 2           | "632 632" | "731 731"
+  dissent      | 2           | "632 632" | "731 632 731"
+}
+
+// This calls every route as each of the other coders, so it also covers the walk through the list
+// of tasks and any route that's added later, which independence.stet doesn't.
+test "no route tells a coder what the others chose" with scenarios {
+  set_time_limit(5m)
+  secret = each(Secret.all)
+  two_worlds.run(with_server, worlds => {
+    sue = log_in("sue")
+    expect upload(sue, codes).status() == 200
+    expect sue.put("/policy", json.object().put("quorum", secret.quorum).finish()).status() == 200
+    deciders = ["ann", "bo", "cy"].map(name => new_coder(sue, name))
+    outsiders = [("di", "root"), ("eve", "6"), ("fay", "73")].map(((name, specialty)) => {
+      new_coder(sue, name, [specialty])
+    })
+
+    send(sue, [("a", "cook"), ("b", "pastry cook"), ("c", "trucker")])
+    phrase = phrase_of(sue, "b")
+    _ = worlds.secretly_either(
+      owner: sue,
+      outsiders: outsiders,
+      () => choose_in_turn(deciders, phrase, secret.one.words().map(code => "{code}")),
+      () => choose_in_turn(deciders, phrase, secret.other.words().map(code => "{code}")),
+    )
+
+    wait(5s)
+    for coder in outsiders {
+      for code in ["632", "731", "63"] {
+        body = json.object().put("code", code).finish()
+        _ = coder.post("/tasks/{phrase}/decision", body)
+        _ = coder.post("/phrases/{phrase}/objection", body)
+      }
+
+      _ = coder.put("/tasks/{phrase}/claim", "")
+      _ = coder.get("/tasks")
+      _ = coder.delete("/tasks/{phrase}/claim")
+    }
+
+    worlds.also_get(["/tasks?limit=1", "/tasks?limit=2"])
   })
 }
