@@ -66,6 +66,25 @@ pub fn shared_ancestor(places: [Place]) -> Place {
 
 pub data Node { place: Place, title: Titles, is_occupation: Bool }
 
+pub spec fn has_branch_at(nodes: SpecMap<Text, Node>, place: [Text]) -> Bool {
+  nodes.get(code_at(place)) is some(node) and node.place == place and not node.is_occupation
+}
+
+pub spec fn has_occupation_at(nodes: SpecMap<Text, Node>, place: [Text]) -> Bool {
+  nodes.get(code_at(place)) is some(node) and node.place == place and node.is_occupation
+}
+
+// Each node is kept under its own code, everything above it is a branch, and so is the root.
+pub spec fn is_tree(nodes: SpecMap<Text, Node>) -> Bool {
+  every code: Text {
+    if nodes.get(code) is some(node) {
+      code_at(node.place) == code
+        and has_branch_at(nodes, [])
+        and every depth in 0..node.place.size { has_branch_at(nodes, node.place[..depth]) }
+    }
+  }
+}
+
 // One line of an upload. A code at the top has no parent.
 pub data Entry is Json { code: Code, parent: Code = root, title: Titles }
 
@@ -73,6 +92,67 @@ pub type Entries = List<Entry> where 1 <= it.size <= max_codes, "must have 1 to 
 
 // Returns the tree's nodes by code, including the root. The entries may be in any order.
 pub fn build(entries: [Entry]) -> Map<Text, Node> {
+  claim if succeeds { is_tree(SpecMap.of(result)) }
+
+  // Each code is under the parent that it was given.
+  claim if succeeds {
+    every entry in entries {
+      result.get(entry.code) is some(node)
+        and not node.place.is_empty()
+        and code_at(parent_of(node.place)) == entry.parent
+    }
+  }
+
+  parents = parents_of(entries)
+  branches = Set.of(parents.values())
+  root_title = Titles { en: "All occupations", fr: "Toutes les professions" }
+  var nodes = Map<Text, Node>()
+  nodes[root] = Node { place: [], title: root_title, is_occupation: false }
+  for at, entry in entries {
+    invariant nodes.get(root) is some(top) and top.place.is_empty() and not top.is_occupation
+    invariant every earlier in entries[..at] { nodes.has(earlier.code) }
+    invariant every code: Text {
+      if nodes.get(code) is some(node) {
+        is_path(node.place, parents)
+          and code_at(node.place) == code
+          and (if node.is_occupation { not branches.has(code) })
+      }
+    }
+
+    place = place_of(entry.code, parents)
+      else fail invalid(at, "parent", "leads to a cycle, or to more than {max_depth} levels")
+    is_occupation = not branches.has(entry.code)
+    nodes[entry.code] = Node { place, title: entry.title, is_occupation }
+  }
+
+  prove every code: Text {
+    if parents.has(code) { nodes.has(code) }
+  }
+
+  prove every code: Text {
+    if parents.get(code) is some(parent) { branches.has(parent) }
+  }
+
+  proof paths_make_a_tree(SpecMap.of(nodes), parents)
+  nodes
+}
+
+// Returns each code's parent, once it has checked that those are codes too.
+fn parents_of(entries: [Entry]) -> Map<Text, Text> {
+  claim if succeeds {
+    every entry in entries {
+      entry.code != root and result.get(entry.code) == entry.parent
+    }
+  }
+
+  claim if succeeds {
+    every code: Text {
+      if result.has(code) {
+        any entry in entries { entry.code == code }
+      }
+    }
+  }
+
   var parents = Map<Text, Text>()
   for at, entry in entries {
     if entry.code == root {
@@ -89,30 +169,75 @@ pub fn build(entries: [Entry]) -> Map<Text, Node> {
     }
   }
 
-  branches = Set.of(parents.values())
-  root_title = Titles { en: "All occupations", fr: "Toutes les professions" }
-  var nodes = Map<Text, Node>()
-  nodes[root] = Node { place: [], title: root_title, is_occupation: false }
-  for at, entry in entries {
-    place = place_of(entry.code, parents)
-      else fail invalid(at, "parent", "leads to a cycle, or to more than {max_depth} levels")
-    is_occupation = not branches.has(entry.code)
-    nodes[entry.code] = Node { place, title: entry.title, is_occupation }
-  }
-
-  nodes
+  parents
 }
 
 // Returns none if the root isn't reached within `max_depth` levels.
 fn place_of(code: Str, parents: Map<Text, Text>) -> Place? {
+  claim if result is some(place) { is_path(place, parents) and code_at(place) == code }
+
   var upward = List<Text>(), current: Text = code
   while current != root {
+    invariant if upward.is_empty() { current == code } else { upward[0] == code }
+    invariant every at in 0..upward.size {
+      upward[at] != root
+        and parents.get(upward[at]) == if at + 1 < upward.size { upward[at + 1] } else { current }
+    }
+
     if upward.size == max_depth { return none }
     upward.push(current)
     current = parents.get(current) else panic("every parent has been checked")
   }
 
   upward.reversed()
+}
+
+// Each code in `place` is the child of the one before it, and the first is the root's.
+spec fn is_path(place: [Text], parents: Map<Text, Text>) -> Bool {
+  every at in 0..place.size {
+    place[at] != root and parents.get(place[at]) == if at == 0 { root } else { place[at - 1] }
+  }
+}
+
+proof fn one_path_to_each_code(one: Place, other: Place, parents: Map<Text, Text>) {
+  require is_path(one, parents), is_path(other, parents), code_at(one) == code_at(other)
+  claim one == other
+  decreases one.size
+
+  if not one.is_empty() and not other.is_empty() {
+    one_path_to_each_code(one[..one.size - 1], other[..other.size - 1], parents)
+  }
+}
+
+proof fn paths_make_a_tree(nodes: SpecMap<Text, Node>, parents: Map<Text, Text>) {
+  require has_branch_at(nodes, [])
+  require every code: Text {
+    if parents.has(code) { nodes.has(code) }
+  }
+
+  require every code: Text {
+    if nodes.get(code) is some(node) {
+      is_path(node.place, parents) and code_at(node.place) == code
+    }
+  }
+
+  require every code: Text {
+    if parents.get(code) is some(parent) { nodes.get(parent)?.is_occupation != true }
+  }
+
+  claim is_tree(nodes)
+
+  prove every place: Place {
+    if is_path(place, parents) {
+      every depth in 0..place.size { has_branch_at(nodes, place[..depth]) }
+    }
+  } by {
+    prove every depth in 0..place.size { has_branch_at(nodes, place[..depth]) } by {
+      if nodes.get(code_at(place[..depth])) is some(above) {
+        one_path_to_each_code(above.place, place[..depth], parents)
+      }
+    }
+  }
 }
 
 fn invalid(at: Int, field: Str, take reason: error.Sentence) -> error.Error {
