@@ -5,7 +5,7 @@ import server/http { Request, Response, SignedIn }
 import server/verbs { Verbs }
 import ./access { Supervisor }
 import ./state { database, State }
-import ./tree { Node, Place, Titles }
+import ./tree { Node, Place, Titles, Tree }
 
 pub fn add_routes(edit router: http.Router<Text>) {
   router.with(http.Options { max_body: 32 << 20, cpu: 5s }, group => {
@@ -19,11 +19,11 @@ data Upload is Json { codes: tree.Entries }
 data Uploaded is Json { codes: Int, occupations: Int }
 
 fn upload(supervisor: Supervisor, request: Request, body: Upload) -> Response {
-  nodes = tree.build(body.codes)
-  occupations = nodes.count((_, node) => node.is_occupation)
+  uploaded = tree.build(body.codes)
+  occupations = uploaded.nodes.count((_, node) => node.is_occupation)
   database.write(request, supervisor, (state, _) => {
-    would_move_codes = state.answers.size() > 0 and not keeps_every_code(state, nodes)
-    replace_tree(edit state, nodes)
+    would_move_codes = state.answers.size() > 0 and not keeps_every_code(state, uploaded.nodes)
+    replace_tree(edit state, uploaded)
     for specialties in state.coders.all().values() {
       if not specialties.all(code => state.has_branch(code)) {
         fail error.conflict("a coder's specialty would no longer be a branch", "specialty_in_use")
@@ -54,14 +54,19 @@ fn keeps_every_code(state: State, nodes: Map<Text, Node>) -> Bool {
   })
 }
 
-fn replace_tree(edit state: State, nodes: Map<Text, Node>) {
-  claim every code: Text { state.nodes.row(code) == nodes.get(code) }
+fn replace_tree(edit state: State, uploaded: Tree) {
+  claim every code: Text { state.nodes.row(code) == uploaded.nodes.get(code) }
+  claim tree.is_tree(state.nodes.contents())
 
   for code in state.nodes.all().keys() {
-    if not nodes.has(code) { state.nodes.remove(code) }
+    if not uploaded.nodes.has(code) { state.nodes.remove(code) }
   }
 
-  for code, node in nodes { state.nodes.put(code, node) }
+  for code, node in uploaded.nodes { state.nodes.put(code, node) }
+
+  prove every code: Text {
+    state.nodes.contents().get(code) == SpecMap.of(uploaded.nodes).get(code)
+  }
 }
 
 pub data Choice is Json { code: Text, title: Titles, is_occupation: Bool }

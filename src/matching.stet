@@ -6,6 +6,10 @@ import ./wording { Language }
 
 // Returns the branch where a phrase with this wording should wait.
 pub fn start_for(state: State, language: Language, normal: Str) -> Place {
+  claim if state.is_valid() and state.nodes.has(tree.root) {
+    tree.has_branch_at(state.nodes.contents(), result)
+  }
+
   branch_for(settled_inside(state, language, normal))
 }
 
@@ -25,8 +29,19 @@ fn branch_for(occupations: [Place]) -> Place {
   tree.shared_ancestor(occupations.map(place => tree.parent_of(place)))
 }
 
+spec fn is_evidence(state: State, language: Language, place: Place) -> Bool {
+  any id: Text {
+    state.phrases.row(id) is some(phrase)
+      and phrase.language == language
+      and phrase.round.status() == :coded(place)
+  }
+}
+
 // Returns the occupation of each settled phrase that is a run of whole words in `normal`.
 fn settled_inside(state: State, language: Language, normal: Str) -> List<Place> {
+  // Only a code that coders have agreed on, in this language, is evidence.
+  claim every place in result { is_evidence(state, language, place) }
+
   words = normal.words().list()
   var found = Set<Place>()
 
@@ -34,11 +49,19 @@ fn settled_inside(state: State, language: Language, normal: Str) -> List<Place> 
   // answer that repeats one word could take thousands of lookups.
   var leads_on = Map<Text, Bool>()
   for first in 0..words.size {
+    invariant every place in found { is_evidence(state, language, place) }
+
     var run = ""
     for word in words[first..] {
+      invariant every place in found { is_evidence(state, language, place) }
+
       run.add(word)
       if not leads_on.has(run) {
-        if state.phrases.find(it => it.settled, (language.name, run)) is some((_, phrase)) {
+        if state.phrases.find(it => it.settled, (language.name, run)) is some((id, phrase)) {
+          prove state.phrases.row(id) is some(saved) and identical(saved, phrase)
+          prove phrase.language == language
+          prove phrase.round.status() == :coded(phrase.status().place())
+          prove is_evidence(state, language, phrase.status().place())
           found.add(phrase.status().place())
         }
 

@@ -1,6 +1,6 @@
 // What a phrase's human decisions add up to: a code, a disagreement, or too little to say.
 import server/store
-import ./tree { is_deepest_shared, Place }
+import ./tree { has_branch_at, has_occupation_at, is_deepest_shared, Node, Place }
 
 // How many different coders have to choose a code.
 pub type Quorum = Int where 2 <= it <= 9
@@ -97,4 +97,22 @@ pub fn Round.status(self) -> Status {
   if @decisions.all(decision => decision.place == @decisions[0].place) { return :waiting(@start) }
 
   :disputed(tree.shared_ancestor(@choices()))
+}
+
+pub spec fn Round.is_on(self, nodes: SpecMap<Text, Node>) -> Bool {
+  has_branch_at(nodes, @start)
+    and every decision in @decisions { has_occupation_at(nodes, decision.place) }
+}
+
+// A code is always an occupation in the tree, and a task is always at one of its branches.
+pub proof fn status_is_on_tree(round: Round, nodes: SpecMap<Text, Node>) {
+  require tree.is_tree(nodes), round.is_on(nodes)
+  claim match round.status() {
+    :coded(place) => has_occupation_at(nodes, place)
+    :waiting(place) | :disputed(place) => has_branch_at(nodes, place)
+  }
+
+  if round.status() is :disputed(branch) {
+    tree.choices_part_at_a_branch(nodes, round.choices(), branch)
+  }
 }

@@ -1,4 +1,6 @@
 // The stored data, and the rules that every change to it has to follow.
+part validity
+
 import server/saved_state { Tx }
 import server/store
 import ./access { supervisor_role }
@@ -30,6 +32,14 @@ pub PhraseIndexes is store.Indexes<Text, Phrase> {
     claim every key: (Text, Text) {
       @wording.has(key)
         == ((old @wording).has(key) or (key.0 == phrase.language.name and key.1 == phrase.wording))
+    }
+
+    claim every key: (Text, Text) {
+      @settled.has(key)
+        == ((old @settled).has(key)
+          or (phrase.status() is :coded(_)
+            and key.0 == phrase.language.name
+            and key.1 == phrase.wording))
     }
 
     claim every key: (Text, Text) {
@@ -191,6 +201,11 @@ pub State is saved_state.Stored {
     kept_rounds_follow =
       tx.keeps_rule("only a decision or an objection moves a disagreement", rounds_follow)
     proved require kept_rounds_follow
+
+    // package.stet keeps any route from skipping this. Only the tests of the rules do.
+    if not tx.skips_proof {
+      proved require if before.is_valid() { after.is_valid() }
+    }
   }
 }
 

@@ -85,19 +85,35 @@ pub spec fn is_tree(nodes: SpecMap<Text, Node>) -> Bool {
   }
 }
 
+pub proof fn choices_part_at_a_branch(nodes: SpecMap<Text, Node>, choices: [Place], shared: Place) {
+  require is_tree(nodes)
+  require every place in choices {
+    has_occupation_at(nodes, place) and shared.is_prefix_of(place)
+  }
+
+  require any place in choices { place != choices[0] }
+  claim has_branch_at(nodes, shared)
+
+  prove every place in choices { place == shared or has_branch_at(nodes, shared) } by {
+    prove place[..shared.size] == shared
+  }
+}
+
 // One line of an upload. A code at the top has no parent.
 pub data Entry is Json { code: Code, parent: Code = root, title: Titles }
 
 pub type Entries = List<Entry> where 1 <= it.size <= max_codes, "must have 1 to 10,000 codes"
 
-// Returns the tree's nodes by code, including the root. The entries may be in any order.
-pub fn build(entries: [Entry]) -> Map<Text, Node> {
-  claim if succeeds { is_tree(SpecMap.of(result)) }
+// An upload's nodes by code, including the root.
+pub type Tree { pub readonly nodes: Map<Text, Node> }
+  claim is_tree(SpecMap.of(@nodes))
 
+// The entries may be in any order.
+pub fn build(entries: [Entry]) -> Tree {
   // Each code is under the parent that it was given.
   claim if succeeds {
     every entry in entries {
-      result.get(entry.code) is some(node)
+      result.nodes.get(entry.code) is some(node)
         and not node.place.is_empty()
         and code_at(parent_of(node.place)) == entry.parent
     }
@@ -134,7 +150,7 @@ pub fn build(entries: [Entry]) -> Map<Text, Node> {
   }
 
   proof paths_make_a_tree(SpecMap.of(nodes), parents)
-  nodes
+  Tree { nodes }
 }
 
 // Returns each code's parent, once it has checked that those are codes too.

@@ -13,7 +13,7 @@ fn chain(depth: Int) -> List<Entry> {
 }
 
 test "entries in any order give each code its place" {
-  nodes = build([entry("632", "63"), entry("6"), entry("63", "6"), entry("X")])
+  nodes = build([entry("632", "63"), entry("6"), entry("63", "6"), entry("X")]).nodes
   expect nodes["632"].place == ["6", "63", "632"] and nodes[root].place.is_empty()
   expect nodes.keys().filter(code => nodes[code].is_occupation) == ["632", "X"]
 }
