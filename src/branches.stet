@@ -79,13 +79,33 @@ pub data NodeView is Json {
   children: List<Choice>,
 }
 
+pub spec fn is_child_of(state: State, child: Str, parent: Str) -> Bool {
+  state.nodes.row(child) is some(node)
+    and not node.place.is_empty()
+    and tree.code_at(node.place[..node.place.size - 1]) == parent
+}
+
 // Returns none if the tree has no such code.
 pub fn view(state: State, code: Str) -> NodeView? {
+  claim result?.path == state.nodes.row(code)?.place
+  claim if result is some(shown) {
+    shown.children.all_distinct(child => child.code) and every other: Text {
+      shown.children.any(child => child.code == other) == is_child_of(state, other, code)
+    }
+  }
+
   node = try state.nodes.get(code)
-  children = state.nodes.all_with_key(it => it.parent, code).map(row => {
-    child = row.value()
-    Choice { code: row.key(), title: child.title, is_occupation: child.is_occupation }
+  rows = state.nodes.all_with_key(it => it.parent, code).to_list()
+  children = rows.map(((child_code, child)) => {
+    Choice { code: child_code, title: child.title, is_occupation: child.is_occupation }
   })
+
+  prove every other: Text {
+    if is_child_of(state, other, code) { children.any(child => child.code == other) }
+  } by {
+    prove state.nodes.rows_with(it => it.parent, code).has(other)
+    prove rows.any(row => row.0 == other)
+  }
 
   NodeView {
     code,

@@ -1,4 +1,6 @@
 // How many answers are unresolved at and below a branch.
+part count_lemmas
+
 import ./tree { Place }
 
 // The unresolved answers that wait at exactly this place.
@@ -7,11 +9,11 @@ pub data Backlog { place: Place, answers: Size }
 // `children` is by code, and leaves out those that have no backlog.
 pub data Counts { total: Int = 0, own: Int = 0, children: Map<Text, Int> = Map() }
 
-spec fn unresolved_under(backlogs: [Backlog], branch: [Text]) -> Int {
+pub spec fn unresolved_under(backlogs: [Backlog], branch: [Text]) -> Int {
   backlogs.sum(backlog => if branch.is_prefix_of(backlog.place) { backlog.answers } else { 0 })
 }
 
-spec fn unresolved_at(backlogs: [Backlog], branch: [Text]) -> Int {
+pub spec fn unresolved_at(backlogs: [Backlog], branch: [Text]) -> Int {
   backlogs.sum(backlog => if backlog.place == branch { backlog.answers } else { 0 })
 }
 

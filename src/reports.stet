@@ -5,10 +5,11 @@ import server/http { Request }
 import server/verbs { Verbs }
 import ./access { Analyst }
 import ./branches
-import ./counts { Backlog }
+import ./counts { Backlog, unresolved_at, unresolved_under }
 import ./paging { Top }
+import ./rounds
 import ./state { database, State }
-import ./tree { Titles }
+import ./tree { Place, Titles }
 
 pub fn add_routes(edit router: http.Router<Text>) {
   router.read("GET /counts/:code", show_counts)
@@ -26,25 +27,131 @@ data CountsView is Json {
 }
 
 fn show_counts(_: Analyst, request: Request, code: Str) -> CountsView {
-  database.read(request, state => {
-    node = error.found(branches.view(state, code))
-    found = counts.tally(backlogs(state), node.path)
-    children = node.children.map(child => {
-      ChildCount {
-        code: child.code,
-        title: child.title,
-        count: found.children.get(child.code) else 0,
-      }
-    })
+  database.read(request, state => counts_for(state, code))
+}
 
-    CountsView { code, title: node.title, count: found.total, own: found.own, children }
+// One backlog for each phrase, which is empty if the phrase is coded.
+spec fn unresolved(state: State) -> [Backlog] {
+  state.phrases.entries().map(((_, phrase)) => {
+    status = phrase.status()
+    Backlog { place: status.place(), answers: if status is :coded(_) { 0 } else { phrase.answers } }
   })
 }
 
-fn backlogs(state: State) -> List<Backlog> {
-  state.nodes.all().map(row => {
-    Backlog { place: row.value().place, answers: state.phrases.sum_by(it => it.backlog, row.key()) }
+spec fn unresolved_with_code(backlogs: [Backlog], code: Str) -> Int {
+  backlogs.sum(each => if tree.code_at(each.place) == code { each.answers } else { 0 })
+}
+
+// A proof can't tell what `sum_by` adds up, so the claims below suppose this, and it's tested.
+spec fn index_is_right(state: State) -> Bool {
+  every (code, _) in state.nodes.entries() {
+    state.phrases.sum_by(it => it.backlog, code) == unresolved_with_code(unresolved(state), code)
+  }
+}
+
+fn counts_for(state: State, code: Str) -> CountsView {
+  claim succeeds == (state.nodes.row(code) is not none)
+
+  // This doesn't depend on the index's totals.
+  claim if succeeds and state.is_valid() {
+    result.count == result.own + result.children.sum(child => child.count)
+  }
+
+  claim if succeeds and state.is_valid() and index_is_right(state) {
+    state.nodes.row(code) is some(branch)
+      and result.own == unresolved_at(unresolved(state), branch.place)
+      and result.count == unresolved_under(unresolved(state), branch.place)
+      and every child in result.children {
+        child.count == unresolved_under(unresolved(state), branch.place + [child.code])
+      }
+  }
+
+  node = error.found(branches.view(state, code))
+  totals = backlogs(state)
+  found = counts.tally(totals, node.path)
+  children = node.children.map(child => {
+    ChildCount {
+      code: child.code,
+      title: child.title,
+      count: found.children.get(child.code) else 0,
+    }
   })
+
+  proof {
+    if state.is_valid() {
+      codes = node.children.map(child => child.code)
+      prove every total in totals {
+        if node.path.is_prefix_of(total.place) and total.place.size > node.path.size {
+          codes.has(total.place[node.path.size])
+        }
+      } by {
+        next_is_a_child(state, node.path, total.place)
+      }
+
+      counts.children_add_up(totals, node.path, codes)
+      if index_is_right(state) {
+        counts.totals_count_as_their_parts(totals, unresolved(state), node.path)
+        prove every child in children {
+          child.count == unresolved_under(unresolved(state), node.path + [child.code])
+        } by {
+          counts.totals_count_as_their_parts(totals, unresolved(state), node.path + [child.code])
+        }
+      }
+    }
+  }
+
+  CountsView { code, title: node.title, count: found.total, own: found.own, children }
+}
+
+proof fn next_is_a_child(state: State, branch: Place, below: Place) {
+  require state.is_valid(), state.nodes.row(tree.code_at(below))?.place == below
+  require branch.is_prefix_of(below), branch.size < below.size
+  claim branches.is_child_of(state, below[branch.size], tree.code_at(branch))
+
+  next = below[..branch.size + 1]
+  prove next == below or tree.has_branch_at(state.nodes.contents(), next)
+  prove next[..branch.size] == branch
+}
+
+fn backlogs(state: State) -> List<Backlog> {
+  claim if state.is_valid() {
+    every total in result {
+      state.nodes.row(tree.code_at(total.place))?.place == total.place
+    }
+  }
+
+  claim if state.is_valid() and index_is_right(state) {
+    counts.are_totals_of(result, unresolved(state))
+  }
+
+  totals = state.nodes.all().to_list().map(((code, node)) => {
+    Backlog { place: node.place, answers: state.phrases.sum_by(it => it.backlog, code) }
+  })
+
+  proof {
+    if state.is_valid() {
+      prove every (_, phrase) in state.phrases.entries() {
+        state.nodes.row(tree.code_at(phrase.status().place()))?.place == phrase.status().place()
+      } by {
+        rounds.status_is_on_tree(phrase.round, state.nodes.contents())
+      }
+
+      prove every each in unresolved(state) {
+        state.nodes.row(tree.code_at(each.place))?.place == each.place
+      }
+
+      prove every (code, node) in state.nodes.entries() {
+        unresolved_with_code(unresolved(state), code)
+          == unresolved_at(unresolved(state), node.place)
+      } by {
+        prove every each in unresolved(state) {
+          (tree.code_at(each.place) == code) == (each.place == node.place)
+        }
+      }
+    }
+  }
+
+  totals
 }
 
 // `phrases` have ever been disputed at exactly this branch, and `answers` is how many they have.

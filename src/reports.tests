@@ -1,4 +1,6 @@
 import server/scenarios { TestClient }
+import ./phrases { Phrase }
+import ./rounds { Decision, Round }
 import ./scenes { ann_and_bo, choose, new_coder, phrase_of, send, settle, with_tree }
 
 // Returns a branch's count, its own answers and its children's counts.
@@ -67,4 +69,48 @@ test "branches are ranked by the phrases that were ever disputed there" with sce
     expect ranking(sue) == [("73", 2, 2, 1), ("63", 1, 3, 0), ("root", 1, 3, 1), ("6", 1, 1, 1)]
     expect sue.get("/confusion?limit=1").int_at("branches.size") == 1
   })
+}
+
+table Branch | place: Place {
+  top        | []
+  food       | ["6"]
+  kitchen    | ["6", "63"]
+}
+
+table Job | place: Place {
+  cook    | ["6", "63", "631"]
+  baker   | ["6", "63", "632"]
+  butcher | ["6", "64"]
+  soldier | ["8"]
+}
+
+// There are few ids, so rows are often saved again with another status or number of answers.
+type RowId = Int where 0 <= it < 4
+type Choices = List<Job> where it.size <= 4
+data Save { id: RowId, answers: u32, start: Branch, choices: Choices }
+
+// This is `index_is_right`, which the proof of the counts supposes.
+test "the index has the unresolved answers at each place, after any saves" (saves: List<Save>) {
+  var state = State {}
+  for save in saves {
+    var round = Round(2, save.start.place)
+    for at, job in save.choices {
+      round.add(Decision { coder: "{at}", place: job.place, at: Moment.epoch() })
+    }
+
+    id = "{save.id}"
+    state.phrases.put(id, Phrase {
+      language: :en,
+      wording: id,
+      sample: id,
+      answers: Int(save.answers),
+      round,
+    })
+
+    open = state.phrases.all().values().filter(phrase => phrase.status() is not :coded(_))
+    for place in Branch.all.map(branch => branch.place) + Job.all.map(job => job.place) {
+      expect state.phrases.sum_by(it => it.backlog, tree.code_at(place))
+        == open.filter(phrase => phrase.status().place() == place).sum(phrase => phrase.answers)
+    }
+  }
 }
