@@ -64,17 +64,37 @@ data Objection is Json { code: tree.Code }
 
 fn object(supervisor: Supervisor, request: Request, id: Str, objection: Objection) -> Response {
   database.write(request, supervisor, (state, tx) => {
-    var phrase = error.found(state.phrases.get(id))
-    place = branches.occupation(state, objection.code)
-    was_coded = phrase.status() is :coded(_)
-    phrase.reopen(Decision { coder: tx.user_id, place, at: tx.now }, state.quorum) catch problem {
-      fail refused(problem)
-    }
-
-    state.phrases.put(id, phrase)
-    if was_coded { rematching.schedule(edit state, id, phrase, tx.now) }
-    http.json_of(200, view(state, id, phrase))
+    http.json_of(200, save_objection(edit state, tx.user_id, id, objection.code, tx.now))
   })
+}
+
+fn save_objection(edit state: State, user: Str, id: Str, code: Str, now: Moment) -> PhraseView {
+  claim succeeds
+    == ((old state).nodes.row(code) is some(sent)
+      and sent.is_occupation
+      and (old state).phrases.row(id) is some(was)
+      and was.round.status() is not :waiting(_)
+      and was.round.status() != :coded(sent.place))
+
+  // `State.rules` says where the phrase reopens, given the objection that's on record.
+  claim if succeeds {
+    state.nodes.row(code) is some(sent)
+      and state.phrases.row(id) is some(saved)
+      and saved.set_aside.last()?.objection == Decision { coder: user, place: sent.place, at: now }
+      and saved.round.decisions.is_empty()
+      and outcomes.is_true_of(result.outcome, saved)
+  }
+
+  var phrase = error.found(state.phrases.get(id))
+  place = branches.occupation(state, code)
+  was_coded = phrase.status() is :coded(_)
+  phrase.reopen(Decision { coder: user, place, at: now }, state.quorum) catch problem {
+    fail refused(problem)
+  }
+
+  state.phrases.put(id, phrase)
+  if was_coded { rematching.schedule(edit state, id, phrase, now) }
+  view(state, id, phrase)
 }
 
 fn refused(problem: BadObjection) -> error.Error {
