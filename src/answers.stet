@@ -51,6 +51,13 @@ spec fn is_saved(state: State, new: NewAnswer) -> Bool {
     and state.phrases.row(answer.phrase)?.language == new.language
 }
 
+spec fn has_no_clash(state: State, answers: [NewAnswer]) -> Bool {
+  every at in 0..answers.size {
+    (state.answers.row(answers[at].id) is none or is_saved(state, answers[at]))
+      and every earlier in 0..at { answers[earlier].id != answers[at].id }
+  }
+}
+
 fn take_in(edit state: State, edit tx: Tx, answers: [NewAnswer]) -> Receipt {
   claim if succeeds {
     every new in answers { is_saved(state, new) }
@@ -61,10 +68,19 @@ fn take_in(edit state: State, edit tx: Tx, answers: [NewAnswer]) -> Receipt {
       and result.added + result.repeated == answers.size
   }
 
+  // Once there's a tree, a batch is refused only for an id that it repeats or that's in use.
+  claim if (old state).nodes.has(tree.root) and has_no_clash(old state, answers) { succeeds }
+
   if not state.nodes.has(tree.root) { fail error.conflict("upload a tree first", "no_tree") }
 
   var added = 0
   for at, new in answers {
+    invariant if has_no_clash(old state, answers) {
+      every later in at..answers.size {
+        state.answers.row(answers[later].id) is none or is_saved(state, answers[later])
+      }
+    }
+
     if state.answers.get(new.id) is some(saved) {
       if saved.text != new.text or state.phrase(saved.phrase).language != new.language {
         problem = error.conflict("belongs to a different answer", "id_in_use")
@@ -80,6 +96,13 @@ fn take_in(edit state: State, edit tx: Tx, answers: [NewAnswer]) -> Receipt {
 }
 
 fn add(edit state: State, edit tx: Tx, new: NewAnswer) {
+  claim is_saved(state, new) and state.answers.differs_only_at((old state).answers, new.id)
+  claim every key: Text {
+    if (old state).phrases.row(key) is some(was) {
+      state.phrases.row(key)?.language == was.language
+    }
+  }
+
   id = find_or_add_phrase(edit state, edit tx, new)
   var phrase = state.phrase(id)
   state.answers.insert(new.id, Answer { text: new.text, phrase: id, position: phrase.answers })
