@@ -3,7 +3,7 @@ part validity
 
 import server/saved_state { Tx }
 import server/store
-import ./access { supervisor_role }
+import ./access { analyst_role, supervisor_role }
 import ./phrases { Answer, Hold, hold_time, Phrase, SetAside }
 import ./rounds { Quorum, Round }
 import ./tree { Node, Place }
@@ -190,6 +190,13 @@ pub State is saved_state.Stored {
     })
 
     tx.guard_rule("only a supervisor sets decisions aside", is_supervisor or evidence_stays)
+
+    // Analysts and supervisors can read every decision, so one of theirs wouldn't be independent.
+    is_blind = tx.role < analyst_role or phrases.all_changes(before.phrases, (_, was, now) => {
+      (now?.round.decisions.size else 0) <= (was?.round.decisions.size else 0)
+    })
+
+    tx.guard_rule("nobody who can read decisions adds one", is_blind)
 
     rounds_follow = phrases.all_changes(before.phrases, (_, was, now) => match (was, now) {
       (none, some(phrase)) => phrase.set_aside.is_empty() and phrase.round.quorum == quorum

@@ -16,8 +16,8 @@ fn phrase(text: Str) -> Phrase {
 }
 
 // Returns the name of the first rule that `user` would break by this edit. Sue is the supervisor,
-// "" is a background job, and Ann and Bo are coders. Ann holds the task "p", which has the answer
-// "a" and Cy's decision. `prepare` changes that before the edit.
+// Ada is an analyst, "" is a background job, and Ann and Bo are coders. Ann holds the task "p",
+// which has the answer "a" and Cy's decision. `prepare` changes that before the edit.
 fn broken_rule(user: Str, prepare: fn(edit State), make_edit: fn(edit State)) -> Text? {
   var before = State {}
   before.nodes.put("632", node(baker))
@@ -28,7 +28,12 @@ fn broken_rule(user: Str, prepare: fn(edit State), make_edit: fn(edit State)) ->
   add_decision(edit before, "cy")
   prepare(edit before)
 
-  role = if user == "sue" { supervisor_role } else { 0 }
+  role = match user {
+    "sue" => supervisor_role
+    "ada" => analyst_role
+    else => 0
+  }
+
   var after = copy before, tx = saved_state.fake_tx(user, now, role)
   make_edit(edit after)
   saved_state.run_rules(before, after, edit tx)
@@ -171,6 +176,20 @@ test "only the coder who holds a task adds to its evidence" {
   var decided = phrase("cook")
   decided.round.add(Decision { coder: named, place: baker, at: now })
   expect not is_allowed(user, state => state.phrases.put("q", decided))
+}
+
+test "nobody who can read decisions adds one, even if they've been made a coder" {
+  user = each("sue", "ada", "bo")
+  broken = broken_rule(
+    user,
+    state => {
+      state.coders.put(user, ["root"])
+      edit_phrase(edit state, row => row.hold = Hold { coder: user, until: now + 1m })
+    },
+    state => add_decision(edit state, user),
+  )
+
+  expect broken == if user == "bo" { none } else { "nobody who can read decisions adds one" }
 }
 
 test "only a supervisor sets decisions aside" {
