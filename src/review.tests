@@ -1,6 +1,8 @@
+import tasks
 import server/scenarios { Reply, TestClient, wait }
 import ./scenes {
-  ann_and_bo, choose, id_of, new_analyst, phrase_of, send, settle, task_texts, where_is, with_tree,
+  ann_and_bo, choose, id_of, new_analyst, new_coder, phrase_of, send, settle, task_texts, where_is,
+  with_tree,
 }
 
 fn object_to(person: TestClient, phrase: Str, code: Str) -> Reply {
@@ -62,5 +64,34 @@ test "analysts see every round, and only the supervisor objects" with scenarios 
     expect shown.text_at("rounds.0.objection.code") == "631"
     expect shown.int_at("rounds.1.decisions.size") == 0
     expect ann.get("/phrases/{phrase}").status() == 403
+  })
+}
+
+test "a decision, an objection and an answer that come together are all kept" with scenarios {
+  with_tree(sue => {
+    (ann, bo) = ann_and_bo(sue)
+    cy = new_coder(sue, "cy")
+    send(sue, [("a", "baker"), ("b", "night baker")])
+    phrase = phrase_of(sue, "a")
+    choose(ann, phrase, "631")
+    choose(bo, phrase, "632")
+    expect cy.put("/tasks/{phrase}/claim", "").status() == 200
+
+    batch = `{"answers":[{"id":"c","language":"en","text":"Baker"}]}`
+    statuses = simulate(only: [], () => tasks.map_index(3, i => match i {
+      0 => cy.post("/tasks/{phrase}/decision", `{"code":"632"}`).status()
+      1 => object_to(sue, phrase, "651").status()
+      else => sue.post("/answers", batch).status()
+    }))
+
+    wait(5s)
+    expect statuses == [200, 200, 200]
+    expect ["a", "b", "c"].map(id => where_is(sue, id))
+      == ["disputed 6", "waiting root", "disputed 6"]
+    expect sue.get("/counts/6").int_at("own") == 2
+
+    // Cy's decision is in whichever round was open when it came.
+    shown = sue.get("/phrases/{phrase}")
+    expect shown.int_at("rounds.0.decisions.size") + shown.int_at("rounds.1.decisions.size") == 3
   })
 }
