@@ -95,8 +95,9 @@ pub fn view(state: State, code: Str) -> NodeView? {
   }
 
   node = try state.nodes.get(code)
-  rows = state.nodes.all_with_key(it => it.parent, code).to_list()
-  children = rows.map(((child_code, child)) => {
+  child_codes = state.nodes.all_with_key(it => it.parent, code).keys()
+  children = child_codes.map(child_code => {
+    child = state.nodes.get(child_code) else panic("an index has only the table's rows")
     Choice { code: child_code, title: child.title, is_occupation: child.is_occupation }
   })
 
@@ -104,7 +105,7 @@ pub fn view(state: State, code: Str) -> NodeView? {
     if is_child_of(state, other, code) { children.any(child => child.code == other) }
   } by {
     prove state.nodes.rows_with(it => it.parent, code).has(other)
-    prove rows.any(row => row.0 == other)
+    prove child_codes.has(other)
   }
 
   NodeView {

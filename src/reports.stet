@@ -124,9 +124,16 @@ fn backlogs(state: State) -> List<Backlog> {
     counts.are_totals_of(result, unresolved(state))
   }
 
-  totals = state.nodes.all().to_list().map(((code, node)) => {
-    Backlog { place: node.place, answers: state.phrases.sum_by(it => it.backlog, code) }
+  totals = state.nodes.all().keys().map(code => {
+    place = state.nodes.read(code, node => copy node.place) else panic("the code was just listed")
+    Backlog { place, answers: state.phrases.sum_by(it => it.backlog, code) }
   })
+
+  spec rows = state.nodes.entries()
+  prove totals.size == rows.size and every at, total in totals {
+    total.place == rows[at].1.place
+      and total.answers == state.phrases.sum_by(it => it.backlog, rows[at].0)
+  }
 
   proof {
     if state.is_valid() {
