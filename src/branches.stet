@@ -101,13 +101,6 @@ pub fn view(state: State, code: Str) -> NodeView? {
     Choice { code: child_code, title: child.title, is_occupation: child.is_occupation }
   })
 
-  prove every other: Text {
-    if is_child_of(state, other, code) { children.any(child => child.code == other) }
-  } by {
-    prove state.nodes.rows_with(it => it.parent, code).has(other)
-    prove child_codes.has(other)
-  }
-
   NodeView {
     code,
     title: node.title,

@@ -14,6 +14,8 @@ pub proof fn totals_count_as_their_parts(totals: [Backlog], parts: [Backlog], br
   claim unresolved_at(totals, branch) == unresolved_at(parts, branch)
 
   some_totals_count_as_their_parts(totals, parts, place => branch.is_prefix_of(place))
+
+  // The second claim is the same fact, about just one place.
   some_totals_count_as_their_parts(totals, parts, place => place == branch)
 }
 

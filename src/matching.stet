@@ -53,15 +53,12 @@ fn settled_inside(state: State, language: Language, normal: Str) -> List<Place> 
 
     var run = ""
     for word in words[first..] {
-      invariant every place in found { is_evidence(state, language, place) }
-
       run.add(word)
       if not leads_on.has(run) {
         if state.phrases.find(it => it.settled, (language.name, run)) is some((id, phrase)) {
           prove state.phrases.row(id) is some(saved) and identical(saved, phrase)
           prove phrase.language == language
           prove phrase.round.status() == :coded(phrase.status().place())
-          prove is_evidence(state, language, phrase.status().place())
           found.add(phrase.status().place())
         }
 

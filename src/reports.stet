@@ -107,10 +107,6 @@ proof fn next_is_a_child(state: State, branch: Place, below: Place) {
   require state.is_valid(), state.nodes.row(tree.code_at(below))?.place == below
   require branch.is_prefix_of(below), branch.size < below.size
   claim branches.is_child_of(state, below[branch.size], tree.code_at(branch))
-
-  next = below[..branch.size + 1]
-  prove next == below or tree.has_branch_at(state.nodes.contents(), next)
-  prove next[..branch.size] == branch
 }
 
 fn backlogs(state: State) -> List<Backlog> {

@@ -111,8 +111,4 @@ pub proof fn status_is_on_tree(round: Round, nodes: SpecMap<Text, Node>) {
     :coded(place) => has_occupation_at(nodes, place)
     :waiting(place) | :disputed(place) => has_branch_at(nodes, place)
   }
-
-  if round.status() is :disputed(branch) {
-    tree.choices_part_at_a_branch(nodes, round.choices(), branch)
-  }
 }

@@ -85,20 +85,6 @@ pub spec fn is_tree(nodes: SpecMap<Text, Node>) -> Bool {
   }
 }
 
-pub proof fn choices_part_at_a_branch(nodes: SpecMap<Text, Node>, choices: [Place], shared: Place) {
-  require is_tree(nodes)
-  require every place in choices {
-    has_occupation_at(nodes, place) and shared.is_prefix_of(place)
-  }
-
-  require any place in choices { place != choices[0] }
-  claim has_branch_at(nodes, shared)
-
-  prove every place in choices { place == shared or has_branch_at(nodes, shared) } by {
-    prove place[..shared.size] == shared
-  }
-}
-
 // One line of an upload. A code at the top has no parent.
 pub data Entry is Json { code: Code, parent: Code = root, title: Titles }
 
