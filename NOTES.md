@@ -12,6 +12,10 @@ The brief leaves these open. Each has the answer that the service gives today.
 - **Is English evidence for French?** No, since a word such as "chef" means different jobs in each.
 - **What happens to answers that were delivered, if their code is later disputed?** They lose the
   code until coders settle it again, so an analyst's earlier copy can go out of date.
+- **How much may a coder learn of the others' choices?** Before deciding, only whether the phrase is
+  coded or disputed, and its branch. That can say a lot: a dispute at a branch with two occupations
+  means that both were chosen. The reply to their own decision shows the code if it settles the
+  phrase, and after an objection they may decide again, knowing that.
 - **Can the tree be revised?** Once there are answers it can gain codes and change titles, but no
   code can move or go. A new edition of the classification needs a new data folder.
 
@@ -24,6 +28,8 @@ The brief leaves these open. Each has the answer that the service gives today.
 5. A task is held by one coder at a time, and is only claimed within their specialties.
 6. An answer that was accepted is never lost, changed or counted twice.
 7. A code never changes its place in the tree once there are answers.
+8. An answer's code is always an occupation in the tree, and a task is always at one of its
+   branches.
 
 ## Other rules
 - Wording ignores case, accents, spacing and punctuation. Word order, spelling, plurals and gender

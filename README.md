@@ -79,27 +79,61 @@ the answer came after they had settled its phrase.
 
 ## What's proved
 
-- A phrase is coded exactly when a quorum of its decisions, and more than half of them, choose one
-  code. No coder has two of those decisions, so nobody codes a phrase alone.
-- No route or background job adds a decision, except one from the coder who holds the task, in their
-  own name. So automatic results never become decisions.
-- When coders differ and no code has won, the phrase is at exactly the deepest branch that all of
-  their choices share. An objection reopens it at the deepest one that it shares with the code, or
-  with the disputed choices.
-- Similar wording sends a phrase to the deepest branch above all of the codes that were found, and
-  never to one of those codes. Finding them is only tested.
-- A branch's count is its own answers plus its children's counts, and is the total of all that wait
-  at or below it. Looking up how many wait at each branch, and writing the reply, are only tested.
-- A claim is granted exactly when the task is open, in the coder's specialties, new to them and not
-  held by someone else. No route or job takes a task from the coder who holds it.
-- No route or job changes or removes an answer, or counts it other than once in its phrase.
+The numbers are those of the rules in NOTES.md.
 
-The proofs take the store's own operations on trust.
+1. **A code needs enough coders.** A phrase is coded exactly when a quorum of its decisions, and more
+   than half of them, choose one code, and no coder has two of those decisions. That's the code that
+   an analyst is shown for its answers, with the true number of votes. A round keeps the quorum that
+   was in force when it began. No route or job files an answer under a phrase with other wording, or
+   changes a phrase's wording or language. Normalizing the wording is only tested.
+2. **Evidence is human and independent.**
+   - No route or job adds a decision, except one from the coder who holds the task, in their own
+     name. The holder's first decision in a round is accepted if it names an occupation, and that's
+     the occupation that's saved.
+   - A claim's reply, a task's line in the list, and any refusal of a claim, a release or a decision
+     are the same whichever codes the other coders chose, as long as the phrase stands the same:
+     coded, or waiting or disputed at one branch. It stands as if nobody had decided until coders
+     differ or reach the quorum. The proof leaves out timing, and the reply to a decision that has
+     been saved. That the list's order and length give nothing away is only tested.
+   - The search for similar wording finds only codes that coders agreed on in the same language.
+     The branch that's worked out from them is the deepest one above them all, and is never one of
+     them. That it finds just the phrases inside the wording, and that the phrase is then saved at
+     that branch, are only tested.
+3. **A disagreement is at the deepest shared branch.** When coders differ and no code has won, the
+   phrase is at exactly the deepest branch that all of their choices share. An objection reopens it
+   at the deepest one that the objection shares with the code, or with the disputed choices, and
+   keeps the old round on record. No route or job moves it from there, except by a decision or
+   another objection.
+4. **Counts add up.** In the reply, a branch's count is its own answers plus its children's counts.
+   Each of those numbers is the phrases' real unresolved answers, provided that the store's index
+   has the right total for each code. The prover can't see into that total, so it's only tested.
+5. **Claims.** A claim is granted exactly when the task is open, in the coder's specialties, new to
+   them and not held by someone else. It's then that coder's for 30 minutes. No route or job grants
+   any other claim, or takes a task from the coder who holds it.
+6. **Answers are kept.** Each answer in an accepted batch is stored with the text and language that
+   were sent. No route or job changes or removes one, or counts it other than once in its phrase.
+   Once there's a tree, a well-formed batch whose ids are all different is accepted, unless one
+   belongs to another answer.
+7. **Codes stay.** Once there are answers, no route or job removes a code, moves it, or turns an
+   occupation into a branch or back.
+8. **Everything is on the tree.** An accepted upload is a tree, with each code under the parent that
+   it was given. Every decision is one of its occupations, and every task is at one of its branches.
 
-**Checked at every change:** only a supervisor edits the tree, the coders or the quorum, or sets
-decisions aside, and no code moves once there are answers.
+**Where the proofs stop.** They take the store's own operations on trust, including saving to disk.
+A sentence that says "no route or job" also covers any that are added later. Those about a request
+or a reply cover the function that its handler calls, so reading the request, passing on the right
+caller and writing the JSON are only tested. Rule 8 is proved of a new store and of every change to
+it, but nothing checks it in data that an earlier version saved, and rule 4's proof relies on it.
 
-**Only tested:** normalizing wording, checking an uploaded tree, moving waiting phrases as evidence
-changes, origins, the confusion ranking, the roles for each route, what coders are shown, races,
-and surviving crashes and disk faults. The whole server is also compared with a plain model on
-generated steps, and the built one is run on the largest tree and batches.
+**Checked at every change, but not proved:** only a supervisor edits the tree, the coders or the
+quorum, or sets decisions aside, and no analyst or supervisor adds a decision.
+
+**Only tested,** besides what's named above: that every valid tree is accepted, that waiting phrases
+do move as evidence changes, origins, the confusion ranking, the roles for each route, races, and
+surviving crashes and disk faults.
+
+- The whole server is compared with a plain model on generated steps. They use both languages,
+  quorums from 2 to 4, open and expired claims, changing specialties and a tree that grows unevenly.
+- Every route is called by other coders in two worlds that differ only in what the first ones chose.
+- The search for settled phrases is compared with a plain one, on generated and on small cases.
+- The built server is run on the largest tree and batches.
