@@ -23,7 +23,7 @@ data Choice is Json { code: Text }
 data Task is Json { id: Text, text: Text }
 data Tasks is Json { tasks: List<Task> }
 data Counts is Json { count: Int, own: Int }
-data Result is Json { origin: Text? }
+data Result is Json { phrase: Text, origin: Text? }
 data Results is Json { answers: List<Result>, next: Text? }
 
 // Starts the server, and waits until it says that it's ready.
@@ -75,13 +75,30 @@ fn submit(supervisor: web.Client, batch: Int, text_of: fn(Int) -> Text) {
   _ = supervisor.post("/answers", :json(json.encode(Batch { answers })))
 }
 
+fn decide(coder: web.Client, task: Str) {
+  _ = coder.request("/tasks/{task}/claim", web.Request { method: "PUT" })
+  _ = coder.post("/tasks/{task}/decision", :json(json.encode(Choice { code: code(9) })))
+}
+
 // Has each coder decide on the task that has the most answers.
 fn settle_first_task(coders: [web.Client]) {
   for coder in coders {
-    task = coder.get_json<Tasks>("/tasks?limit=1000").tasks[0]
-    _ = coder.request("/tasks/{task.id}/claim", web.Request { method: "PUT" })
-    _ = coder.post("/tasks/{task.id}/decision", :json(json.encode(Choice { code: code(9) })))
+    decide(coder, coder.get_json<Tasks>("/tasks?limit=1000").tasks[0].id)
   }
+}
+
+// Submits a batch of the longest answers, in which nearly every run of words is the beginning of a
+// settled phrase. It takes the two batches after the usual ones.
+fn submit_near_misses(supervisor: web.Client, coders: [web.Client]) {
+  letters = List.filled_by(96, i => "{Char(u8(97 + (i * i + i / 26) % 26))}")
+  submit(supervisor, batches, number => "{letters[number % letters.size..].join(" ")} end")
+  for i in 0..letters.size {
+    id = (batches * batch_size + i).zero_pad(64)
+    task = supervisor.get_json<Result>("/answers/{id}").phrase
+    for coder in coders { decide(coder, task) }
+  }
+
+  submit(supervisor, batches + 1, number => "{letters.join(" ")} {number}")
 }
 
 fn wait_for_counts(supervisor: web.Client, expected: Counts) {
@@ -131,6 +148,8 @@ fn main() {
   wait_for_counts(sue, Counts { count: (batches - 2) * batch_size, own: batch_size })
   expected = (batches * batch_size, 2 * batch_size)
   if count_answers(sue) != expected { panic("an answer or a code has been lost") }
+
+  submit_near_misses(sue, coders)
 
   // On Windows, :term is a kill.
   stopped = exec.stop(server, :term, 10s)
