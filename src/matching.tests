@@ -1,3 +1,4 @@
+import tasks
 import server/scenarios
 import ./phrases { Phrase }
 import ./rounds { Decision, Round }
@@ -144,4 +145,39 @@ test "the search is right for every pair of short phrases, in every wording of u
       for words in wordings_up_to(5, [:a, :ab]) { expect_plain_result([first, second], :fr, words) }
     }
   }
+}
+
+// An answer has at most 100 words.
+type WordCount = Int where 1 <= it <= 100
+
+// What a settled phrase has after a run of the answer's words. The extra words sort before and
+// after all of those.
+table Ending | text: Str {
+  nothing    | ""
+  low_word   | " 0"
+  high_word  | " z"
+}
+
+// A batch is matched while other writers wait, so its 500 answers get a second between them. Here
+// the answer repeats after `period` words, and a settled phrase follows it from each word, for up
+// to `overlap` words. A test counts its CPU time in steps, so the machine's speed doesn't matter.
+test "a search takes at most 2 ms, however far the settled phrases follow the wording" (
+  period: WordCount,
+  overlap: WordCount,
+  ending: Ending,
+) {
+  words = List.filled_by(100, i => "w{i % period}")
+  wordings = List.filled_by(100, i => words[i..].first_items(overlap).join(" ") + ending.text)
+  settled = stored(Known { language: :en, words: [] })
+  var state = State {}
+  for normal in wordings {
+    state.phrases.put(normal, Phrase { ..settled, wording: normal })
+  }
+
+  answer = words.join(" ")
+  tasks.isolated(limits: tasks.Limits { cpu: :total(25 * 2ms) }, () => {
+    for _ in 0..25 {
+      expect settled_inside(state, :en, answer).is_empty() == (ending is not :nothing)
+    }
+  })
 }
