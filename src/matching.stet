@@ -38,38 +38,49 @@ spec fn is_evidence(state: State, language: Language, place: Place) -> Bool {
 }
 
 // Returns the occupation of each settled phrase that is a run of whole words in `normal`.
+//
+// An answer can have 5,000 runs, which is too many to look up. So from each word this tries the
+// longest run first, and skips the shorter ones that its neighbor in the index rules out. That
+// takes a lookup or two for each word, and for each settled phrase that it comes across.
 fn settled_inside(state: State, language: Language, normal: Str) -> List<Place> {
   // Only a code that coders have agreed on, in this language, is evidence.
   claim every place in result { is_evidence(state, language, place) }
 
-  words = normal.words().list()
-  var found = Set<Place>()
-
-  // Whether a longer settled phrase begins with each run that has been looked up. Without this, an
-  // answer that repeats one word could take thousands of lookups.
-  var leads_on = Map<Text, Bool>()
-  for first in 0..words.size {
+  var found = Set<Place>(), tried = Set<Text>(), rest = normal
+  while not rest.is_empty() {
     invariant every place in found { is_evidence(state, language, place) }
 
-    var run = ""
-    for word in words[first..] {
-      run.add(word)
-      if not leads_on.has(run) {
-        if state.phrases.find(it => it.settled, (language.name, run)) is some((id, phrase)) {
-          prove state.phrases.row(id) is some(saved) and identical(saved, phrase)
-          prove phrase.language == language
-          prove phrase.round.status() == :coded(phrase.status().place())
-          found.add(phrase.status().place())
-        }
+    var run = rest
+    while not run.is_empty() and tried.add(run) {
+      invariant every place in found { is_evidence(state, language, place) }
 
-        longer = state.phrases.all_by(it => it.settled).with_prefix((language.name, "{run} "))
-        leads_on[run] = longer.limit(1).count() > 0
+      nearest = last_settled_through(state, language, run) else break
+      if nearest == run
+          and state.phrases.find(it => it.settled, (language.name, run)) is some((id, phrase)) {
+        prove state.phrases.row(id) is some(saved) and identical(saved, phrase)
+        prove phrase.language == language
+        prove phrase.round.status() == :coded(phrase.status().place())
+        found.add(phrase.status().place())
       }
 
-      if not leads_on[run] { break }
-      run.add(" ")
+      // A settled phrase that begins the run sorts no later than `nearest`, so it begins that too.
+      run = without_last_word(run)
+      while not nearest.starts_with(run) { run = without_last_word(run) }
     }
+
+    rest = rest.cut(' ').1 else ""
   }
 
   found.keys()
+}
+
+// Returns this wording if it's settled, or else the settled one that sorts just before it.
+fn last_settled_through(state: State, language: Language, normal: Str) -> Text? {
+  settled = state.phrases.all_by(it => it.settled).under(language.name)
+  settled.through((language.name, normal)).reversed().limit(1).values().first()?.wording
+}
+
+fn without_last_word(run: Str) -> Str {
+  (before, last) = run.cut_last(' ')
+  if last is none { "" } else { before }
 }

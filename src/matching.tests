@@ -65,11 +65,13 @@ test "coders can overrule the branch that a task was sent to" with scenarios {
   })
 }
 
-// There are few words, so that runs repeat and overlap, and "a" is the start of "ab" and of "a+".
+// There are few words, so that runs repeat and overlap, and "a" is the start of three others. One
+// of those sorts between "a" and "a a", since its control character comes before a space.
 table Word | text: Str {
   a        | "a"
   ab       | "ab"
   a_plus   | "a+"
+  a_null   | "a\u{0}"
   b        | "b"
 }
 
@@ -139,10 +141,13 @@ fn wordings_up_to(size: Int, words: [Word]) -> List<List<Word>> {
 }
 
 test "the search is right for every pair of short phrases, in every wording of up to five words" {
-  phrases = wordings_up_to(3, [:a, :ab]).map(words => Known { language: :fr, words })
+  vocabulary: List<Word> = [:a, each(:ab, :a_null)]
+  phrases = wordings_up_to(3, vocabulary).map(words => Known { language: :fr, words })
   for at, first in phrases {
     for second in phrases[at..] {
-      for words in wordings_up_to(5, [:a, :ab]) { expect_plain_result([first, second], :fr, words) }
+      for words in wordings_up_to(5, vocabulary) {
+        expect_plain_result([first, second], :fr, words)
+      }
     }
   }
 }
