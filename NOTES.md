@@ -5,17 +5,33 @@ The brief leaves these open. Each has the answer that the service gives today.
 
 - **How many decisions are enough?** Two different coders, who also have to be more than half of
   those who decided. The supervisor can raise the two, up to nine.
+- **Should a new quorum reach phrases that are still open?** It doesn't, only new and reopened ones.
+  So raising it after an upload does nothing for that survey. And if a phrase's quorum is more than
+  there are coders, and they all agree, it's in nobody's list and can't be objected to. It stays
+  uncoded, with its later answers, until a coder is added. Open phrases could take the new quorum.
+- **How is a supervisor removed?** They can't be. Starting with another `SUPERVISOR_NAME` adds a
+  second one, but neither can disable the other or reset their password, and a new
+  `SUPERVISOR_PASSWORD` changes nothing. Starting up could disable all but the one who's named.
 - **Do coders decide on each answer, or on each wording?** On each wording. An answer is only its
   text, so answers with the same language and wording are one phrase, with one task and one code.
 - **May similar wording give a code?** No. "Night baker" is sent to the branch that holds the code
   for "baker", and coders choose from there. Only the same wording is coded automatically.
+- **Should every settled phrase steer the longer ones?** Every one does, even junk. Once "a" is
+  settled as uncodable, "vendeur à domicile" goes to that code's branch, and "préposé à l'entretien"
+  goes up from the branch for "préposé" to the one that holds both. The supervisor could instead
+  mark some codes as no evidence.
+- **May an accent or a mark tell two jobs apart?** No. "C# developer" is "C developer", and
+  "retraité" is "retraite". Coders see only the spelling that came first, and the other gets its code.
 - **Is English evidence for French?** No, since a word such as "chef" means different jobs in each.
 - **What happens to answers that were delivered, if their code is later disputed?** They lose the
   code until coders settle it again, so an analyst's earlier copy can go out of date.
 - **How much may a coder learn of the others' choices?** Before deciding, only whether the phrase is
   coded or disputed, and its branch. That can say a lot: a dispute at a branch with two occupations
   means that both were chosen. The reply to their own decision shows the code if it settles the
-  phrase, and after an objection they may decide again, knowing that.
+  phrase, and the task "night baker" shows the branch of the code for "baker". After an objection
+  they may decide on it again, knowing that. Barring them would leave no way out of some ties.
+- **How many tasks may a coder hold?** Any number, so one can empty the others' lists. Disabling them
+  stops their renewals, but each claim still lasts its 30 minutes.
 - **Can the tree be revised?** Once there are answers it can gain codes and change titles, but no
   code can move or go. A new edition of the classification needs a new data folder.
 
@@ -32,7 +48,8 @@ The brief leaves these open. Each has the answer that the service gives today.
    branches.
 
 ## Other rules
-- Wording ignores case, accents, spacing and punctuation. Word order, spelling, plurals and gender
+- Wording ignores case and accents, and any run of spaces and punctuation is one break between words.
+  So "night-baker" is "night baker", but "R.N." isn't "RN". Word order, spelling, plurals and gender
   all matter, so "boulanger" and "boulangère" are two phrases. Answers that are all punctuation are
   one phrase in each language.
 - A settled phrase is inside another if its words are there whole, in order and side by side.
@@ -40,15 +57,18 @@ The brief leaves these open. Each has the answer that the service gives today.
   disputed one moves only by a decision or an objection.
 - A coder may choose an occupation outside the task's branch, since the routing can be wrong.
 - There's no built-in code for an answer that can't be coded. The supervisor can put one in the tree.
-- A specialty covers its branch and all below it, so tasks at the top need a coder who has `root`.
-- Claiming a task again renews the claim. A claim lasts its 30 minutes even if the task moves or the
-  coder's specialties change.
+- A specialty covers its branch and all below it, so a task at the top needs a quorum of coders who
+  have `root`, unless they differ or new evidence moves it.
+- Claiming a task again renews the claim. A claim lasts its 30 minutes even if the task is no longer
+  in the coder's specialties, but then it's left out of their list and can't be renewed.
 - An objection isn't a vote. It sets the phrase's decisions aside, and every coder may decide again,
   so it's also the way out of a tie that nobody is left to break. It's refused until the decisions
   since the last one have settled or split.
-- A new quorum applies to new phrases, and to those that are reopened afterward.
 - A batch is saved whole or not at all. An answer that's sent again under its id is skipped, and
   different text or another language under that id is refused.
+- A batch that takes over five seconds to match gets 422, and has to be sent in smaller parts. That
+  takes long answers that each contain over a thousand settled phrases.
+- A `from` that isn't some page's `next` gets the first page of answers, and no error.
 - A branch's confusion counts each phrase that was ever disputed at exactly that branch, once.
 - A tree is refused if a coder's specialty would no longer be a branch in it.
 - A person's role never changes, and supervisors and analysts can't code. A disabled coder's
