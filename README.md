@@ -85,7 +85,8 @@ The numbers are those of the rules in NOTES.md.
    than half of them, choose one code, and no coder has two of those decisions. That's the code that
    an analyst is shown for its answers, with the true number of votes. A round keeps the quorum that
    was in force when it began. No route or job files an answer under a phrase with other wording, or
-   changes a phrase's wording or language. Normalizing the wording is only tested.
+   changes a phrase's wording or language. Normalizing the wording is only tested, and so is that the
+   text a coder is shown has that wording.
 2. **Evidence is human and independent.**
    - No route or job adds a decision, except one from the coder who holds the task, in their own
      name. The holder's first decision in a round is accepted if it names an occupation, and that's
@@ -93,8 +94,9 @@ The numbers are those of the rules in NOTES.md.
    - A claim's reply, a task's line in the list, and any refusal of a claim, a release or a decision
      are the same whichever codes the other coders chose, as long as the phrase stands the same:
      coded, or waiting or disputed at one branch. It stands as if nobody had decided until coders
-     differ or reach the quorum. The proof leaves out timing, and the reply to a decision that has
-     been saved. That the list's order and length give nothing away is only tested.
+     differ or reach the quorum. The proof leaves out timing, the reply to a decision that has been
+     saved, and the branches of longer phrases, which do hint at a settled code. That the list's
+     order and length give nothing away is only tested.
    - The search for similar wording finds only codes that coders agreed on in the same language.
      The branch that's worked out from them is the deepest one above them all, and is never one of
      them. That it finds just the phrases inside the wording, and that the phrase is then saved at
@@ -118,8 +120,11 @@ The numbers are those of the rules in NOTES.md.
    occupation into a branch or back.
 8. **Everything is on the tree.** An accepted upload is a tree, with each code under the parent that
    it was given. Every decision is one of its occupations, and every task is at one of its branches.
+   That each code with no children can be chosen as an occupation is only tested.
 
 **Where the proofs stop.** They take the store's own operations on trust, including saving to disk.
+Where a request is said to be accepted, the proof doesn't rule out a panic or running out of time,
+memory or disk.
 A sentence that says "no route or job" also covers any that are added later. Those about a request
 or a reply cover the function that its handler calls, so reading the request, passing on the right
 caller and writing the JSON are only tested. Rule 8 is proved of a new store and of every change to
@@ -135,5 +140,6 @@ surviving crashes and disk faults.
 - The whole server is compared with a plain model on generated steps. They use both languages,
   quorums from 2 to 4, open and expired claims, changing specialties and a tree that grows unevenly.
 - Every route is called by other coders in two worlds that differ only in what the first ones chose.
-- The search for settled phrases is compared with a plain one, on generated and on small cases.
+- The search for settled phrases is compared with a plain one, on generated and on small cases,
+  and is held to a limit on its work where up to 100 of them overlap an answer.
 - The built server is run on the largest tree and batches.
