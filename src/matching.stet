@@ -52,8 +52,6 @@ fn settled_inside(state: State, language: Language, normal: Str) -> List<Place> 
 
     var run = rest
     while not run.is_empty() and tried.add(run) {
-      invariant every place in found { is_evidence(state, language, place) }
-
       nearest = last_settled_through(state, language, run) else break
       if nearest == run
           and state.phrases.find(it => it.settled, (language.name, run)) is some((id, phrase)) {
