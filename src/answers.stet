@@ -9,7 +9,7 @@ import ./matching
 import ./outcomes { Outcome }
 import ./paging { Wanted }
 import ./phrases { Answer, Origin, Phrase }
-import ./rounds { Quorum, Round }
+import ./rounds { Round }
 import ./state { database, State }
 import ./tree
 import ./wording { Language }
@@ -21,8 +21,6 @@ pub fn add_routes(edit router: http.Router<Text>) {
 
   router.read("GET /answers", list)
   router.read("GET /answers/:id", show)
-  router.read("GET /policy", show_policy)
-  router.write("PUT /policy", set_policy)
 }
 
 // The agency's own reference for an answer.
@@ -165,16 +163,5 @@ fn list(_: Analyst, request: Request, wanted: Wanted) -> AnswerPage {
   database.read(request, state => {
     page = state.answers.all().page(wanted.from, wanted.limit, (id, row) => view(state, id, row))
     AnswerPage { answers: page.items, next: page.next }
-  })
-}
-
-data Policy is Json { quorum: Quorum }
-
-fn show_policy(_: Analyst) -> Policy { Policy { quorum: database.state().quorum } }
-
-fn set_policy(supervisor: Supervisor, request: Request, policy: Policy) -> Response {
-  database.write(request, supervisor, (state, _) => {
-    state.quorum = policy.quorum
-    http.json_of(200, policy)
   })
 }

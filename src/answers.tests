@@ -63,13 +63,3 @@ test "once there are answers, a tree can grow but its codes stay as they are" wi
     expect upload(sue, codes + ["633", "8", "81", "6321"]).status() == 409
   })
 }
-
-test "a quorum is from two to nine" with scenarios {
-  with_tree(sue => {
-    expect sue.get("/policy").int_at("quorum") == 2
-    expect sue.put("/policy", `{"quorum":1}`).status() == 400
-    expect sue.put("/policy", `{"quorum":10}`).status() == 400
-    expect sue.put("/policy", `{"quorum":9}`).status() == 200
-    expect sue.get("/policy").int_at("quorum") == 9
-  })
-}

@@ -14,6 +14,7 @@ import ./accounts
 import ./answers
 import ./branches
 import ./people
+import ./policy
 import ./rematching
 import ./reports
 import ./review
@@ -25,6 +26,7 @@ fn add_routes(edit router: http.Router<Text>) {
   answers.add_routes(edit router)
   branches.add_routes(edit router)
   people.add_routes(edit router)
+  policy.add_routes(edit router)
   reports.add_routes(edit router)
   review.add_routes(edit router)
   work.add_routes(edit router)
