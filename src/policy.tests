@@ -1,5 +1,7 @@
-import server/scenarios
-import ./scenes { with_tree }
+import server/scenarios { start, wait }
+import ./scenes {
+  choose, phrase_of, quorums_of, send, set_quorum, settle, Team, where_is, with_team, with_tree,
+}
 
 test "a quorum is from two to nine" with scenarios {
   with_tree(sue => {
@@ -8,5 +10,74 @@ test "a quorum is from two to nine" with scenarios {
     expect sue.put("/policy", `{"quorum":10}`).status() == 400
     expect sue.put("/policy", `{"quorum":9}`).status() == 200
     expect sue.get("/policy").int_at("quorum") == 9
+  })
+}
+
+test "a lower quorum codes a phrase at once, as a decision would have" with scenarios {
+  with_team(team => {
+    Team { sue, ann, bob, cyd, .. } = team
+    set_quorum(sue, 9)
+    send(sue, [("r1", "baker"), ("r2", "night baker")])
+    for coder in [ann, bob, cyd] { choose(coder, phrase_of(sue, "r1"), "63202") }
+
+    set_quorum(sue, 2)
+    expect where_is(sue, "r1") == "coded 63202" and quorums_of(sue, "r1") == [2]
+    shown = sue.get("/answers/r1")
+    expect shown.text_at("origin") == "agreement"
+    expect shown.int_at("outcome.agreeing") == 3 and shown.int_at("outcome.decisions") == 3
+    expect sue.get("/counts/root").int_at("count") == 1
+
+    wait(5s)
+    expect where_is(sue, "r2") == "waiting 632"
+    send(sue, [("r3", "Baker")])
+    expect where_is(sue, "r3") == "coded 63202"
+    expect sue.get("/answers/r3").text_at("origin") == "automatic"
+  })
+}
+
+test "a higher quorum reaches open phrases, and coded ones keep theirs" with scenarios {
+  with_team(team => {
+    Team { sue, ann, bob, cyd, .. } = team
+    send(sue, [("a", "cook"), ("b", "baker")])
+    for coder in [ann, bob] { choose(coder, phrase_of(sue, "a"), "63200") }
+    baker = phrase_of(sue, "b")
+    choose(ann, baker, "63202")
+
+    set_quorum(sue, 3)
+    start([])
+    expect where_is(sue, "a") == "coded 63200" and quorums_of(sue, "a") == [2]
+    choose(bob, baker, "63202")
+    expect where_is(sue, "b") == "waiting root"
+    choose(cyd, baker, "63202")
+    expect where_is(sue, "b") == "coded 63202"
+  })
+}
+
+test "a lower quorum ends the claim on a dispute that it settles, and on no other" with scenarios {
+  with_team(team => {
+    Team { sue, ann, bob, cyd, dee } = team
+    set_quorum(sue, 3)
+    send(sue, [("a", "chef"), ("b", "helper")])
+    (chef, helper) = (phrase_of(sue, "a"), phrase_of(sue, "b"))
+    for coder in [ann, bob] { choose(coder, chef, "63200") }
+    choose(cyd, chef, "63202")
+    choose(ann, helper, "63200")
+    choose(bob, helper, "64100")
+    for task in [chef, helper] { expect dee.put("/tasks/{task}/claim", "").status() == 200 }
+
+    set_quorum(sue, 2)
+    expect dee.post("/tasks/{chef}/decision", `{"code":"63202"}`).status() == 409
+    shown = sue.get("/answers/a")
+    expect where_is(sue, "a") == "coded 63200" and shown.text_at("origin") == "majority"
+    expect shown.int_at("outcome.agreeing") == 2 and shown.int_at("outcome.decisions") == 3
+
+    ranking = sue.get("/confusion")
+    expect ranking.text_at("branches.1.code") == "632" and ranking.int_at("branches.1.phrases") == 1
+    expect ranking.int_at("branches.1.still_disputed") == 0
+
+    expect where_is(sue, "b") == "disputed 6"
+    expect dee.post("/tasks/{helper}/decision", `{"code":"64100"}`).status() == 200
+    expect where_is(sue, "b") == "coded 64100"
+    expect sue.get("/answers/b").text_at("origin") == "majority"
   })
 }

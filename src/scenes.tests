@@ -18,12 +18,17 @@ pub fn log_in(name: Str) -> TestClient {
 pub const codes: List<Text> = ["6", "63", "631", "632", "65", "651", "7", "73", "731", "732"]
 
 pub fn upload(supervisor: TestClient, wanted: [Text]) -> Reply {
-  entries = wanted.map(code => {
-    parent = if code.size == 1 { "root" } else { code[..code.size - 1] }
-    title = json.object().put("en", "Job {code}").put("fr", "Emploi {code}")
-    json.object().put("code", code).put("parent", parent).object("title", title).finish()
-  })
+  upload_entries(supervisor, wanted.map(code => {
+    entry(code, if code.size == 1 { "root" } else { code[..code.size - 1] })
+  }))
+}
 
+fn entry(code: Str, parent: Str) -> Text {
+  title = json.object().put("en", "Job {code}").put("fr", "Emploi {code}")
+  json.object().put("code", code).put("parent", parent).object("title", title).finish()
+}
+
+fn upload_entries(supervisor: TestClient, entries: [Text]) -> Reply {
   supervisor.put("/tree", "\{\"codes\":[{entries.join(",")}]}")
 }
 
@@ -105,4 +110,48 @@ pub fn settle(
   choose(coders.0, phrase, code)
   choose(coders.1, phrase, code)
   phrase
+}
+
+// A part of the agency's real tree, as each code and its parent. 99999 is for what can't be coded.
+const agency_codes: List<(Text, Text)> = [
+  ("6", "root"),
+  ("632", "6"),
+  ("63200", "632"),
+  ("63202", "632"),
+  ("641", "6"),
+  ("64100", "641"),
+  ("9", "root"),
+  ("99999", "9"),
+]
+
+pub fn upload_agency_tree(supervisor: TestClient) -> Reply {
+  upload_entries(supervisor, agency_codes.map(((code, parent)) => entry(code, parent)))
+}
+
+pub data Team {
+  sue: TestClient,
+  ann: TestClient,
+  bob: TestClient,
+  cyd: TestClient,
+  dee: TestClient,
+}
+
+// Runs a scene on the agency's tree, with the supervisor and four coders who may claim any task.
+pub fn with_team(scene: fn(Team)) {
+  with_server(() => {
+    sue = log_in("sue")
+    expect upload_agency_tree(sue).status() == 200
+    (ann, bob) = (new_coder(sue, "ann"), new_coder(sue, "bob"))
+    scene(Team { sue, ann, bob, cyd: new_coder(sue, "cyd"), dee: new_coder(sue, "dee") })
+  })
+}
+
+pub fn set_quorum(supervisor: TestClient, quorum: Int) {
+  expect supervisor.put("/policy", json.object().put("quorum", quorum).finish()).status() == 200
+}
+
+// Returns the quorum that each round of an answer's phrase shows.
+pub fn quorums_of(analyst: TestClient, answer: Str) -> List<Int> {
+  reply = analyst.get("/phrases/{phrase_of(analyst, answer)}")
+  List.filled_by(reply.int_at("rounds.size"), i => reply.int_at("rounds.{i}.quorum"))
 }

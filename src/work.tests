@@ -137,22 +137,6 @@ test "a decision that's sent twice at once counts once" with scenarios {
   })
 }
 
-test "a phrase keeps the quorum that it began with" with scenarios {
-  with_tree(sue => {
-    (ann, bo) = ann_and_bo(sue)
-    send(sue, [("a", "baker")])
-    expect sue.put("/policy", `{"quorum":3}`).status() == 200
-    send(sue, [("b", "cook")])
-    for coder in [ann, bo] {
-      for answer in ["a", "b"] { choose(coder, phrase_of(sue, answer), "632") }
-    }
-
-    expect where_is(sue, "a") == "coded 632" and where_is(sue, "b") == "waiting root"
-    choose(new_coder(sue, "cy"), phrase_of(sue, "b"), "632")
-    expect where_is(sue, "b") == "coded 632"
-  })
-}
-
 // Has each coder decide in turn, and returns the last reply.
 fn choose_in_turn(coders: [TestClient], phrase: Str, choices: [Text]) -> Reply {
   for at, code in choices[1..] { choose(coders[at + 1], phrase, code) }
