@@ -3,7 +3,9 @@
 // codes, so here a branch is just a prefix, and the root is "".
 import json
 import server/scenarios { Reply, TestClient, kill, start, wait }
-import ./scenes { codes, id_of, new_coder, phrase_of, send, upload, where_is, with_tree }
+import ./scenes {
+  codes, id_of, new_coder, phrase_of, quorums_of, send, set_quorum, upload, where_is, with_tree,
+}
 
 // "Cook" is said in both languages, and is a different phrase in each.
 table Title     | text: Str          | language: Str {
@@ -79,6 +81,7 @@ type Steps = List<Step> where it.size <= 30
 
 data Entry {
   quorum: Int,
+  earlier_quorums: List<Int> = [],   // of the rounds that were set aside
   answers: List<(Text, Bool)> = [],  // each id, and whether it came after the phrase was coded
   votes: List<(Person, Text)> = [],
   reopened_at: Text? = none,
@@ -257,10 +260,22 @@ fn World.object(edit self, title: Title, job: Job) {
   expect ending(@sue.post(path, body_for(job))) == expected
   if expected == "200" {
     entry.reopened_at = common_prefix(choices + ["{job.code}"])
+    entry.earlier_quorums.push(entry.quorum)
     entry.quorum = @model.quorum
     entry.votes.clear()
     for edit answer in entry.answers { answer.1 = false }
     @model.note_dispute(title)
+  }
+}
+
+fn World.change_quorum(edit self, quorum: Int) {
+  set_quorum(@sue, quorum)
+  @model.quorum = quorum
+  for title in @model.entries.keys() {
+    edit entry = @model.entries[title]
+    if entry.code() is not none { continue }
+    entry.quorum = quorum
+    if entry.code() is not none { entry.holder = none }
   }
 }
 
@@ -295,10 +310,7 @@ fn World.run(edit self, step: Step) {
     }
     :everyone_decides(title, job) => for person in Person.all { @decide(person, title, job) }
     :object(title, job) => @object(title, job)
-    :set_quorum(quorum) => {
-      expect @sue.put("/policy", json.object().put("quorum", quorum).finish()).status() == 200
-      @model.quorum = quorum
-    }
+    :set_quorum(quorum) => @change_quorum(quorum)
     :reassign(person, field) => @reassign(person, field)
     :revise(edition) => @revise(edition.codes())
 
@@ -321,6 +333,7 @@ fn World.run(edit self, step: Step) {
 fn World.compare_answers(self) {
   for title, entry in @model.entries {
     (status, place) = @model.status(title)
+    expect quorums_of(@sue, entry.answers[0].0) == entry.earlier_quorums + [entry.quorum]
     for (id, came_later) in entry.answers {
       expect where_is(@sue, id) == "{status} {named(place)}"
       if status != "coded" { continue }
@@ -448,5 +461,31 @@ test "a tree grows to uneven depths, under a changing quorum, in both languages"
     :object(:cook, :pastry_chef),
     :everyone_decides(:cook, :cook),
     :revise(:uneven),
+  ])
+}
+
+test "a quorum falls and rises over ties, claims, late answers and an objection" with scenarios {
+  compare_with_model(:first, [
+    :set_quorum(4),
+    :submit(:both),
+    :everyone_decides(:baker, :baker),
+    :decide(:ann, :cook, :cook),
+    :decide(:bo, :cook, :cook),
+    :decide(:cy, :cook, :baker),
+    :decide(:di, :cook, :cashier),
+    :decide(:ann, :night_baker, :trucker),
+    :decide(:bo, :night_baker, :trucker),
+    :submit(:night_baker),
+    :hold(:cy, :night_baker),
+    :set_quorum(3),
+    :set_quorum(2),
+    :holder_decides(:night_baker, :cook),
+    :decide_without_claiming(:cy, :night_baker, :cook),
+    :submit(:night_baker),
+    :object(:cook, :cook),
+    :set_quorum(4),
+    :decide(:ann, :cook, :cook),
+    :decide(:bo, :cook, :cook),
+    :set_quorum(2),
   ])
 }
