@@ -5,10 +5,6 @@ The brief leaves these open. Each has the answer that the service gives today.
 
 - **How many decisions are enough?** Two different coders, who also have to be more than half of
   those who decided. The supervisor can raise the two, up to nine.
-- **Should a new quorum reach phrases that are still open?** It doesn't, only new and reopened ones.
-  So raising it after an upload does nothing for that survey. And if a phrase's quorum is more than
-  there are coders, and they all agree, it's in nobody's list and can't be objected to. It stays
-  uncoded, with its later answers, until a coder is added. Open phrases could take the new quorum.
 - **How is a supervisor removed?** They can't be. Starting with another `SUPERVISOR_NAME` adds a
   second one, but neither can disable the other or reset their password, and a new
   `SUPERVISOR_PASSWORD` changes nothing. Starting up could disable all but the one who's named.
@@ -36,7 +32,9 @@ The brief leaves these open. Each has the answer that the service gives today.
   code can move or go. A new edition of the classification needs a new data folder.
 
 ## Rules that must always hold
-1. No answer gets a code until enough different coders have chosen that code for its wording.
+1. No answer gets a code until enough different coders have chosen that code for its wording: a
+   majority of those who decided, and at least the quorum that its round shows. Changing the quorum
+   never removes or changes a code or a decision.
 2. Automatic results never count as evidence. Only a coder adds a decision, in their own name, and
    without seeing anyone else's.
 3. A disagreement reopens at exactly the deepest branch that the choices share.
@@ -48,6 +46,15 @@ The brief leaves these open. Each has the answer that the service gives today.
    branches.
 
 ## Other rules
+- A new quorum has reached every phrase that isn't coded by the time `PUT /policy` replies. Coded
+  phrases and rounds that were set aside keep the one that they had. Sending the same number again
+  mends the phrases that an earlier version left with another.
+- A phrase whose decisions meet a new quorum, and are a majority, is coded as if a decision had
+  settled it. Any claim on it ends, so a later decision gets 409. Every other open phrase keeps its
+  decisions, its claim and its branch.
+- Other requests are served while a new quorum is applied, and may find that only some phrases have
+  it yet. A second `PUT /policy` waits its turn. One that a crash cuts off is finished after the
+  restart, if `GET /policy` shows its number.
 - Wording ignores case and accents, and any run of spaces and punctuation is one break between words.
   So "night-baker" is "night baker", but "R.N." isn't "RN". Word order, spelling, plurals and gender
   all matter, so "boulanger" and "boulangère" are two phrases. Answers that are all punctuation are

@@ -59,7 +59,7 @@ supervisor may also use the analysts' routes.
 | | `GET /tree/:code` | A code's titles, path and children. The top is `root` |
 | Supervisor | `PUT /tree` | `{codes: [{code, parent, title: {en, fr}}]}`: the whole tree, of up to 10,000 codes, 10 levels and 32 MiB |
 | | `POST /answers` | `{answers: [{id, language, text}]}`: up to 500, in `en` or `fr`, of up to 200 characters |
-| | `PUT /policy` | `{quorum}`, from 2 to 9 |
+| | `PUT /policy` | `{quorum}`, from 2 to 9, for every phrase that isn't coded. With 200,000 of those it takes 2 to 8 s |
 | | `POST /phrases/:id/objection` | `{code}`, which reopens a coded or disputed phrase |
 | | `POST /coders` | `{name, password, specialties}`, which are codes of branches |
 | | `POST /analysts`, `GET /people` | `{name, password}` |

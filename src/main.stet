@@ -30,6 +30,7 @@ fn add_routes(edit router: http.Router<Text>) {
   reports.add_routes(edit router)
   review.add_routes(edit router)
   work.add_routes(edit router)
+  policy.run_in_background(edit router)
   rematching.run_in_background(edit router)
   router.health("/healthz", () => true)
 }

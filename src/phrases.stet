@@ -18,7 +18,7 @@ pub data Phrase {
   wording: Text,
   sample: Text,  // the first of its answers, as it was written
   answers: Size = 0,
-  answers_at_last_decision: Size = 0,
+  answers_at_last_decision: Size = 0,  // or when a new quorum settled it
   round: Round,
   set_aside: List<SetAside> = [],
   parted_at: List<Text> = [],  // each branch where it has ever been disputed
@@ -110,6 +110,25 @@ pub fn Phrase.decide(edit self, coder: Str, place: Place, now: Moment) {
 
 fn Phrase.note_disagreement(edit self) {
   if @status() is :disputed(branch) { @parted_at.push_unique(tree.code_at(branch)) }
+}
+
+// Gives an open phrase a new quorum, which settles it if its decisions are now enough.
+pub fn Phrase.take_quorum(edit self, quorum: Quorum) {
+  require @status() is not :coded(_)
+  claim @round.quorum == quorum and @round.decisions == old @round.decisions
+
+  // Every answer that it has by now was waiting for people, so none of them is automatic.
+  claim if @status() is :coded(_) {
+    @hold is none and @answers_at_last_decision == @answers
+  } else {
+    @hold == old @hold and @status() == (old self).status()
+  }
+
+  @round.set_quorum(quorum)
+  if @status() is :coded(_) {
+    @hold = none
+    @answers_at_last_decision = @answers
+  }
 }
 
 pub type BadObjection = still_open | same_code

@@ -1,23 +1,87 @@
-// The routes for the quorum.
+// The routes for the quorum. A new one goes to every open phrase, and there can be far too many of
+// those for one change. So a job takes them a few at a time, and the request waits for it.
+import error
 import json { Json }
 import server/http { Request, Response }
+import server/jobs
+import server/saved_state { Tx }
+import server/slots
+import server/store
 import server/verbs { Verbs }
 import ./access { Analyst, Supervisor }
+import ./rematching
 import ./rounds { Quorum }
-import ./state { database }
+import ./state { database, Rollout, State }
+
+const phrases_per_step = 250
+
+// The key of the only row that `State.rollouts` ever has.
+const rollout = "quorum"
 
 pub fn add_routes(edit router: http.Router<Text>) {
   router.read("GET /policy", show)
-  router.write("PUT /policy", set)
+  router.with(http.Options { time_limit: forever }, group => group.write("PUT /policy", set))
 }
+
+pub fn run_in_background(edit router: http.Router<Text>) {
+  router.background(() => {
+    jobs.when_due(database, state => state.rollouts.times(it => it.due), resume)
+  })
+}
+
+fn resume(edit state: State, edit tx: Tx, _id: Str) { roll_out_some(edit state, tx.now) }
 
 data Policy is Json { quorum: Quorum }
 
 fn show(_: Analyst) -> Policy { Policy { quorum: database.state().quorum } }
 
+// Each quorum reaches every phrase before the next is set, even if a crash has cut off its request.
+// Otherwise a lower one would code just some of the phrases that meet it.
 fn set(supervisor: Supervisor, request: Request, policy: Policy) -> Response {
-  database.write(request, supervisor, (state, _) => {
-    state.quorum = policy.quorum
-    http.json_of(200, policy)
-  })
+  slots.run_when_free(rollout, () => 1, forever, () => {
+    wait_for_rollout()
+    response = database.write(request, supervisor, (state, tx) => {
+      state.quorum = policy.quorum
+      roll_out_some(edit state, tx.now)
+      http.json_of(200, policy)
+    })
+
+    wait_for_rollout()
+    response
+  }) else fail error.unavailable("the server is stopping")
+}
+
+fn wait_for_rollout() {
+  if not store.on_sync.wait_until(forever, () => not database.state().rollouts.has(rollout)) {
+    fail error.new(504, "the server is stopping, and will finish when it starts again")
+  }
+}
+
+// Gives some open phrases the quorum that's in force, and leaves a job if there are more.
+fn roll_out_some(edit state: State, now: Moment) {
+  if outdated_quorum(state) is some(outdated) {
+    for id in state.phrases.all_with_key(it => it.quorum, outdated).limit(phrases_per_step).keys() {
+      var phrase = state.phrase(id)
+      phrase.take_quorum(state.quorum)
+      state.phrases.put(id, phrase)
+      if phrase.status() is :coded(_) { rematching.schedule(edit state, id, phrase, now) }
+    }
+  }
+
+  if outdated_quorum(state) is none {
+    state.rollouts.remove(rollout)
+  } else {
+    state.rollouts.put(rollout, Rollout { due: now + 1ms })
+  }
+}
+
+// Returns a quorum that an open phrase has, other than the one in force.
+fn outdated_quorum(state: State) -> Int? {
+  for quorum in 2..=9 {
+    if quorum != state.quorum and state.phrases.count_by(it => it.quorum, quorum) > 0 {
+      return quorum
+    }
+  }
+
+  none
 }

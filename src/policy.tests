@@ -1,4 +1,7 @@
-import server/scenarios { start, wait }
+import tasks
+import server/scenarios { start, TestClient, wait }
+import ./phrases { Phrase }
+import ./rounds { Decision, Round }
 import ./scenes {
   choose, phrase_of, quorums_of, send, set_quorum, settle, Team, where_is, with_team, with_tree,
 }
@@ -79,5 +82,82 @@ test "a lower quorum ends the claim on a dispute that it settles, and on no othe
     expect dee.post("/tasks/{helper}/decision", `{"code":"64100"}`).status() == 200
     expect where_is(sue, "b") == "coded 64100"
     expect sue.get("/answers/b").text_at("origin") == "majority"
+  })
+}
+
+// An earlier version left each open phrase with the quorum that it began with.
+test "a rollout mends phrases that were saved with any quorum" {
+  var state = State { quorum: 3 }
+  for quorum in 2..=9 {
+    var round = Round(quorum, [])
+    for coder in ["ann", "bob", "cyd"] {
+      round.add(Decision { coder, place: ["9"], at: Moment.epoch() })
+    }
+
+    id = "{quorum}"
+    state.phrases.insert(id, Phrase { language: :en, wording: id, sample: id, round })
+  }
+
+  roll_out_some(edit state, Moment.epoch())
+  while state.rollouts.has(rollout) { roll_out_some(edit state, Moment.epoch()) }
+  saved = state.phrases.all().values()
+  expect saved.all(phrase => phrase.status() == :coded(["9"]))
+  expect saved.map(phrase => phrase.round.quorum) == [2, 3, 3, 3, 3, 3, 3, 3]
+}
+
+// Runs a scene with a quorum of 3, and more open phrases than one step takes. Two coders agree on
+// those of the answers "first" and "last", which a rollout reaches in that order.
+fn with_backlog(scene: fn(Team)) {
+  with_team(team => {
+    set_quorum(team.sue, 3)
+    send(team.sue, [("first", "cook")])
+    send(team.sue, List.filled_by(phrases_per_step, i => ("{i}", "{i}")))
+    send(team.sue, [("last", "baker")])
+    for answer in ["first", "last"] {
+      for coder in [team.ann, team.bob] { choose(coder, phrase_of(team.sue, answer), "63200") }
+    }
+
+    scene(team)
+  })
+}
+
+fn first_and_last(analyst: TestClient) -> List<(Text, List<Int>)> {
+  ["first", "last"].map(answer => (where_is(analyst, answer), quorums_of(analyst, answer)))
+}
+
+test "whatever fails, a quorum reaches every open phrase or none" with scenarios {
+  set_time_limit(5m)
+  with_backlog(team => {
+    sue = team.sue
+    reply = simulate(() => sue.put("/policy", `{"quorum":2}`))
+    if reply.end is :status(200) {
+      expect sue.get("/policy").int_at("quorum") == 2
+    } else {
+      wait(2m)  // A step that failed is tried again within a minute.
+    }
+
+    quorum = sue.get("/policy").int_at("quorum")
+    standing = if quorum == 2 { "coded 63200" } else { "waiting root" }
+    expect first_and_last(sue) == [(standing, [quorum]), (standing, [quorum])]
+  })
+}
+
+test "two quorums and a decision that come together take effect one at a time" with scenarios {
+  set_time_limit(5m)
+  with_backlog(team => {
+    sue = team.sue
+    task = "/tasks/{phrase_of(sue, "last")}"
+    expect team.cyd.put("{task}/claim", "").status() == 200
+    statuses = simulate(only: [], () => tasks.map_index(3, i => match i {
+      0 => sue.put("/policy", `{"quorum":2}`).status()
+      1 => sue.put("/policy", `{"quorum":9}`).status()
+      else => team.cyd.post("{task}/decision", `{"code":"63202"}`).status()
+    }))
+
+    expect statuses == [200, 200, 200] or statuses == [200, 200, 409]
+    expect first_and_last(sue) == [("coded 63200", [2]), ("coded 63200", [2])]
+    expect sue.get("/answers/last").int_at("outcome.decisions")
+      == if statuses[2] == 200 { 3 } else { 2 }
+    expect quorums_of(sue, "0") == [sue.get("/policy").int_at("quorum")]
   })
 }

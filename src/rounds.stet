@@ -27,6 +27,9 @@ pub fn Round.new(quorum: Quorum, take start: Place) -> Round { Round { quorum, s
 // Sends a waiting task to another branch. `State.rules` keeps this away from any other.
 pub fn Round.move_to(edit self, take start: Place) { @start = start }
 
+// `State.rules` keeps this away from a round that has a code.
+pub fn Round.set_quorum(edit self, quorum: Quorum) { @quorum = quorum }
+
 pub fn Round.has_decided(self, coder: Str) -> Bool {
   @decisions.any(decision => decision.coder == coder)
 }

@@ -23,6 +23,7 @@ pub data PhraseIndexes {
   word: store.Index<(Text, Text)>,  // each word of a phrase that new evidence could move
   queue: store.Index<(Text, Int)>,  // tasks under each branch, those with the most answers first
   backlog: store.Index<Text>,       // adds up the unresolved answers at exactly each branch
+  quorum: store.Index<Int>,         // the quorum of each phrase that has no code
   disputed: store.Index<Text>,      // the branch where a phrase is disputed now
   parted: store.Index<Text>,        // each branch where it ever was, which adds up their answers
 }
@@ -46,11 +47,18 @@ pub PhraseIndexes is store.Indexes<Text, Phrase> {
       if @word.has(key) { (old @word).has(key) or phrase.status() is :waiting(_) }
     }
 
+    claim every key: Int {
+      @quorum.has(key)
+        == ((old @quorum).has(key)
+          or (phrase.status() is not :coded(_) and key == phrase.round.quorum))
+    }
+
     @wording.add_unique((phrase.language.name, phrase.wording))
     status = phrase.status()
     if status is :coded(_) {
       @settled.add_unique((phrase.language.name, phrase.wording))
     } else {
+      @quorum.add(phrase.round.quorum)
       @backlog.add_amount(tree.code_at(status.place()), phrase.answers)
       @queue.add((tree.root, -phrase.answers))
       for branch in status.place() { @queue.add((branch, -phrase.answers)) }
@@ -74,6 +82,15 @@ pub RematchIndexes is store.Indexes<Text, Rematch> {
   fn add_keys(edit self, _phrase: Text, rematch: Rematch) { @due.add(rematch.due) }
 }
 
+// Some open phrases have yet to take the quorum that's in force.
+pub data Rollout { due: Moment }
+
+pub data RolloutIndexes { due: store.Due }
+
+pub RolloutIndexes is store.Indexes<Text, Rollout> {
+  fn add_keys(edit self, _id: Text, rollout: Rollout) { @due.add(rollout.due) }
+}
+
 // The codes of the branches where a coder may work.
 pub type Specialties = List<Text> where it.size <= 100, "can have at most 100 branches"
 
@@ -83,7 +100,8 @@ pub type State {
   pub answers: store.Table<Text, Answer> = store.Table(),  // by the agency's id
   pub phrases: store.Table<Text, Phrase, store.InMemory, PhraseIndexes> = store.Table(),
   pub rematches: store.Table<Text, Rematch, store.InMemory, RematchIndexes> = store.Table(),
-  pub quorum: Quorum = 2,  // for rounds that begin from now on
+  pub quorum: Quorum = 2,  // for every phrase that has no code
+  pub rollouts: store.Table<Text, Rollout, store.InMemory, RolloutIndexes> = store.Table(),
 }
 
 pub State is store.Tables
@@ -104,7 +122,7 @@ pub State is saved_state.Stored {
 
   fn rules(before: State, after: State, edit tx: Tx) {
     // A new table won't compile until it's listed here.
-    State { nodes, coders, answers, phrases, rematches: _, quorum } = after
+    State { nodes, coders, answers, phrases, rematches: _, quorum, rollouts: _ } = after
 
     is_supervisor = tx.role >= supervisor_role
     tx.guard_rule(
@@ -156,14 +174,15 @@ pub State is saved_state.Stored {
 
     holds_are_kept = phrases.all_changes(before.phrases, (_, was, now) => {
       if was?.live_hold(tx.now) is some(hold) {
-        now?.hold == hold or hold.coder == tx.user_id
+        is_over = now?.hold is none and now?.status() is some(:coded(_))
+        now?.hold == hold or hold.coder == tx.user_id or is_over
       } else {
         true
       }
     })
 
     kept_holds_are_kept =
-      tx.keeps_rule("nobody takes a task from the coder who holds it", holds_are_kept)
+      tx.keeps_rule("nobody takes an open task from the coder who holds it", holds_are_kept)
     proved require kept_holds_are_kept
 
     holds_are_earned = phrases.all_changes(before.phrases, (_, was, now) => {
@@ -201,7 +220,7 @@ pub State is saved_state.Stored {
     rounds_follow = phrases.all_changes(before.phrases, (_, was, now) => match (was, now) {
       (none, some(phrase)) => phrase.set_aside.is_empty() and phrase.round.quorum == quorum
       (some(earlier), some(phrase)) =>
-        is_same_round(earlier, phrase) or is_reopened(earlier, phrase, quorum, tx)
+        is_same_round(earlier, phrase, quorum) or is_reopened(earlier, phrase, quorum, tx)
       else => false
     })
 
@@ -227,10 +246,12 @@ fn may_hold(task: Phrase, hold: Hold, before: State, tx: Tx) -> Bool {
     and specialties.any(code => code == tree.root or status.place().has(code))
 }
 
-// Returns whether a phrase's round has gone on, and has only been sent elsewhere if it was waiting.
-fn is_same_round(earlier: Phrase, phrase: Phrase) -> Bool {
+// Returns whether a phrase's round has gone on. It may have taken the quorum that's in force if it
+// had no code, and have been sent elsewhere if it was waiting.
+fn is_same_round(earlier: Phrase, phrase: Phrase, quorum: Quorum) -> Bool {
   phrase.set_aside == earlier.set_aside
-    and phrase.round.quorum == earlier.round.quorum
+    and (phrase.round.quorum == earlier.round.quorum
+      or (phrase.round.quorum == quorum and earlier.status() is not :coded(_)))
     and phrase.round.decisions.starts_with(earlier.round.decisions)
     and (phrase.round.start == earlier.round.start or earlier.status() is :waiting(_))
 }
@@ -250,10 +271,9 @@ fn is_reopened(earlier: Phrase, phrase: Phrase, quorum: Quorum, tx: Tx) -> Bool 
     and phrase.round == Round(quorum, tree.shared_ancestor(choices + [objection.place]))
 }
 
-// Returns whether a phrase has the same quorum and decisions as it had, apart from at most one new
-// decision, which the coder who held its task has made in their own name.
+// Returns whether a phrase has the same decisions as it had, apart from at most one new one, which
+// the coder who held its task has made in their own name.
 fn follows_from(earlier: Phrase, phrase: Phrase, before: State, tx: Tx) -> Bool {
-  if phrase.round.quorum != earlier.round.quorum { return false }
   decisions = phrase.round.decisions
   if decisions == earlier.round.decisions { return true }
   last = decisions.last() else return false

@@ -117,10 +117,32 @@ test "an answer belongs to a phrase with its own wording" {
     == if text == "BAKER!" { none } else { "an answer belongs to a phrase with its own wording" }
 }
 
-test "nobody takes a task from the coder who holds it" {
+test "nobody takes an open task from the coder who holds it" {
   user = each("sue", "ann", "bo", "")
   expect is_allowed(user, state => edit_phrase(edit state, row => row.hold = none))
     == (user == "ann")
+}
+
+test "a lower quorum ends a hold only if it codes the phrase" {
+  second_choice = each(baker, cook)
+  broken = broken_rule(
+    "",
+    state => {
+      edit_phrase(edit state, row => row.round.set_quorum(3))
+      add_decision(edit state, "di", second_choice)
+    },
+    state => edit_phrase(edit state, row => {
+      row.round.set_quorum(2)
+      row.hold = none
+    }),
+  )
+
+  expect broken
+    == if second_choice == baker {
+      none
+    } else {
+      "nobody takes an open task from the coder who holds it"
+    }
 }
 
 const claims_a_task = "a coder claims only open tasks in their specialties"
@@ -241,7 +263,7 @@ test "even a supervisor reopens only on the record, and at the deepest shared br
   expect broken == if slip == 0 { none } else { moves_a_disagreement }
 }
 
-test "a round begins with the quorum that's in force, and keeps it" {
+test "a round begins with the quorum that's in force, and takes no other" {
   quorum: Quorum = each(2, 3)
   fresh = Phrase { ..phrase("cook"), round: Round(quorum, []) }
   expect is_allowed("sue", state => state.phrases.put("q", fresh)) == (quorum == 2)
@@ -253,4 +275,21 @@ test "a round begins with the quorum that's in force, and keeps it" {
   )
 
   expect broken == if quorum == 2 { none } else { moves_a_disagreement }
+}
+
+test "only an open round takes a new quorum" {
+  standing = each("waiting", "disputed", "coded")
+  broken = broken_rule(
+    "sue",
+    state => {
+      if standing == "disputed" { add_decision(edit state, "di", cook) }
+      if standing == "coded" { add_decision(edit state, "di") }
+    },
+    state => {
+      state.quorum = 3
+      edit_phrase(edit state, row => row.round.set_quorum(3))
+    },
+  )
+
+  expect broken == if standing == "coded" { moves_a_disagreement } else { none }
 }

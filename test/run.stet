@@ -10,6 +10,7 @@ const password = "a long password"
 const tree_size = 10_000
 const batch_size = 500
 const batches = 40
+const open_phrases = 200_000
 
 data Login is Json { name: Text, password: Text }
 data NewCoder is Json { name: Text, password: Text, specialties: List<Text> }
@@ -24,6 +25,8 @@ data Task is Json { id: Text, text: Text }
 data Tasks is Json { tasks: List<Task> }
 data Counts is Json { count: Int, own: Int }
 data Result is Json { phrase: Text, origin: Text? }
+data Policy is Json { quorum: Int }
+data History is Json { rounds: List<Policy> }
 data Results is Json { answers: List<Result>, next: Text? }
 
 // Starts the server, and waits until it says that it's ready.
@@ -101,6 +104,31 @@ fn submit_near_misses(supervisor: web.Client, coders: [web.Client]) {
   submit(supervisor, batches + 1, number => "{letters.join(" ")} {number}")
 }
 
+fn set_quorum(supervisor: web.Client, quorum: Int) {
+  body = json.encode(Policy { quorum })
+  _ = supervisor.request("/policy", web.Request { method: "PUT", body: :json(body) })
+}
+
+// Raises the quorum of a whole survey that's open, and lowers it again to settle the last phrase.
+// It takes the batches after the near misses.
+fn change_quorum_of_survey(supervisor: web.Client, coders: [web.Client]) {
+  end = batches + 2 + open_phrases / batch_size
+  for batch in batches + 2..end { submit(supervisor, batch, number => "cook {number}") }
+  last = (end * batch_size - 1).zero_pad(64)
+  task = supervisor.get_json<Result>("/answers/{last}").phrase
+
+  set_quorum(supervisor, 3)
+  if supervisor.get_json<History>("/phrases/{task}").rounds != [Policy { quorum: 3 }] {
+    panic("a higher quorum missed an open phrase")
+  }
+
+  for coder in coders { decide(coder, task) }
+  set_quorum(supervisor, 2)
+  if supervisor.get_json<Result>("/answers/{last}").origin != "agreement" {
+    panic("a lower quorum didn't code a phrase that meets it")
+  }
+}
+
 fn wait_for_counts(supervisor: web.Client, expected: Counts) {
   for _ in 0..600 {
     if supervisor.get_json<Counts>("/counts/root") == expected { return }
@@ -150,6 +178,7 @@ fn main() {
   if count_answers(sue) != expected { panic("an answer or a code has been lost") }
 
   submit_near_misses(sue, coders)
+  change_quorum_of_survey(sue, coders)
 
   // On Windows, :term is a kill.
   stopped = exec.stop(server, :term, 10s)
