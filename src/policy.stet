@@ -11,12 +11,9 @@ import server/verbs { Verbs }
 import ./access { Analyst, Supervisor }
 import ./rematching
 import ./rounds { Quorum }
-import ./state { database, Rollout, State }
+import ./state { database, rollout, Rollout, State }
 
 const phrases_per_step = 250
-
-// The key of the only row that `State.rollouts` ever has.
-const rollout = "quorum"
 
 pub fn add_routes(edit router: http.Router<Text>) {
   router.read("GET /policy", show)
@@ -59,6 +56,9 @@ fn wait_for_rollout() {
 
 // Gives some open phrases the quorum that's in force, and leaves a job if there are more.
 fn roll_out_some(edit state: State, now: Moment) {
+  // This holds whatever quorums the phrases were saved with.
+  claim state.follows_policy()
+
   if outdated_quorum(state) is some(outdated) {
     for id in state.phrases.all_with_key(it => it.quorum, outdated).limit(phrases_per_step).keys() {
       var phrase = state.phrase(id)
@@ -77,6 +77,8 @@ fn roll_out_some(edit state: State, now: Moment) {
 
 // Returns a quorum that an open phrase has, other than the one in force.
 fn outdated_quorum(state: State) -> Int? {
+  claim if result is none { state.open_phrases_have_quorum() }
+
   for quorum in 2..=9 {
     if quorum != state.quorum and state.phrases.count_by(it => it.quorum, quorum) > 0 {
       return quorum

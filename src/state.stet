@@ -85,10 +85,13 @@ pub RematchIndexes is store.Indexes<Text, Rematch> {
 // Some open phrases have yet to take the quorum that's in force.
 pub data Rollout { due: Moment }
 
+// The key of the only `Rollout` that there ever is.
+pub const rollout = "quorum"
+
 pub data RolloutIndexes { due: store.Due }
 
 pub RolloutIndexes is store.Indexes<Text, Rollout> {
-  fn add_keys(edit self, _id: Text, rollout: Rollout) { @due.add(rollout.due) }
+  fn add_keys(edit self, _id: Text, row: Rollout) { @due.add(row.due) }
 }
 
 // The codes of the branches where a coder may work.
@@ -231,6 +234,7 @@ pub State is saved_state.Stored {
     // package.stet keeps any route from skipping this. Only the tests of the rules do.
     if not tx.skips_proof {
       proved require if before.is_valid() { after.is_valid() }
+      proved require if before.is_valid() and before.follows_policy() { after.follows_policy() }
     }
   }
 }
