@@ -1,5 +1,6 @@
+import json
 import server/scenarios { anonymous, Reply, start, TestClient }
-import ./scenes { id_of, log_in, phrase_of, send, settle, Team, with_team }
+import ./scenes { id_of, log_in, new_analyst, new_coder, settle, Team, with_team, with_tree }
 
 // An empty name is the same as none.
 fn start_as(name: Str, password: Str) {
@@ -7,7 +8,8 @@ fn start_as(name: Str, password: Str) {
 }
 
 fn try_log_in(name: Str) -> Reply {
-  anonymous().post("/login", "name={name}&password={name}+password", :form)
+  login = json.object().put("name", name).put("password", "{name} password")
+  anonymous().post("/login", login.finish())
 }
 
 // Returns each person's name and role, with a note if they're disabled.
@@ -41,5 +43,53 @@ test "starting with another supervisor's name hands the service over" with scena
     start_as("sue", "another password")
     expect roster(log_in("sue")) == ["sue supervisor"] + coders + ["sam supervisor disabled"]
     expect sue.get("/answers").status() == 401 and sam.get("/answers").status() == 401
+  })
+}
+
+// What an operator may set SUPERVISOR_NAME to, and the supervisor whom that names, if any.
+table Name   | text: Str       | supervisor: Str? {
+  sue        | "sue"           | "sue"
+  sam        | "sam"           | "sam"
+  other_case | "SUE"           | "sue"
+  address    | "pat@agency.ca" | "pat@agency.ca"
+  unset      | ""              | none
+  coder      | "ann"           | none
+  analyst    | "ada"           | none
+  not_a_name | " sam "         | none
+}
+
+type Password = usual | too_short | missing
+data Start { name: Name, password: Password }
+type Starts = List<Start> where it.size <= 6
+
+test "after any starts, the last supervisor who was named is the only one with access" (
+  starts: Starts,
+) with scenarios {
+  set_time_limit(5m)
+  with_tree(sue => {
+    (ann, ada) = (new_coder(sue, "ann"), new_analyst(sue, "ada"))
+    var known: List<Text> = ["sue"], current = "sue", token = copy sue, ended = List<TestClient>()
+    for step in starts {
+      start_as(step.name.text, match step.password {
+        :usual => "{step.name.text} password"
+        :too_short => "x"
+        :missing => ""
+      })
+
+      if step.name.supervisor is some(named)
+          and named != current
+          and (known.has(named) or step.password is :usual) {
+        known.push_unique(named)
+        current = named
+        ended.push(replace(edit token, log_in(named)))
+      }
+
+      supervisors =
+        known.map(name => "{name} supervisor{if name == current { "" } else { " disabled" }}")
+      expect roster(token).sorted() == (supervisors + ["ada analyst", "ann coder"]).sorted()
+      expect known.all(name => try_log_in(name).status() == if name == current { 200 } else { 403 })
+      expect ended.all(client => client.get("/me").status() == 401)
+      expect [ann, ada].all(client => client.get("/me").status() == 200)
+    }
   })
 }
