@@ -5,9 +5,6 @@ The brief leaves these open. Each has the answer that the service gives today.
 
 - **How many decisions are enough?** Two different coders, who also have to be more than half of
   those who decided. The supervisor can raise the two, up to nine.
-- **How is a supervisor removed?** They can't be. Starting with another `SUPERVISOR_NAME` adds a
-  second one, but neither can disable the other or reset their password, and a new
-  `SUPERVISOR_PASSWORD` changes nothing. Starting up could disable all but the one who's named.
 - **Do coders decide on each answer, or on each wording?** On each wording. An answer is only its
   text, so answers with the same language and wording are one phrase, with one task and one code.
 - **May similar wording give a code?** No. "Night baker" is sent to the branch that holds the code
@@ -44,6 +41,7 @@ The brief leaves these open. Each has the answer that the service gives today.
 7. A code never changes its place in the tree once there are answers.
 8. An answer's code is always an occupation in the tree, and a task is always at one of its
    branches.
+9. Starting the service never disables its last supervisor.
 
 ## Other rules
 - A new quorum has reached every phrase that isn't coded by the time `PUT /policy` replies. Coded
@@ -78,6 +76,9 @@ The brief leaves these open. Each has the answer that the service gives today.
 - A `from` that isn't some page's `next` gets the first page of answers, and no error.
 - A branch's confusion counts each phrase that was ever disputed at exactly that branch, once.
 - A tree is refused if a coder's specialty would no longer be a branch in it.
+- `SUPERVISOR_NAME` is matched as at login, ignoring case and outer spaces. If a handover can't be
+  saved, the service doesn't start. A disabled supervisor's objections stay on record, and their old
+  tokens don't work again if they're named later.
 - A person's role never changes, and supervisors and analysts can't code. A disabled coder's
   decisions still count.
 - The supervisor sets first passwords and resets them, and so is trusted to give each person one

@@ -19,7 +19,14 @@ NOTES.md has the finer rules, and the questions that the brief left open.
     SUPERVISOR_NAME=sue SUPERVISOR_PASSWORD='a long password' tmp/main
 
 It listens on `HOST` and `PORT` (127.0.0.1:8080), and saves in the folder `DATA` (data/). Rows are
-kept in memory: 500,000 answers in 180,000 phrases took about 200 MB. In another shell:
+kept in memory: 500,000 answers in 180,000 phrases took about 200 MB.
+
+To replace the supervisor, start it with another `SUPERVISOR_NAME`. That supervisor is added if
+they're new, or enabled, and every other one is disabled before any request is served. If the name
+is unset, is a coder's or an analyst's, or can't be added, nobody's access changes. Starting never
+changes an existing password.
+
+In another shell:
 
     call() { curl -s -X "$2" "127.0.0.1:8080$3" -H "Authorization: Bearer $1" ${4:+--json "$4"}; echo; }
     field() { sed "s/.*\"$1\":\"\([^\"]*\)\".*/\1/"; }

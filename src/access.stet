@@ -1,6 +1,7 @@
 // Who may do what. A handler's first parameter says who may call it.
 import error
 import server/http
+import server/members { Member }
 import server/verbs
 import ./state { State }
 import ./tree { Place }
@@ -11,6 +12,8 @@ pub const supervisor_role = 2
 
 pub type Analyst = verbs.HasRole<Text, analyst_role>
 pub type Supervisor = http.Staff<Text>
+
+pub fn is_supervisor(member: Member) -> Bool { member.role >= supervisor_role }
 
 // Analysts and supervisors can read everyone's decisions, so they're never coders.
 pub check Coder { pub readonly id: Text, pub readonly specialties: List<Text> }

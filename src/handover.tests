@@ -1,5 +1,5 @@
 import json
-import server/scenarios { anonymous, Reply, start, TestClient }
+import server/scenarios { anonymous, Reply, set_disk_fault, start, TestClient }
 import ./scenes { id_of, log_in, new_analyst, new_coder, settle, Team, with_team, with_tree }
 
 // An empty name is the same as none.
@@ -46,16 +46,23 @@ test "starting with another supervisor's name hands the service over" with scena
   })
 }
 
+test "the supervisor's name ignores case and outer spaces, as a login does" with scenarios {
+  with_tree(_ => {
+    expect anonymous().post("/login", `{"name":" SUE ","password":"sue password"}`).status() == 200
+  })
+}
+
 // What an operator may set SUPERVISOR_NAME to, and the supervisor whom that names, if any.
 table Name   | text: Str       | supervisor: Str? {
   sue        | "sue"           | "sue"
   sam        | "sam"           | "sam"
   other_case | "SUE"           | "sue"
+  padded     | " sue "         | "sue"
   address    | "pat@agency.ca" | "pat@agency.ca"
   unset      | ""              | none
   coder      | "ann"           | none
   analyst    | "ada"           | none
-  not_a_name | " sam "         | none
+  not_a_name | "sam/sue"       | none
 }
 
 type Password = usual | too_short | missing
@@ -91,5 +98,25 @@ test "after any starts, the last supervisor who was named is the only one with a
       expect ended.all(client => client.get("/me").status() == 401)
       expect [ann, ada].all(client => client.get("/me").status() == 200)
     }
+  })
+}
+
+test "whatever fails during a handover, the service starts with exactly one supervisor"
+    with scenarios {
+  with_tree(sue => {
+    simulate(() => start_as("sam", "sam password"))
+    if sue.get("/me").status() == 200 {
+      expect roster(sue) == ["sue supervisor"]  // Sam couldn't be added.
+    } else {
+      expect roster(log_in("sam")) == ["sue supervisor disabled", "sam supervisor"]
+    }
+  })
+}
+
+test "a start that changes nobody's access needs no room on the disk" with scenarios {
+  with_tree(sue => {
+    set_disk_fault(:full)
+    start([])
+    expect sue.get("/me").status() == 200
   })
 }

@@ -13,6 +13,7 @@ import ./access { supervisor_role }
 import ./accounts
 import ./answers
 import ./branches
+import ./handover
 import ./people
 import ./policy
 import ./rematching
@@ -48,7 +49,7 @@ fn main() {
   // Check the settings first, since opening the data may upgrade it, and that can't be undone.
   http_config.validate(host)
   with saved_state.Store = database.open() {
-    members.add_admin_from_env("SUPERVISOR_NAME", "SUPERVISOR_PASSWORD", database, supervisor_role)
+    handover.install_supervisor()
     cores.each(config.core_count(port), _ => {
       http.serve(
         host,
