@@ -1,4 +1,4 @@
-import server/scenarios
+import server/scenarios { Reply, start }
 import ./scenes {
   codes, log_in, new_analyst, new_coder, phrase_of, send, upload, where_is, with_server, with_tree,
 }
@@ -61,5 +61,27 @@ test "once there are answers, a tree can grow but its codes stay as they are" wi
     expect refusal.status() == 409 and refusal.text_at("error") == "conflict"
     expect refusal.text_at("message").contains("no code can be removed, moved or split")
     expect upload(sue, codes + ["633", "8", "81", "6321"]).status() == 409
+  })
+}
+
+fn ids_in(page: Reply) -> List<Text> {
+  List.filled_by(page.int_at("answers.size"), i => page.text_at("answers.{i}.id"))
+}
+
+test "a page's link outlasts a restart, and a damaged one is refused" with scenarios {
+  with_tree(sue => {
+    send(sue, [("j1", "baker"), ("j2", "baker"), ("j3", "cook"), ("j4", "cook")])
+    first = sue.get("/answers?limit=2")
+    next = first.text_at("next")
+    expect ids_in(first) == ["j1", "j2"]
+    expect ids_in(sue.get("/answers?limit=2&from={next}")) == ["j3", "j4"]
+
+    start([])
+    expect ids_in(sue.get("/answers?limit=2&from={next}")) == ["j3", "j4"]
+    expect ids_in(sue.get("/answers?limit=2&from=")) == ["j1", "j2"]
+    for damaged in [next[..next.size - 1], "junk"] {
+      refusal = sue.get("/answers?limit=2&from={damaged}")
+      expect refusal.status() == 400 and refusal.text_at("field") == "from"
+    }
   })
 }
