@@ -70,6 +70,7 @@ fn ids_in(page: Reply) -> List<Text> {
 
 test "a page's link outlasts a restart, and a damaged one is refused" with scenarios {
   with_tree(sue => {
+    expect sue.get("/answers?from=junk").status() == 400
     send(sue, [("j1", "baker"), ("j2", "baker"), ("j3", "cook"), ("j4", "cook")])
     first = sue.get("/answers?limit=2")
     next = first.text_at("next")
@@ -83,5 +84,50 @@ test "a page's link outlasts a restart, and a damaged one is refused" with scena
       refusal = sue.get("/answers?limit=2&from={damaged}")
       expect refusal.status() == 400 and refusal.text_at("field") == "from"
     }
+  })
+}
+
+type AnswerNumbers = List<u8> where it.size <= 12
+type SmallPage = Int where 1 <= it <= 4
+type Damage = cut_end | cut_start | lose | mistype | double
+
+// Returns a different text that isn't empty.
+fn Damage.done_to(self, link: Str, at: Int) -> Text {
+  (before, char, after) = (link[..at], link[at..at + 1], link[at + 1..])
+  match self {
+    :cut_end => link[..max(at, 1)]
+    :cut_start => link[max(at, 1)..]
+    :lose => "{before}{after}"
+    :mistype => "{before}{if char == "w" { "A" } else { "w" }}{after}"
+    :double => "{before}{char}{char}{after}"
+  }
+}
+
+// Some of these ids begin others. Each page is followed by an answer that sorts before them all.
+test "an export has each answer once, and every damaged link in it is refused" (
+  numbers: AnswerNumbers,
+  limit: SmallPage,
+  damage: Damage,
+) with scenarios {
+  set_time_limit(5m)
+  with_tree(sue => {
+    ids = Set.of(numbers.map(number => "j{number}")).keys().sorted()
+    send(sue, ids.map(id => (id, "baker")))
+
+    var exported = List<Text>(), from = ""
+    loop {
+      page = sue.get("/answers?limit={limit}&from={from}")
+      exported += ids_in(page)
+      if not page.contains(`"next"`) { break }
+      from = page.text_at("next")
+      for at in 0..from.size {
+        refusal = sue.get("/answers?limit={limit}&from={damage.done_to(from, at)}")
+        expect refusal.status() == 400 and refusal.text_at("field") == "from"
+      }
+
+      send(sue, [("a{99 - exported.size}", "cook")])
+    }
+
+    expect exported == ids
   })
 }
