@@ -73,7 +73,8 @@ The brief leaves these open. Each has the answer that the service gives today.
   different text or another language under that id is refused.
 - A batch that takes over five seconds to match gets 422, and has to be sent in smaller parts. That
   takes long answers that each contain over a thousand settled phrases.
-- A `from` that isn't some page's `next` gets the first page of answers, and no error.
+- A `from` that can't be read as a page's `next` gets 400. An empty or missing one gets the first
+  page of answers.
 - A branch's confusion counts each phrase that was ever disputed at exactly that branch, once.
 - A tree is refused if a coder's specialty would no longer be a branch in it.
 - `SUPERVISOR_NAME` is matched as at login, ignoring case and outer spaces. If a handover can't be

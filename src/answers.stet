@@ -162,6 +162,14 @@ data AnswerPage is Json { answers: List<AnswerView>, next: Text? }
 fn list(_: Analyst, request: Request, wanted: Wanted) -> AnswerPage {
   database.read(request, state => {
     page = state.answers.all().page(wanted.from, wanted.limit, (id, row) => view(state, id, row))
+
+    // The store starts again if it can't read a cursor. A real one never leads back to the first
+    // answer, since it comes after an answer and none is ever removed.
+    is_first_page = page.items.first()?.id == state.answers.all().limit(1).keys().first()
+    if is_first_page and not wanted.from.is_empty() {
+      fail error.with_field(error.bad_request("isn't the `next` of a page"), "from")
+    }
+
     AnswerPage { answers: page.items, next: page.next }
   })
 }
