@@ -1,5 +1,8 @@
 import server/scenarios { kill, start, wait }
-import ./scenes { ann_and_bo, choose, phrase_of, send, settle, where_is, with_tree }
+import ./scenes {
+  ann_and_bo, choose, phrase_of, send, settle, Team, upload_agency_tree, where_is, with_team,
+  with_tree,
+}
 
 test "waiting phrases move as evidence comes in, and disputed ones stay" with scenarios {
   with_tree(sue => {
@@ -40,5 +43,32 @@ test "more phrases than one step takes are all moved, despite a crash" with scen
     start([])
     wait(5s)
     expect sue.get("/counts/63").int_at("own") == 2 * phrases_per_step + 1
+  })
+}
+
+test "a code that's marked as no evidence steers no phrase until it's cleared" with scenarios {
+  with_team(team => {
+    Team { sue, ann, bob, .. } = team
+    settle(sue, (ann, bob), "a", "99999", language: "fr")
+    settle(sue, (ann, bob), "vendeur", "64100", language: "fr")
+    send(sue, [("v", "Vendeur à domicile"), ("t", "travail à la chaîne")], language: "fr")
+    expect ["v", "t"].map(id => where_is(sue, id)) == ["waiting root", "waiting 9"]
+
+    expect upload_agency_tree(sue, no_evidence: ["99999"]).status() == 200
+    wait(5s)
+    expect ["v", "t"].map(id => where_is(sue, id)) == ["waiting 641", "waiting root"]
+    send(sue, [("a", "A.")], language: "fr")
+    expect where_is(sue, "a") == "coded 99999"
+    expect sue.get("/answers/a").text_at("origin") == "automatic"
+
+    refusal = upload_agency_tree(sue, no_evidence: ["9"])
+    expect refusal.status() == 400 and refusal.text_at("field") == "codes[6].is_evidence"
+    expect sue.get("/tree/99999").json_at("is_evidence") == "false"
+    expect sue.get("/tree/64100").json_at("is_evidence") == "true"
+    expect not sue.get("/tree/9").contains("is_evidence")
+
+    expect upload_agency_tree(sue).status() == 200
+    wait(5s)
+    expect ["v", "t"].map(id => where_is(sue, id)) == ["waiting root", "waiting 9"]
   })
 }

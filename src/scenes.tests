@@ -17,15 +17,16 @@ pub fn log_in(name: Str) -> TestClient {
 // Each code's parent is the code without its last digit. The occupations have three digits.
 pub const codes: List<Text> = ["6", "63", "631", "632", "65", "651", "7", "73", "731", "732"]
 
-pub fn upload(supervisor: TestClient, wanted: [Text]) -> Reply {
+pub fn upload(supervisor: TestClient, wanted: [Text], no_evidence: [Text] = []) -> Reply {
   upload_entries(supervisor, wanted.map(code => {
-    entry(code, if code.size == 1 { "root" } else { code[..code.size - 1] })
+    entry(code, if code.size == 1 { "root" } else { code[..code.size - 1] }, no_evidence)
   }))
 }
 
-fn entry(code: Str, parent: Str) -> Text {
+fn entry(code: Str, parent: Str, no_evidence: [Text]) -> Text {
   title = json.object().put("en", "Job {code}").put("fr", "Emploi {code}")
-  json.object().put("code", code).put("parent", parent).object("title", title).finish()
+  fields = json.object().put("code", code).put("parent", parent).object("title", title)
+  if no_evidence.has(code) { fields.put("is_evidence", false).finish() } else { fields.finish() }
 }
 
 fn upload_entries(supervisor: TestClient, entries: [Text]) -> Reply {
@@ -124,8 +125,8 @@ const agency_codes: List<(Text, Text)> = [
   ("99999", "9"),
 ]
 
-pub fn upload_agency_tree(supervisor: TestClient) -> Reply {
-  upload_entries(supervisor, agency_codes.map(((code, parent)) => entry(code, parent)))
+pub fn upload_agency_tree(supervisor: TestClient, no_evidence: [Text] = []) -> Reply {
+  upload_entries(supervisor, agency_codes.map(((code, parent)) => entry(code, parent, no_evidence)))
 }
 
 pub data Team {
