@@ -74,6 +74,7 @@ type Step =
   | set_quorum(SmallQuorum)
   | reassign(Person, Field)
   | revise(Edition)
+  | flip_mark(Job)  // sets or clears its mark of no evidence
   | twenty_minutes_pass
   | crash
 
@@ -122,6 +123,7 @@ data Model {
   submitted: Int = 0,
   quorum: Int = 2,
   tree: List<Text>,
+  no_evidence: List<Text> = [],
   fields: List<Field>,  // by person
 }
 
@@ -137,7 +139,9 @@ fn Model.status(self, title: Title) -> (Text, Text) {
   var branches = List<Text>()
   for other, settled in @entries {
     is_inside = title.language == other.language and title.text.contains(other.text)
-    if is_inside and settled.code() is some(code) { branches.push(code[..code.size - 1]) }
+    if is_inside and settled.code() is some(code) and not @no_evidence.has(code) {
+      branches.push(code[..code.size - 1])
+    }
   }
 
   ("waiting", if branches.is_empty() { "" } else { common_prefix(branches) })
@@ -287,15 +291,32 @@ fn World.reassign(edit self, person: Person, field: Field) {
   if may { @model.fields[Int(person)] = field }
 }
 
-fn World.revise(edit self, tree: [Text]) {
+fn World.revise(edit self, tree: [Text], no_evidence: [Text]) {
+  status = upload(@sue, tree, no_evidence).status()
+  if no_evidence.any(code => is_branch(tree, code)) {
+    expect status == 400
+    return
+  }
+
   keeps_specialties =
     @model.fields.all(field => field.branches().all(code => is_branch(tree, code)))
   keeps_codes = @model.tree.all(
     code => tree.has(code) and is_branch(tree, code) == is_branch(@model.tree, code)
   )
   may = keeps_specialties and (keeps_codes or @model.submitted == 0)
-  expect upload(@sue, tree).status() == if may { 200 } else { 409 }
-  if may { @model.tree = tree }
+  expect status == if may { 200 } else { 409 }
+  if may {
+    @model.tree = tree
+    @model.no_evidence = no_evidence
+  }
+}
+
+fn World.flip_mark(edit self, job: Job) {
+  others = @model.no_evidence.filter(code => code != job.code)
+  @revise(
+    @model.tree,
+    if @model.no_evidence.has(job.code) { others } else { others + ["{job.code}"] },
+  )
 }
 
 fn World.run(edit self, step: Step) {
@@ -312,7 +333,8 @@ fn World.run(edit self, step: Step) {
     :object(title, job) => @object(title, job)
     :set_quorum(quorum) => @change_quorum(quorum)
     :reassign(person, field) => @reassign(person, field)
-    :revise(edition) => @revise(edition.codes())
+    :revise(edition) => @revise(edition.codes(), @model.no_evidence)
+    :flip_mark(job) => @flip_mark(job)
 
     // All of the other steps together take less than ten minutes, so the model doesn't time them.
     :twenty_minutes_pass => {
@@ -403,7 +425,7 @@ fn compare_with_model(edition: Edition, steps: [Step]) {
     })
 
     var world = World { sue, coders, model: Model { tree: codes, fields } }
-    world.revise(edition.codes())
+    world.revise(edition.codes(), [])
     for step in steps {
       world.run(step)
       wait(2s)  // for waiting phrases to be matched again
@@ -487,5 +509,28 @@ test "a quorum falls and rises over ties, claims, late answers and an objection"
     :decide(:ann, :cook, :cook),
     :decide(:bo, :cook, :cook),
     :set_quorum(2),
+  ])
+}
+
+test "marks come and go over waiting, disputed and coded phrases in both languages" with scenarios {
+  compare_with_model(:first, [
+    :flip_mark(:baker),
+    :revise(:split_baker),
+    :submit(:both),
+    :submit(:night_cook_fr),
+    :everyone_decides(:baker, :baker),
+    :everyone_decides(:cook, :trucker),
+    :everyone_decides(:cook_fr, :trucker),
+    :hold(:ann, :both),
+    :flip_mark(:baker),
+    :flip_mark(:trucker),
+    :decide(:ann, :night_baker, :trucker),
+    :decide(:bo, :night_baker, :cook),
+    :crash,
+    :flip_mark(:baker),
+    :revise(:uneven),
+    :decide(:cy, :night_baker, :trucker),
+    :flip_mark(:trucker),
+    :holder_decides(:both, :baker),
   ])
 }
