@@ -9,10 +9,6 @@ The brief leaves these open. Each has the answer that the service gives today.
   text, so answers with the same language and wording are one phrase, with one task and one code.
 - **May similar wording give a code?** No. "Night baker" is sent to the branch that holds the code
   for "baker", and coders choose from there. Only the same wording is coded automatically.
-- **Should every settled phrase steer the longer ones?** Every one does, even junk. Once "a" is
-  settled as uncodable, "vendeur à domicile" goes to that code's branch, and "préposé à l'entretien"
-  goes up from the branch for "préposé" to the one that holds both. The supervisor could instead
-  mark some codes as no evidence.
 - **May an accent or a mark tell two jobs apart?** No. "C# developer" is "C developer", and
   "retraité" is "retraite". Coders see only the spelling that came first, and the other gets its code.
 - **Is English evidence for French?** No, since a word such as "chef" means different jobs in each.
@@ -42,6 +38,7 @@ The brief leaves these open. Each has the answer that the service gives today.
 8. An answer's code is always an occupation in the tree, and a task is always at one of its
    branches.
 9. Starting the service never disables its last supervisor.
+10. Once phrases have had time to move, a code that's marked as no evidence steers none of them.
 
 ## Other rules
 - A new quorum has reached every phrase that isn't coded by the time `PUT /policy` replies. Coded
@@ -58,8 +55,12 @@ The brief leaves these open. Each has the answer that the service gives today.
   all matter, so "boulanger" and "boulangère" are two phrases. Answers that are all punctuation are
   one phrase in each language.
 - A settled phrase is inside another if its words are there whole, in order and side by side.
-- A waiting phrase moves, usually within seconds, when a phrase inside it gains or loses its code. A
-  disputed one moves only by a decision or an objection.
+- A waiting phrase moves, usually within seconds, when a phrase inside it gains or loses its code, or
+  that code's mark of no evidence is set or cleared. A disputed one moves only by a decision or an
+  objection.
+- An occupation that's marked as no evidence is otherwise like any other: coders can choose it,
+  disputes over it are placed as usual, and the same wording gets it automatically. Each upload sets
+  every mark, so one that leaves a mark out clears it.
 - A coder may choose an occupation outside the task's branch, since the routing can be wrong.
 - There's no built-in code for an answer that can't be coded. The supervisor can put one in the tree.
 - A specialty covers its branch and all below it, so a task at the top needs a quorum of coders who

@@ -7,6 +7,7 @@ Answers with the same language and wording are one **phrase**. A phrase is:
 
 - **waiting** at the deepest branch that the settled phrases inside it agree on. Once "baker" is
   settled, "night baker" waits just above the bakers' code. With no such evidence it's at `root`.
+  The supervisor can mark an occupation, such as the one for junk, as no evidence.
 - **disputed** at the branch where its coders' choices part, for other coders to settle.
 - **coded** once a quorum of different coders, who are also a majority, have chosen one occupation.
   Its later answers get that code automatically.
@@ -63,8 +64,8 @@ supervisor may also use the analysts' routes.
 | Anyone | `POST /login`, `GET /healthz` | `{name, password}`, for a bearer `token` |
 | Signed in | `GET /me`, `POST /logout` | |
 | | `PUT /me/password` | `{old_password, password}`, for a new `token` |
-| | `GET /tree/:code` | A code's titles, path and children. The top is `root` |
-| Supervisor | `PUT /tree` | `{codes: [{code, parent, title: {en, fr}}]}`: the whole tree, of up to 10,000 codes, 10 levels and 32 MiB |
+| | `GET /tree/:code` | A code's titles, path and children, and an occupation's `is_evidence`. The top is `root` |
+| Supervisor | `PUT /tree` | `{codes: [{code, parent, title: {en, fr}, is_evidence}]}`: the whole tree, of up to 10,000 codes, 10 levels and 32 MiB. `is_evidence` is true if left out, and only an occupation's can be false |
 | | `POST /answers` | `{answers: [{id, language, text}]}`: up to 500, in `en` or `fr`, of up to 200 characters |
 | | `PUT /policy` | `{quorum}`, from 2 to 9, for every phrase that isn't coded. With 200,000 of those it takes 2 to 8 s |
 | | `POST /phrases/:id/objection` | `{code}`, which reopens a coded or disputed phrase |

@@ -4,6 +4,7 @@ import json { Json }
 import server/http { Request, Response, SignedIn }
 import server/verbs { Verbs }
 import ./access { Supervisor }
+import ./rematching
 import ./state { database, State }
 import ./tree { Node, Place, Titles, Tree }
 
@@ -21,8 +22,9 @@ data Uploaded is Json { codes: Int, occupations: Int }
 fn upload(supervisor: Supervisor, request: Request, body: Upload) -> Response {
   uploaded = tree.build(body.codes)
   occupations = uploaded.nodes.count((_, node) => node.is_occupation)
-  database.write(request, supervisor, (state, _) => {
+  database.write(request, supervisor, (state, tx) => {
     would_move_codes = state.answers.size() > 0 and not keeps_every_code(state, uploaded.nodes)
+    if changes_a_mark(state, uploaded.nodes) { rematching.schedule_all(edit state, tx.now) }
     replace_tree(edit state, uploaded)
     for specialties in state.coders.all().values() {
       if not specialties.all(code => state.has_branch(code)) {
@@ -54,6 +56,12 @@ fn keeps_every_code(state: State, nodes: Map<Text, Node>) -> Bool {
   })
 }
 
+fn changes_a_mark(state: State, nodes: Map<Text, Node>) -> Bool {
+  nodes.any(
+    (code, now) => state.nodes.read(code, was => was.is_evidence != now.is_evidence) == true
+  )
+}
+
 fn replace_tree(edit state: State, uploaded: Tree) {
   claim every code: Text { state.nodes.row(code) == uploaded.nodes.get(code) }
   claim tree.is_tree(state.nodes.contents())
@@ -75,6 +83,7 @@ pub data NodeView is Json {
   code: Text,
   title: Titles,
   is_occupation: Bool,
+  is_evidence: Bool?,  // left out for a branch
   path: Place,
   children: List<Choice>,
 }
@@ -105,6 +114,7 @@ pub fn view(state: State, code: Str) -> NodeView? {
     code,
     title: node.title,
     is_occupation: node.is_occupation,
+    is_evidence: if node.is_occupation { node.is_evidence } else { none },
     path: node.place,
     children,
   }

@@ -92,6 +92,8 @@ fn set_up_team(name: Str) -> Customer {
   choose(second, settled, "631")
   send(sue, [("{name}-open", "{name} cook")])
   send(sue, [("{name}-fr", "{name} cuisinier")], language: "fr")
+  next = analyst.get("/answers?limit=1").text_at("next")
+  expect analyst.get("/answers?from={next}").status() == 200
   task = "/tasks/{phrase_of(sue, "{name}-open")}/claim"
   expect spare.put(task, "").status() == 200 and spare.delete(task).status() == 204
   expect first.put(task, "").status() == 200

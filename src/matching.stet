@@ -10,7 +10,20 @@ pub fn start_for(state: State, language: Language, normal: Str) -> Place {
     tree.has_branch_at(state.nodes.contents(), result)
   }
 
-  branch_for(settled_inside(state, language, normal))
+  branch_for(evidence_inside(state, language, normal))
+}
+
+// Returns the occupations of the settled phrases in `normal`, but for those marked as no evidence.
+fn evidence_inside(state: State, language: Language, normal: Str) -> List<Place> {
+  claim every place in result {
+    is_agreed_code(state, language, place)
+      and state.nodes.row(tree.code_at(place))?.is_evidence == true
+  }
+
+  settled_inside(state, language, normal).filter(place => {
+    state.nodes.read(tree.code_at(place), node => node.is_evidence)
+      else panic("no code is removed once there are answers")
+  })
 }
 
 // Returns the deepest branch that holds all of these occupations, or the root if there are none.
@@ -29,7 +42,7 @@ fn branch_for(occupations: [Place]) -> Place {
   tree.shared_ancestor(occupations.map(place => tree.parent_of(place)))
 }
 
-spec fn is_evidence(state: State, language: Language, place: Place) -> Bool {
+spec fn is_agreed_code(state: State, language: Language, place: Place) -> Bool {
   any id: Text {
     state.phrases.row(id) is some(phrase)
       and phrase.language == language
@@ -43,12 +56,12 @@ spec fn is_evidence(state: State, language: Language, place: Place) -> Bool {
 // longest run first, and skips the shorter ones that its neighbor in the index rules out. That
 // takes a lookup or two for each word, and for each settled phrase that it comes across.
 fn settled_inside(state: State, language: Language, normal: Str) -> List<Place> {
-  // Only a code that coders have agreed on, in this language, is evidence.
-  claim every place in result { is_evidence(state, language, place) }
+  // Only a code that coders have agreed on, in this language, can be evidence.
+  claim every place in result { is_agreed_code(state, language, place) }
 
   var found = Set<Place>(), tried = Set<Text>(), rest = normal
   while not rest.is_empty() {
-    invariant every place in found { is_evidence(state, language, place) }
+    invariant every place in found { is_agreed_code(state, language, place) }
 
     var run = rest
     while not run.is_empty() and tried.add(run) {

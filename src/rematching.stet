@@ -6,7 +6,8 @@ import server/jobs
 import server/saved_state { Tx }
 import ./matching
 import ./phrases { Phrase }
-import ./state { database, Rematch, State }
+import ./state { any_word, database, Rematch, State }
+import ./wording { Language }
 
 const phrases_per_step = 100
 
@@ -23,6 +24,14 @@ pub fn schedule(edit state: State, id: Str, phrase: Phrase, now: Moment) {
   rarest = words.min_by(word => state.phrases.count_by(it => it.word, (phrase.language.name, word)))
     else return
   state.rematches.put(id, Rematch { language: phrase.language, word: rarest, due: now })
+}
+
+// Call this in the change in which an occupation becomes evidence, or stops being it. Too many
+// phrases may have that code to schedule each of them.
+pub fn schedule_all(edit state: State, now: Moment) {
+  for language in Language.all {
+    state.rematches.put(language.name, Rematch { language, word: any_word, due: now })
+  }
 }
 
 fn rematch_some(edit state: State, edit _tx: Tx, id: Str) {

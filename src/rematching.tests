@@ -1,7 +1,7 @@
 import server/scenarios { kill, start, wait }
 import ./scenes {
-  ann_and_bo, choose, phrase_of, send, settle, Team, upload_agency_tree, where_is, with_team,
-  with_tree,
+  ann_and_bo, choose, phrase_of, send, settle, Team, codes, upload, upload_agency_tree, where_is,
+  with_team, with_tree,
 }
 
 test "waiting phrases move as evidence comes in, and disputed ones stay" with scenarios {
@@ -70,5 +70,22 @@ test "a code that's marked as no evidence steers no phrase until it's cleared" w
     expect upload_agency_tree(sue).status() == 200
     wait(5s)
     expect ["v", "t"].map(id => where_is(sue, id)) == ["waiting root", "waiting 9"]
+  })
+}
+
+test "the last of several quick marks reaches every phrase, despite a crash" with scenarios {
+  with_tree(sue => {
+    settle(sue, ann_and_bo(sue), "baker", "632")
+    waiting = 2 * phrases_per_step + 1
+    send(sue, List.filled_by(waiting, i => ("{i}", "baker {i}")))
+    ends_marked = each(true, false)
+    for is_marked in [true, not ends_marked, ends_marked] {
+      expect upload(sue, codes, if is_marked { ["632"] } else { [] }).status() == 200
+    }
+
+    kill()
+    start([])
+    wait(5s)
+    expect sue.get("/counts/{if ends_marked { "root" } else { "63" }}").int_at("own") == waiting
   })
 }

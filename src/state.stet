@@ -17,6 +17,9 @@ pub NodeIndexes is store.Indexes<Text, Node> {
   }
 }
 
+// The index of words has every waiting phrase under this as well. No real word is empty.
+pub const any_word = ""
+
 pub data PhraseIndexes {
   wording: store.Index<(Text, Text)>,
   settled: store.Index<(Text, Text)>,
@@ -65,6 +68,7 @@ pub PhraseIndexes is store.Indexes<Text, Phrase> {
     }
 
     if status is :waiting(_) {
+      @word.add((phrase.language.name, any_word))
       for word in phrase.wording.words() { @word.add((phrase.language.name, word)) }
     }
 

@@ -64,7 +64,8 @@ pub fn shared_ancestor(places: [Place]) -> Place {
   first[..depth]
 }
 
-pub data Node { place: Place, title: Titles, is_occupation: Bool }
+// The phrases that are coded to an occupation steer longer ones only if it's evidence.
+pub data Node { place: Place, title: Titles, is_occupation: Bool, is_evidence: Bool = true }
 
 pub spec fn has_branch_at(nodes: SpecMap<Text, Node>, place: [Text]) -> Bool {
   nodes.get(code_at(place)) is some(node) and node.place == place and not node.is_occupation
@@ -86,7 +87,7 @@ pub spec fn is_tree(nodes: SpecMap<Text, Node>) -> Bool {
 }
 
 // One line of an upload. A code at the top has no parent.
-pub data Entry is Json { code: Code, parent: Code = root, title: Titles }
+pub data Entry is Json { code: Code, parent: Code = root, title: Titles, is_evidence: Bool = true }
 
 pub type Entries = List<Entry> where 1 <= it.size <= max_codes, "must have 1 to 10,000 codes"
 
@@ -124,7 +125,16 @@ pub fn build(entries: [Entry]) -> Tree {
     place = place_of(entry.code, parents)
       else fail invalid(at, "parent", "leads to a cycle, or to more than {max_depth} levels")
     is_occupation = not branches.has(entry.code)
-    nodes[entry.code] = Node { place, title: entry.title, is_occupation }
+    if not is_occupation and not entry.is_evidence {
+      fail invalid(at, "is_evidence", "can be false only for an occupation")
+    }
+
+    nodes[entry.code] = Node {
+      place,
+      title: entry.title,
+      is_occupation,
+      is_evidence: entry.is_evidence,
+    }
   }
 
   prove every code: Text {
