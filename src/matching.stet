@@ -20,10 +20,13 @@ fn evidence_inside(state: State, language: Language, normal: Str) -> List<Place>
       and state.nodes.row(tree.code_at(place))?.is_evidence == true
   }
 
-  settled_inside(state, language, normal).filter(place => {
+  var found = settled_inside(state, language, normal)
+  found.retain(place => {
     state.nodes.read(tree.code_at(place), node => node.is_evidence)
       else panic("no code is removed once there are answers")
   })
+
+  found
 }
 
 // Returns the deepest branch that holds all of these occupations, or the root if there are none.
