@@ -1,28 +1,7 @@
 # Notes
 
 ## Open questions
-The brief leaves these open. Each has the answer that the service gives today.
-
-- **How many decisions are enough?** Two different coders, who also have to be more than half of
-  those who decided. The supervisor can raise the two, up to nine.
-- **Do coders decide on each answer, or on each wording?** On each wording. An answer is only its
-  text, so answers with the same language and wording are one phrase, with one task and one code.
-- **May similar wording give a code?** No. "Night baker" is sent to the branch that holds the code
-  for "baker", and coders choose from there. Only the same wording is coded automatically.
-- **May an accent or a mark tell two jobs apart?** No. "C# developer" is "C developer", and
-  "retraité" is "retraite". Coders see only the spelling that came first, and the other gets its code.
-- **Is English evidence for French?** No, since a word such as "chef" means different jobs in each.
-- **What happens to answers that were delivered, if their code is later disputed?** They lose the
-  code until coders settle it again, so an analyst's earlier copy can go out of date.
-- **How much may a coder learn of the others' choices?** Before deciding, only whether the phrase is
-  coded or disputed, and its branch. That can say a lot: a dispute at a branch with two occupations
-  means that both were chosen. The reply to their own decision shows the code if it settles the
-  phrase, and the task "night baker" shows the branch of the code for "baker". After an objection
-  they may decide on it again, knowing that. Barring them would leave no way out of some ties.
-- **How many tasks may a coder hold?** Any number, so one can empty the others' lists. Disabling them
-  stops their renewals, but each claim still lasts its 30 minutes.
-- **Can the tree be revised?** Once there are answers it can gain codes and change titles, but no
-  code can move or go. A new edition of the classification needs a new data folder.
+None.
 
 ## Rules that must always hold
 1. No answer gets a code until enough different coders have chosen that code for its wording: a
@@ -41,6 +20,8 @@ The brief leaves these open. Each has the answer that the service gives today.
 10. Once phrases have had time to move, a code that's marked as no evidence steers none of them.
 
 ## Other rules
+- The quorum is two until the supervisor changes it. A phrase on which every coder has agreed, but
+  too few for the quorum, is in nobody's list until the quorum is lowered or a coder is added.
 - A new quorum has reached every phrase that isn't coded by the time `PUT /policy` replies. Coded
   phrases and rounds that were set aside keep the one that they had. Sending the same number again
   mends the phrases that an earlier version left with another.
@@ -48,8 +29,15 @@ The brief leaves these open. Each has the answer that the service gives today.
   settled it. Any claim on it ends, so a later decision gets 409. Every other open phrase keeps its
   decisions, its claim and its branch.
 - Other requests are served while a new quorum is applied, and may find that only some phrases have
-  it yet. A second `PUT /policy` waits its turn. One that a crash cuts off is finished after the
-  restart, if `GET /policy` shows its number.
+  it yet. A second `PUT /policy` waits its turn. One that a crash or a stop cuts off is finished
+  after the restart, if `GET /policy` shows its number.
+- Coders decide on each wording, and not on each answer. Answers with the same language and wording
+  are one phrase, with one task and one code.
+- Similar wording never gives a code. "Night baker" is sent to the branch that holds the code for
+  "baker", and coders choose from there. Only the same wording is coded automatically.
+- One language is never evidence for the other, since a word such as "chef" means different jobs.
+- An accent or a mark never tells two jobs apart: "C# developer" is "C developer", and "retraité" is
+  "retraite". Coders see only the spelling that came first, and the other gets its code.
 - Wording ignores case and accents, and any run of spaces and punctuation is one break between words.
   So "night-baker" is "night baker", but "R.N." isn't "RN". Word order, spelling, plurals and gender
   all matter, so "boulanger" and "boulangère" are two phrases. Answers that are all punctuation are
@@ -61,15 +49,23 @@ The brief leaves these open. Each has the answer that the service gives today.
 - An occupation that's marked as no evidence is otherwise like any other: coders can choose it,
   disputes over it are placed as usual, and the same wording gets it automatically. Each upload sets
   every mark, so one that leaves a mark out clears it.
+- Before deciding, a coder learns only whether the phrase is coded or disputed, and its branch. That
+  can say a lot: a dispute at a branch with two occupations means that both were chosen. The reply
+  to their own decision shows the code if it settles the phrase, and the task "night baker" shows
+  the branch of the code for "baker". After an objection they may decide on it again, knowing that.
 - A coder may choose an occupation outside the task's branch, since the routing can be wrong.
 - There's no built-in code for an answer that can't be coded. The supervisor can put one in the tree.
 - A specialty covers its branch and all below it, so a task at the top needs a quorum of coders who
   have `root`, unless they differ or new evidence moves it.
+- A coder may hold any number of tasks. Disabling them stops their renewals, but each claim still
+  lasts its 30 minutes.
 - Claiming a task again renews the claim. A claim lasts its 30 minutes even if the task is no longer
   in the coder's specialties, but then it's left out of their list and can't be renewed.
 - An objection isn't a vote. It sets the phrase's decisions aside, and every coder may decide again,
   so it's also the way out of a tie that nobody is left to break. It's refused until the decisions
   since the last one have settled or split.
+- Answers lose their code while it's disputed, even if they've been delivered, so an analyst's
+  earlier copy can go out of date.
 - A batch is saved whole or not at all. An answer that's sent again under its id is skipped, and
   different text or another language under that id is refused.
 - A batch that takes over five seconds to match gets 422, and has to be sent in smaller parts. That
@@ -77,6 +73,8 @@ The brief leaves these open. Each has the answer that the service gives today.
 - A `from` that can't be read as a page's `next` gets 400. An empty or missing one gets the first
   page of answers.
 - A branch's confusion counts each phrase that was ever disputed at exactly that branch, once.
+- Once there are answers, the tree can gain codes and change its titles and marks, but no code can
+  move or go. A new edition of the classification needs a new data folder.
 - A tree is refused if a coder's specialty would no longer be a branch in it.
 - `SUPERVISOR_NAME` is matched as at login, ignoring case and outer spaces. If a handover can't be
   saved, the service doesn't start. A disabled supervisor's objections stay on record, and their old

@@ -12,7 +12,7 @@ Answers with the same language and wording are one **phrase**. A phrase is:
 - **coded** once a quorum of different coders, who are also a majority, have chosen one occupation.
   Its later answers get that code automatically.
 
-NOTES.md has the finer rules, and the questions that the brief left open.
+NOTES.md has the finer rules.
 
 ## Running it
 
