@@ -91,10 +91,16 @@ The numbers are those of the rules in NOTES.md.
 
 1. **A code needs enough coders.** A phrase is coded exactly when a quorum of its decisions, and more
    than half of them, choose one code, and no coder has two of those decisions. That's the code that
-   an analyst is shown for its answers, with the true number of votes. A round keeps the quorum that
-   was in force when it began. No route or job files an answer under a phrase with other wording, or
-   changes a phrase's wording or language. Normalizing the wording is only tested, and so is that the
-   text a coder is shown has that wording.
+   an analyst is shown for its answers, with the true number of votes.
+   - No route or job changes a coded phrase's quorum or decisions, except by an objection, which
+     keeps them on record. So changing the quorum never removes or changes a code, nor any decision.
+   - Except while a new quorum is being applied, every open phrase has the one that's in force. In
+     data that an earlier version saved, that starts with the next `PUT /policy`. An open phrase
+     that takes a quorum is either coded, with no claim and no answer counted as automatic, or keeps
+     its branch and its claim. That the work finishes before the reply is only tested.
+   - No route or job files an answer under a phrase with other wording, or changes a phrase's
+     wording or language. Normalizing the wording is only tested, and so is that the text a coder is
+     shown has that wording.
 2. **Evidence is human and independent.**
    - No route or job adds a decision, except one from the coder who holds the task, in their own
      name. The holder's first decision in a round is accepted if it names an occupation, and that's
@@ -105,21 +111,21 @@ The numbers are those of the rules in NOTES.md.
      differ or reach the quorum. The proof leaves out timing, the reply to a decision that has been
      saved, and the branches of longer phrases, which do hint at a settled code. That the list's
      order and length give nothing away is only tested.
-   - The search for similar wording finds only codes that coders agreed on in the same language.
-     The branch that's worked out from them is the deepest one above them all, and is never one of
-     them. That it finds just the phrases inside the wording, and that the phrase is then saved at
-     that branch, are only tested.
+   - The search for similar wording finds only codes that coders agreed on in the same language,
+     and none that's marked as no evidence. The branch that's worked out from them is the deepest
+     one above them all, and is never one of them. That it finds just the phrases inside the
+     wording, and that the phrase is then saved at that branch, are only tested.
 3. **A disagreement is at the deepest shared branch.** When coders differ and no code has won, the
    phrase is at exactly the deepest branch that all of their choices share. An objection reopens it
    at the deepest one that the objection shares with the code, or with the disputed choices, and
-   keeps the old round on record. No route or job moves it from there, except by a decision or
-   another objection.
+   keeps the old round on record. No route or job moves it from there, except by a decision,
+   another objection or a new quorum that codes it.
 4. **Counts add up.** In the reply, a branch's count is its own answers plus its children's counts.
    Each of those numbers is the phrases' real unresolved answers, provided that the store's index
    has the right total for each code. The prover can't see into that total, so it's only tested.
 5. **Claims.** A claim is granted exactly when the task is open, in the coder's specialties, new to
    them and not held by someone else. It's then that coder's for 30 minutes. No route or job grants
-   any other claim, or takes a task from the coder who holds it.
+   any other claim, or takes a task from the coder who holds it unless the phrase is then coded.
 6. **Answers are kept.** Each answer in an accepted batch is stored with the text and language that
    were sent. No route or job changes or removes one, or counts it other than once in its phrase.
    Once there's a tree, a well-formed batch whose ids are all different is accepted, unless one
@@ -129,6 +135,9 @@ The numbers are those of the rules in NOTES.md.
 8. **Everything is on the tree.** An accepted upload is a tree, with each code under the parent that
    it was given. Every decision is one of its occupations, and every task is at one of its branches.
    That each code with no children can be chosen as an occupation is only tested.
+9. **There's always a supervisor.** The handover at startup disables nobody unless it has enabled a
+   different person, who is a supervisor, in the same change. That it picks the one who's named, and
+   disables just the other supervisors, is only tested.
 
 **Where the proofs stop.** They take the store's own operations on trust, including saving to disk.
 Where a request is said to be accepted, the proof doesn't rule out a panic or running out of time,
@@ -136,18 +145,21 @@ memory or disk.
 A sentence that says "no route or job" also covers any that are added later. Those about a request
 or a reply cover the function that its handler calls, so reading the request, passing on the right
 caller and writing the JSON are only tested. Rule 8 is proved of a new store and of every change to
-it, but nothing checks it in data that an earlier version saved, and rule 4's proof relies on it.
+it, but nothing checks it in data that an earlier version saved, and the proofs of rule 4 and of
+the quorum rely on it. So it is with the fact that nobody holds a coded phrase.
 
 **Checked at every change, but not proved:** only a supervisor edits the tree, the coders or the
 quorum, or sets decisions aside, and no analyst or supervisor adds a decision.
 
 **Only tested,** besides what's named above: that every valid tree is accepted, that waiting phrases
-do move as evidence changes, origins, the confusion ranking, the roles for each route, races, and
-surviving crashes and disk faults.
+do move as evidence and marks change (rule 10), origins, the confusion ranking, page links, the
+roles for each route, races, and surviving crashes and disk faults.
 
 - The whole server is compared with a plain model on generated steps. They use both languages,
-  quorums from 2 to 4, open and expired claims, changing specialties and a tree that grows unevenly.
+  quorums that change from 2 to 4, open and expired claims, changing specialties and marks, and a
+  tree that grows unevenly.
+- Access is checked after generated series of starts, and exports with each link damaged.
 - Every route is called by other coders in two worlds that differ only in what the first ones chose.
 - The search for settled phrases is compared with a plain one, on generated and on small cases,
   and is held to a limit on its work where up to 100 of them overlap an answer.
-- The built server is run on the largest tree and batches.
+- The built server is run on the largest tree and batches, and changes the quorum of 200,000 phrases.
