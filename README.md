@@ -162,4 +162,5 @@ roles for each route, races, and surviving crashes and disk faults.
 - Every route is called by other coders in two worlds that differ only in what the first ones chose.
 - The search for settled phrases is compared with a plain one, on generated and on small cases,
   and is held to a limit on its work where up to 100 of them overlap an answer.
-- The built server is run on the largest tree and batches, and changes the quorum of 200,000 phrases.
+- The built server is run on the largest tree and batches, and changes the quorum of 200,000
+  phrases.
