@@ -12,12 +12,16 @@ None.
 3. A disagreement reopens at exactly the deepest branch that the choices share.
 4. Each branch's count is its own unresolved answers plus its children's counts.
 5. A task is held by one coder at a time, and is only claimed within their specialties.
-6. An answer that was accepted is never lost, changed or counted twice.
+6. An answer that was accepted is never lost, and its id, language, text and duties never change.
+   Only a split moves it to another phrase, and it's counted exactly once, even during a split.
 7. A code never changes its place in the tree once there are answers.
 8. An answer's code is always an occupation in the tree, and a task is always at one of its
    branches.
 9. Starting the service never disables its last supervisor.
 10. Once phrases have had time to move, a code that's marked as no evidence steers none of them.
+11. Once a title is split, an answer with duties has a code only if enough different coders chose it
+    for that very title and those duties.
+12. A split is for good, and never removes, copies or changes a decision.
 
 ## Other rules
 - The quorum is two until the supervisor changes it. A phrase on which every coder has agreed, but
@@ -32,7 +36,22 @@ None.
   it yet. A second `PUT /policy` waits its turn. One that a crash or a stop cuts off is finished
   after the restart, if `GET /policy` shows its number.
 - Coders decide on each wording, and not on each answer. Answers with the same language and wording
-  are one phrase, with one task and one code.
+  are one phrase, with one task and one code, until that title is split. Then those with duties are
+  one phrase, a part, for each wording of duties.
+- Duties have a wording by the same rules as titles. Missing, null and empty duties are all none.
+  Duties with no words, such as "?" or a space, are kept and shown, but otherwise count as none.
+- A part starts with no decisions and the quorum in force, and coders who decided on its title may
+  decide on it. Its task shows the title's first spelling, and the duties as one answer wrote them.
+  An answer that a split moved is never `automatic`, since it came before any decision on its part.
+- A split title's own phrase keeps its decisions, code, claim and record of disputes, and its answers
+  keep their origins. While it has no answers it's in nobody's list, but it can still be claimed by
+  its id, decided and objected to, and it still counts as a phrase in the confusion ranking.
+- Other requests are served during a split. From its first moment the title shows `is_split` and
+  counts only its answers without duties. An answer that has yet to move still names the title as
+  its `phrase`, but has no code: it's shown and counted at the title's branch, or as waiting at
+  `root` if the title is coded. A line of duties has no `phrase` until its part is made.
+- A second request to split waits for the first to finish. A split that a crash or a stop cuts off
+  is finished after the restart, if the title shows `is_split`.
 - Similar wording never gives a code. "Night baker" is sent to the branch that holds the code for
   "baker", and coders choose from there. Only the same wording is coded automatically.
 - One language is never evidence for the other, since a word such as "chef" means different jobs.
@@ -43,9 +62,12 @@ None.
   all matter, so "boulanger" and "boulangère" are two phrases. Answers that are all punctuation are
   one phrase in each language.
 - A settled phrase is inside another if its words are there whole, in order and side by side.
-- A waiting phrase moves, usually within seconds, when a phrase inside it gains or loses its code, or
-  that code's mark of no evidence is set or cleared. A disputed one moves only by a decision or an
-  objection.
+- A split title is evidence for nothing, not even its own parts. A part's evidence is the settled
+  titles inside its title, and the settled parts of that title whose duties are inside its duties.
+  A part is evidence for nothing else, and similar duties never give a code.
+- A waiting phrase moves, usually within seconds, when a phrase inside it gains or loses its code or
+  is split, or that code's mark of no evidence is set or cleared. A disputed one moves only by a
+  decision or an objection.
 - An occupation that's marked as no evidence is otherwise like any other: coders can choose it,
   disputes over it are placed as usual, and the same wording gets it automatically. Each upload sets
   every mark, so one that leaves a mark out clears it.
@@ -67,7 +89,8 @@ None.
 - Answers lose their code while it's disputed, even if they've been delivered, so an analyst's
   earlier copy can go out of date.
 - A batch is saved whole or not at all. An answer that's sent again under its id is skipped, and
-  different text or another language under that id is refused.
+  different text, different duties or another language under that id is refused. Duties are compared
+  as they were written, so "?" isn't the same as none.
 - A batch that takes over five seconds to match gets 422, and has to be sent in smaller parts. That
   takes long answers that each contain over a thousand settled phrases.
 - A `from` that can't be read as a page's `next` gets 400. An empty or missing one gets the first
