@@ -43,9 +43,9 @@ None.
 - A part starts with no decisions and the quorum in force, and coders who decided on its title may
   decide on it. Its task shows the title's first spelling, and the duties as one answer wrote them.
   An answer that a split moved is never `automatic`, since it came before any decision on its part.
-- A split title's own phrase keeps its decisions, code, claim and record of disputes, and its answers
-  keep their origins. While it has no answers it's in nobody's list, but it can still be claimed by
-  its id, decided and objected to, and it still counts as a phrase in the confusion ranking.
+- A split title's own phrase keeps its decisions, code, claim and record of disputes, and its
+  answers keep their origins. While it has none it's in nobody's list, but it can still be claimed
+  by its id, decided and objected to, and it still counts as a phrase in the confusion ranking.
 - Other requests are served during a split. From its first moment the title shows `is_split` and
   counts only its answers without duties. An answer that has yet to move still names the title as
   its `phrase`, but has no code: it's shown and counted at the title's branch, or as waiting at

@@ -15,7 +15,8 @@ import ./tree
 import ./wording { Language }
 
 pub fn add_routes(edit router: http.Router<Text>) {
-  router.with(http.Options { max_body: 2 << 20, cpu: 5s }, group => {
+  // A full batch takes 2.5 MB if each of its characters is escaped as a surrogate pair.
+  router.with(http.Options { max_body: 4 << 20, cpu: 5s }, group => {
     group.write("POST /answers", submit)
   })
 
@@ -30,7 +31,12 @@ type AnswerId = Text
 type Description = Text
   where not it.is_blank() and it.char_count() <= 200, "must have 1 to 200 characters"
 
-data NewAnswer is Json { id: AnswerId, language: Language, text: Description }
+type Duties = Text where it.char_count() <= 200, "can have at most 200 characters"
+
+data NewAnswer is Json { id: AnswerId, language: Language, text: Description, duties: Duties? }
+
+// Missing, null and empty duties all mean none.
+fn NewAnswer.written_duties(self) -> Text { @duties else "" }
 
 type NewAnswers = List<NewAnswer> where it.size <= 500, "can have at most 500 answers"
 
@@ -46,6 +52,7 @@ fn submit(supervisor: Supervisor, request: Request, batch: Batch) -> Response {
 spec fn is_saved(state: State, new: NewAnswer) -> Bool {
   state.answers.row(new.id) is some(answer)
     and answer.text == new.text
+    and answer.duties == (new.duties else "")
     and state.phrases.row(answer.phrase)?.language == new.language
 }
 
@@ -80,7 +87,9 @@ fn take_in(edit state: State, edit tx: Tx, answers: [NewAnswer]) -> Receipt {
     }
 
     if state.answers.get(new.id) is some(saved) {
-      if saved.text != new.text or state.phrase(saved.phrase).language != new.language {
+      if saved.text != new.text
+          or saved.duties != new.written_duties()
+          or state.phrase(saved.phrase).language != new.language {
         problem = error.conflict("belongs to a different answer", "id_in_use")
         fail error.with_field(problem, "answers[{at}].id")
       }
@@ -103,7 +112,13 @@ fn add(edit state: State, edit tx: Tx, new: NewAnswer) {
 
   id = find_or_add_phrase(edit state, edit tx, new)
   var phrase = state.phrase(id)
-  state.answers.insert(new.id, Answer { text: new.text, phrase: id, position: phrase.answers })
+  state.answers.insert(new.id, Answer {
+    text: new.text,
+    duties: new.written_duties(),
+    phrase: id,
+    position: phrase.answers,
+  })
+
   phrase.answers += 1
   state.phrases.put(id, phrase)
 }
@@ -130,13 +145,14 @@ data AnswerView is Json {
   id: Text,
   language: Language,
   text: Text,
+  duties: Text?,
   phrase: Text,
   outcome: Outcome,
   origin: Origin?,
 }
 
 fn view(state: State, id: Str, answer: Answer) -> AnswerView {
-  claim result.id == id and result.text == answer.text
+  claim result.id == id and result.text == answer.text and (result.duties else "") == answer.duties
   claim state.phrases.row(answer.phrase) is some(saved)
     and outcomes.is_true_of(result.outcome, saved)
     and result.origin == saved.origin_of(answer)
@@ -147,6 +163,7 @@ fn view(state: State, id: Str, answer: Answer) -> AnswerView {
     id,
     language: phrase.language,
     text: answer.text,
+    duties: if answer.duties.is_empty() { none } else { answer.duties },
     phrase: answer.phrase,
     outcome: outcomes.of(state, phrase),
     origin: phrase.origin_of(answer),

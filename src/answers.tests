@@ -1,6 +1,8 @@
+import json
 import server/scenarios { Reply, start }
 import ./scenes {
-  codes, log_in, new_analyst, new_coder, phrase_of, send, upload, where_is, with_server, with_tree,
+  ann_and_bo, choose, send_duties, task_texts, codes, log_in, new_analyst, new_coder, phrase_of,
+  send, upload, where_is, with_server, with_tree,
 }
 
 test "answers with the same language and wording share a phrase" with scenarios {
@@ -32,6 +34,72 @@ test "a batch can be sent again, and is saved whole or not at all" with scenario
       expect sue.post("/answers", `{"answers":[` + cook + "," + bad + "]}").status() == status
       expect sue.get("/answers/b").status() == 404
     }
+  })
+}
+
+// Returns a batch of one answer, whose `duties` are this JSON, or are left out if it's empty.
+fn manager_with(id: Str, duties: Str) -> Text {
+  field = if duties.is_empty() { "" } else { ",\"duties\":{duties}" }
+  `{"answers":[{"language":"en","text":"manager","id":` + "\"{id}\"{field}}]}"
+}
+
+test "duties are kept as they were sent, and an id can't be sent again with others" with scenarios {
+  with_tree(sue => {
+    no_duties: List<Text> = ["", "null", `""`]
+    all = no_duties + [`"Run a café."`, `"run a cafe"`, `"?"`, `" "`]
+    for at, first in all {
+      expect sue.post("/answers", manager_with("{at}", first)).int_at("added") == 1
+      shown = sue.get("/answers/{at}")
+      if no_duties.has(first) {
+        expect not shown.contains("duties")
+      } else {
+        expect shown.json_at("duties") == first
+      }
+
+      for again in all {
+        reply = sue.post("/answers", manager_with("{at}", again))
+        if again == first or (no_duties.has(first) and no_duties.has(again)) {
+          expect reply.int_at("repeated") == 1
+        } else {
+          expect reply.status() == 409 and reply.text_at("field") == "answers[0].id"
+        }
+      }
+    }
+  })
+}
+
+test "duties have at most 200 characters" with scenarios {
+  with_tree(sue => {
+    refusal = sue.post("/answers", manager_with("a", json.quote("é".repeat(201))))
+    expect refusal.status() == 400 and refusal.text_at("field") == "answers[0].duties"
+    expect sue.post("/answers", manager_with("a", json.quote("é".repeat(200)))).status() == 200
+  })
+}
+
+test "a full batch is taken even if each character is escaped" with scenarios {
+  with_tree(sue => {
+    longest = `\ud83c\udf5e`.repeat(200)
+    answers = List.filled_by(500, i => {
+      fields = "\"id\":\"{i.zero_pad(64)}\",\"text\":\"{longest}\",\"duties\":\"{longest}\""
+      `{"language":"en",` + fields + "}"
+    })
+
+    expect sue.post("/answers", `{"answers":[` + answers.join(",") + "]}").int_at("added") == 500
+  })
+}
+
+test "duties change nothing for coders until their title is split" with scenarios {
+  with_tree(sue => {
+    (ann, bo) = ann_and_bo(sue)
+    send_duties(sue, [("a", "baker", "make bread"), ("b", "baker", "make cakes")])
+    phrase = phrase_of(sue, "a")
+    expect task_texts(ann) == ["baker"] and not ann.get("/tasks").contains("make")
+    expect not ann.put("/tasks/{phrase}/claim", "").contains("make")
+    for coder in [ann, bo] { choose(coder, phrase, "632") }
+
+    send_duties(sue, [("c", "baker", "drive a van"), ("d", "helper", "baker")])
+    expect ["a", "b", "c"].all(id => where_is(sue, id) == "coded 632")
+    expect where_is(sue, "d") == "waiting root"
   })
 }
 

@@ -4,8 +4,8 @@ import server/access_test { Customer }
 import server/request_search
 import server/scenarios { anonymous, kill, Reply, start, TestClient, wait }
 import ./scenes {
-  ann_and_bo, choose, codes, id_of, log_in, new_analyst, new_coder, phrase_of, send, settle, upload,
-  where_is, with_server, with_tree,
+  send_duties, ann_and_bo, choose, codes, id_of, log_in, new_analyst, new_coder, phrase_of, send,
+  settle, upload, where_is, with_server, with_tree,
 }
 
 test "the supervisor uploads a tree" with scenarios {
@@ -90,7 +90,7 @@ fn set_up_team(name: Str) -> Customer {
   expect sue.post("/phrases/{settled}/objection", `{"code":"631"}`).status() == 200
   choose(first, settled, "631")
   choose(second, settled, "631")
-  send(sue, [("{name}-open", "{name} cook")])
+  send_duties(sue, [("{name}-open", "{name} cook", "make soup")])
   send(sue, [("{name}-fr", "{name} cuisinier")], language: "fr")
   next = analyst.get("/answers?limit=1").text_at("next")
   expect analyst.get("/answers?from={next}").status() == 200

@@ -166,7 +166,12 @@ pub fn Phrase.reopen(edit self, objection: Decision, quorum: Quorum) {
 
 // An answer has no code of its own. It has its phrase's, so the two can't differ. `position` is how
 // many answers the phrase had before this one.
-pub data Answer { text: Text, phrase: Text, position: Size }
+pub data Answer {
+  text: Text,
+  duties: Text = "",  // as they were written, or empty if there are none
+  phrase: Text,
+  position: Size,
+}
 
 // An answer that was waiting was coded by people, with or without dissent. One that came after
 // they'd settled its phrase was coded automatically.

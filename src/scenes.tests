@@ -69,6 +69,16 @@ pub fn send(supervisor: TestClient, answers: [(Text, Text)], language: Str = "en
   expect supervisor.post("/answers", "\{\"answers\":[{items.join(",")}]}").status() == 200
 }
 
+// Submits answers, each of which is an id, a text and duties.
+pub fn send_duties(supervisor: TestClient, answers: [(Text, Text, Text)], language: Str = "en") {
+  items = answers.map(((id, text, duties)) => {
+    fields = json.object().put("id", id).put("language", language)
+    fields.put("text", text).put("duties", duties).finish()
+  })
+
+  expect supervisor.post("/answers", "\{\"answers\":[{items.join(",")}]}").status() == 200
+}
+
 pub fn phrase_of(analyst: TestClient, answer: Str) -> Text {
   analyst.get("/answers/{answer}").text_at("phrase")
 }
