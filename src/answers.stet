@@ -121,6 +121,11 @@ fn add(edit state: State, edit tx: Tx, new: NewAnswer) {
 
   phrase.answers += 1
   state.phrases.put(id, phrase)
+
+  duties = wording.normalize(new.written_duties())
+  if not duties.is_empty() {
+    state.duties.put((id, duties), (state.duties.get((id, duties)) else 0) + 1)
+  }
 }
 
 fn find_or_add_phrase(edit state: State, edit tx: Tx, new: NewAnswer) -> Text {

@@ -19,6 +19,7 @@ import ./policy
 import ./rematching
 import ./reports
 import ./review
+import ./splitting
 import ./state { database }
 import ./work
 
@@ -30,6 +31,7 @@ fn add_routes(edit router: http.Router<Text>) {
   policy.add_routes(edit router)
   reports.add_routes(edit router)
   review.add_routes(edit router)
+  splitting.add_routes(edit router)
   work.add_routes(edit router)
   policy.run_in_background(edit router)
   rematching.run_in_background(edit router)

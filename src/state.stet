@@ -77,6 +77,15 @@ pub PhraseIndexes is store.Indexes<Text, Phrase> {
   }
 }
 
+pub data DutiesIndexes { ranking: store.Index<(Text, Int)> }
+
+// A row is how many of a title's answers have one wording of duties, whether or not it's split.
+pub DutiesIndexes is store.Indexes<(Text, Text), Size> {
+  fn add_keys(edit self, title_and_wording: (Text, Text), answers: Size) {
+    @ranking.add((title_and_wording.0, -answers))
+  }
+}
+
 // The waiting phrases that have this word are to be matched again, in the order of their ids.
 pub data Rematch { language: Language, word: Text, after: Text? = none, due: Moment }
 
@@ -106,6 +115,7 @@ pub type State {
   pub coders: store.Table<Text, Specialties> = store.Table(),  // by account id
   pub answers: store.Table<Text, Answer> = store.Table(),  // by the agency's id
   pub phrases: store.Table<Text, Phrase, store.InMemory, PhraseIndexes> = store.Table(),
+  pub duties: store.Table<(Text, Text), Size, store.InMemory, DutiesIndexes> = store.Table(),
   pub rematches: store.Table<Text, Rematch, store.InMemory, RematchIndexes> = store.Table(),
   pub quorum: Quorum = 2,  // for every phrase that has no code
   pub rollouts: store.Table<Text, Rollout, store.InMemory, RolloutIndexes> = store.Table(),
@@ -129,7 +139,7 @@ pub State is saved_state.Stored {
 
   fn rules(before: State, after: State, edit tx: Tx) {
     // A new table won't compile until it's listed here.
-    State { nodes, coders, answers, phrases, rematches: _, quorum, rollouts: _ } = after
+    State { nodes, coders, answers, phrases, duties: _, rematches: _, quorum, rollouts: _ } = after
 
     is_supervisor = tx.role >= supervisor_role
     tx.guard_rule(
