@@ -10,6 +10,7 @@ import ./outcomes { Outcome }
 import ./paging { Wanted }
 import ./phrases { Answer, Origin, Phrase }
 import ./rounds { Round }
+import ./splitting
 import ./state { database, State }
 import ./tree
 import ./wording { Language }
@@ -110,27 +111,28 @@ fn add(edit state: State, edit tx: Tx, new: NewAnswer) {
     }
   }
 
-  id = find_or_add_phrase(edit state, edit tx, new)
-  var phrase = state.phrase(id)
-  state.answers.insert(new.id, Answer {
-    text: new.text,
-    duties: new.written_duties(),
-    phrase: id,
-    position: phrase.answers,
-  })
-
-  phrase.answers += 1
-  state.phrases.put(id, phrase)
-
-  duties = wording.normalize(new.written_duties())
-  if not duties.is_empty() {
-    state.duties.put((id, duties), (state.duties.get((id, duties)) else 0) + 1)
+  title = find_or_add_title(edit state, edit tx, new)
+  duties = new.written_duties()
+  duties_wording = wording.normalize(duties)
+  var answer = Answer { text: new.text, duties, duties_wording, phrase: title, position: 0 }
+  if answer.has_duties() {
+    key = (title, answer.duties_wording)
+    state.duties.put(key, (state.duties.get(key) else 0) + 1)
+    if state.phrase(title).is_split {
+      answer.phrase = splitting.find_or_add_part(edit state, edit tx, answer)
+    }
   }
+
+  var phrase = state.phrase(answer.phrase)
+  answer.position = phrase.received()
+  phrase.count(answer)
+  state.phrases.put(answer.phrase, phrase)
+  state.answers.insert(new.id, answer)
 }
 
-fn find_or_add_phrase(edit state: State, edit tx: Tx, new: NewAnswer) -> Text {
+fn find_or_add_title(edit state: State, edit tx: Tx, new: NewAnswer) -> Text {
   normal = wording.normalize(new.text)
-  if state.phrases.find(it => it.wording, (new.language.name, normal)) is some((id, _)) {
+  if state.phrases.find(it => it.wording, (new.language.name, normal, "")) is some((id, _)) {
     return id
   }
 
@@ -159,7 +161,11 @@ data AnswerView is Json {
 fn view(state: State, id: Str, answer: Answer) -> AnswerView {
   claim result.id == id and result.text == answer.text and (result.duties else "") == answer.duties
   claim state.phrases.row(answer.phrase) is some(saved)
-    and outcomes.is_true_of(result.outcome, saved)
+    and (if saved.withholds_code(answer) {
+      result.outcome is :waiting(shown) and shown.branch == tree.root and shown.path.is_empty()
+    } else {
+      outcomes.is_true_of(result.outcome, saved)
+    })
     and result.origin == saved.origin_of(answer)
     and result.language == saved.language
 
@@ -170,7 +176,7 @@ fn view(state: State, id: Str, answer: Answer) -> AnswerView {
     text: answer.text,
     duties: if answer.duties.is_empty() { none } else { answer.duties },
     phrase: answer.phrase,
-    outcome: outcomes.of(state, phrase),
+    outcome: outcomes.of_answer(state, phrase, answer),
     origin: phrase.origin_of(answer),
   }
 }

@@ -7,6 +7,7 @@ part of work
 spec fn differ_only_in_choices(one: Phrase, other: Phrase) -> Bool {
   one.language == other.language
     and one.sample == other.sample
+    and one.part == other.part
     and one.answers == other.answers
     and one.hold == other.hold
     and one.round.decisions.size == other.round.decisions.size

@@ -35,6 +35,7 @@ fn add_routes(edit router: http.Router<Text>) {
   work.add_routes(edit router)
   policy.run_in_background(edit router)
   rematching.run_in_background(edit router)
+  splitting.run_in_background(edit router)
   router.health("/healthz", () => true)
 }
 

@@ -4,8 +4,8 @@ import server/access_test { Customer }
 import server/request_search
 import server/scenarios { anonymous, kill, Reply, start, TestClient, wait }
 import ./scenes {
-  send_duties, ann_and_bo, choose, codes, id_of, log_in, new_analyst, new_coder, phrase_of, send,
-  settle, upload, where_is, with_server, with_tree,
+  send_duties, split_title, ann_and_bo, choose, codes, id_of, log_in, new_analyst, new_coder,
+  phrase_of, send, settle, upload, where_is, with_server, with_tree,
 }
 
 test "the supervisor uploads a tree" with scenarios {
@@ -92,6 +92,10 @@ fn set_up_team(name: Str) -> Customer {
   choose(second, settled, "631")
   send_duties(sue, [("{name}-open", "{name} cook", "make soup")])
   send(sue, [("{name}-fr", "{name} cuisinier")], language: "fr")
+  send_duties(sue, [("{name}-vague", "{name} manager", "run a shop")])
+  vague = phrase_of(sue, "{name}-vague")
+  split_title(sue, vague)
+  expect analyst.get("/phrases/{vague}/duties").int_at("wordings") == 1
   next = analyst.get("/answers?limit=1").text_at("next")
   expect analyst.get("/answers?from={next}").status() == 200
   task = "/tasks/{phrase_of(sue, "{name}-open")}/claim"

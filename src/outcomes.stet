@@ -1,6 +1,6 @@
 // How a phrase's status is shown to clients.
 import json { Json }
-import ./phrases { Phrase }
+import ./phrases { Answer, Phrase }
 import ./rounds
 import ./state { State }
 import ./tree { Place, Titles }
@@ -32,7 +32,7 @@ pub fn of(state: State, phrase: Phrase) -> Outcome {
   status = phrase.status()
   path = status.place()
   code = tree.code_at(path)
-  title = state.nodes.get(code)?.title else panic("no code is removed once there are answers")
+  title = title_of(state, code)
   match status {
     :waiting(_) => :waiting(Unresolved { branch: code, title, path })
     :disputed(_) => :disputed(Unresolved { branch: code, title, path })
@@ -41,4 +41,13 @@ pub fn of(state: State, phrase: Phrase) -> Outcome {
       :coded(Coded { code, title, path, agreeing, decisions })
     }
   }
+}
+
+pub fn of_answer(state: State, phrase: Phrase, answer: Answer) -> Outcome {
+  if not phrase.withholds_code(answer) { return of(state, phrase) }
+  :waiting(Unresolved { branch: tree.root, title: title_of(state, tree.root), path: [] })
+}
+
+fn title_of(state: State, code: Str) -> Titles {
+  state.nodes.get(code)?.title else panic("no code is removed once there are answers")
 }

@@ -1,5 +1,6 @@
 // A phrase is all of the answers that have the same language and wording. It's what coders decide
-// on, so nobody is asked twice about the same words.
+// on, so nobody is asked twice about the same words. Once such a title is split, its answers that
+// have duties are in other phrases, its parts, with one for each wording of duties.
 import ./access { Coder }
 import ./rounds { Decision, Quorum, Round, Status }
 import ./tree { is_deepest_shared, Place }
@@ -13,16 +14,53 @@ pub data Hold { coder: Text, until: Moment }
 // A round that a supervisor objected to. It's kept for the record, and is no longer evidence.
 pub data SetAside { round: Round, objection: Decision }
 
+// Keys have "" in place of these for a phrase that isn't a part.
+pub type TitleId = Text where not it.is_empty()
+pub type DutiesWording = Text where not it.is_empty()
+
+// `sample` is the duties as one of the part's answers wrote them.
+pub data Part { title: TitleId, duties: DutiesWording, sample: Text }
+
 pub data Phrase {
   language: Language,
   wording: Text,
-  sample: Text,  // the first of its answers, as it was written
+  sample: Text,  // the first of its title's answers, as it was written
   answers: Size = 0,
-  answers_at_last_decision: Size = 0,  // or when a new quorum settled it
+  answers_at_last_decision: Size = 0,  // `received` then, or when a new quorum settled it
   round: Round,
   set_aside: List<SetAside> = [],
   parted_at: List<Text> = [],  // each branch where it has ever been disputed
   hold: Hold? = none,
+  part: Part? = none,
+  is_split: Bool = false,
+  with_duties: Size = 0,  // how many of the answers that name it have duties
+  split_off: Size = 0,    // how many answers its split took
+}
+
+// Returns a part's wording of duties, or "" for a title.
+pub fn Phrase.duties(self) -> Str {
+  if @part is some(part) { part.duties } else { "" }
+}
+
+// Returns how many answers it has ever had.
+pub fn Phrase.received(self) -> Int { @answers + @split_off }
+
+// Returns how many answers a split has yet to move out of it. They aren't among its `answers`.
+pub fn Phrase.leaving(self) -> Size {
+  if @is_split { @with_duties } else { 0 }
+}
+
+pub fn Phrase.count(edit self, answer: Answer) {
+  @answers += 1
+  if answer.has_duties() { @with_duties += 1 }
+}
+
+pub fn Phrase.split(edit self) {
+  require not @is_split
+
+  @is_split = true
+  @split_off = @with_duties
+  @answers -= @with_duties
 }
 
 pub fn Phrase.status(self) -> Status {
@@ -96,7 +134,7 @@ pub fn Phrase.decide(edit self, coder: Str, place: Place, now: Moment) {
   claim if succeeds {
     @round.decisions == old @round.decisions + [Decision { coder, place, at: now }]
       and @hold is none
-      and @answers_at_last_decision == @answers
+      and @answers_at_last_decision == @answers + @split_off
   } else {
     identical(self, old self)
   }
@@ -104,7 +142,7 @@ pub fn Phrase.decide(edit self, coder: Str, place: Place, now: Moment) {
   if @round.has_decided(coder) { fail Refusal.already_decided }
   @release(coder, now)
   @round.add(Decision { coder, place, at: now })
-  @answers_at_last_decision = @answers
+  @answers_at_last_decision = @received()
   @note_disagreement()
 }
 
@@ -119,7 +157,7 @@ pub fn Phrase.take_quorum(edit self, quorum: Quorum) {
 
   // Every answer that it has by now was waiting for people, so none of them is automatic.
   claim if @status() is :coded(_) {
-    @hold is none and @answers_at_last_decision == @answers
+    @hold is none and @answers_at_last_decision == @answers + @split_off
   } else {
     @hold == old @hold and @status() == (old self).status()
   }
@@ -127,7 +165,7 @@ pub fn Phrase.take_quorum(edit self, quorum: Quorum) {
   @round.set_quorum(quorum)
   if @status() is :coded(_) {
     @hold = none
-    @answers_at_last_decision = @answers
+    @answers_at_last_decision = @received()
   }
 }
 
@@ -165,12 +203,22 @@ pub fn Phrase.reopen(edit self, objection: Decision, quorum: Quorum) {
 }
 
 // An answer has no code of its own. It has its phrase's, so the two can't differ. `position` is how
-// many answers the phrase had before this one.
+// many answers the phrase had received before this one came.
 pub data Answer {
   text: Text,
   duties: Text = "",  // as they were written, or empty if there are none
+  duties_wording: Text = "",
   phrase: Text,
   position: Size,
+}
+
+// Duties with no words count as none.
+pub fn Answer.has_duties(self) -> Bool { not @duties_wording.is_empty() }
+
+// Returns whether the phrase's code is withheld from an answer that a split has yet to move. Such
+// an answer waits at the root meanwhile.
+pub fn Phrase.withholds_code(self, answer: Answer) -> Bool {
+  @is_split and answer.has_duties() and @status() is :coded(_)
 }
 
 // An answer that was waiting was coded by people, with or without dissent. One that came after
@@ -179,7 +227,7 @@ pub type Origin = agreement | majority | automatic
 
 // Returns none if the answer has no code.
 pub fn Phrase.origin_of(self, answer: Answer) -> Origin? {
-  claim (result is not none) == (@status() is :coded(_))
+  claim (result is not none) == (@status() is :coded(_) and not @withholds_code(answer))
   claim if result is some(origin) {
     (origin is :automatic) == (answer.position >= @answers_at_last_decision)
   }
@@ -193,6 +241,7 @@ pub fn Phrase.origin_of(self, answer: Answer) -> Origin? {
   }
 
   :coded(place) = @status() else return none
+  if @withholds_code(answer) { return none }
   if answer.position >= @answers_at_last_decision { return :automatic }
   if @round.votes_for(place) == @round.decisions.size { :agreement } else { :majority }
 }

@@ -6,12 +6,11 @@ import server/http { Request, Response }
 import server/jobs
 import server/saved_state { Tx }
 import server/slots
-import server/store
 import server/verbs { Verbs }
 import ./access { Analyst, Supervisor }
 import ./rematching
 import ./rounds { Quorum }
-import ./state { database, rollout, Rollout, State }
+import ./state { database, rollout, Rollout, State, wait_until }
 
 const phrases_per_step = 250
 
@@ -48,11 +47,7 @@ fn set(supervisor: Supervisor, request: Request, policy: Policy) -> Response {
   }) else fail error.unavailable("the server is stopping")
 }
 
-fn wait_for_rollout() {
-  if not store.on_sync.wait_until(forever, () => not database.state().rollouts.has(rollout)) {
-    fail error.new(504, "the server is stopping, and will finish when it starts again")
-  }
-}
+fn wait_for_rollout() { wait_until(state => not state.rollouts.has(rollout)) }
 
 // Gives some open phrases the quorum that's in force, and leaves a job if there are more.
 fn roll_out_some(edit state: State, now: Moment) {

@@ -17,7 +17,7 @@ pub fn run_in_background(edit router: http.Router<Text>) {
   })
 }
 
-// Call this in the change in which a phrase gains or loses its code.
+// Call this in the change in which a phrase gains or loses its code, or a coded title is split.
 pub fn schedule(edit state: State, id: Str, phrase: Phrase, now: Moment) {
   // Whatever contains the phrase has all of its words, so the rarest one finds them all.
   words = phrase.wording.words().list()

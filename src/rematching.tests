@@ -62,7 +62,7 @@ test "a code that's marked as no evidence steers no phrase until it's cleared" w
     expect sue.get("/answers/a").text_at("origin") == "automatic"
 
     refusal = upload_agency_tree(sue, no_evidence: ["9"])
-    expect refusal.status() == 400 and refusal.text_at("field") == "codes[6].is_evidence"
+    expect refusal.status() == 400 and refusal.text_at("field") == "codes[9].is_evidence"
     expect sue.get("/tree/99999").json_at("is_evidence") == "false"
     expect sue.get("/tree/64100").json_at("is_evidence") == "true"
     expect not sue.get("/tree/9").contains("is_evidence")

@@ -30,11 +30,16 @@ fn show_counts(_: Analyst, request: Request, code: Str) -> CountsView {
   database.read(request, state => counts_for(state, code))
 }
 
-// One backlog for each phrase, which is empty if the phrase is coded.
+// One backlog for each phrase. A coded one has only the answers that a split has yet to move.
 spec fn unresolved(state: State) -> [Backlog] {
   state.phrases.entries().map(((_, phrase)) => {
-    status = phrase.status()
-    Backlog { place: status.place(), answers: if status is :coded(_) { 0 } else { phrase.answers } }
+    match phrase.status() {
+      :coded(_) => Backlog { place: [], answers: phrase.leaving() }
+      :waiting(place) | :disputed(place) => Backlog {
+        place,
+        answers: phrase.answers + phrase.leaving(),
+      }
+    }
   })
 }
 

@@ -18,14 +18,17 @@ pub fn add_routes(edit router: http.Router<Text>) {
   router.write("POST /phrases/:id/objection", object)
 }
 
-data DecisionView is Json { by: Text, code: Text, at: Moment }
-data RoundView is Json { quorum: Int, decisions: List<DecisionView>, objection: DecisionView? }
+pub data DecisionView is Json { by: Text, code: Text, at: Moment }
+pub data RoundView is Json { quorum: Int, decisions: List<DecisionView>, objection: DecisionView? }
 
 // The last of `rounds` is the one that counts.
-data PhraseView is Json {
+pub data PhraseView is Json {
   id: Text,
   language: Language,
   wording: Text,
+  duties: Text?,
+  part_of: Text?,
+  is_split: Bool,
   answers: Size,
   outcome: Outcome,
   rounds: List<RoundView>,
@@ -43,12 +46,15 @@ fn view_round(round: Round, objection: Decision?) -> RoundView {
   }
 }
 
-fn view(state: State, id: Str, phrase: Phrase) -> PhraseView {
+pub fn view(state: State, id: Str, phrase: Phrase) -> PhraseView {
   earlier = phrase.set_aside.map(each => view_round(each.round, each.objection))
   PhraseView {
     id,
     language: phrase.language,
     wording: phrase.wording,
+    duties: phrase.part?.duties,
+    part_of: phrase.part?.title,
+    is_split: phrase.is_split,
     answers: phrase.answers,
     outcome: outcomes.of(state, phrase),
     rounds: earlier + [view_round(phrase.round, none)],

@@ -126,6 +126,9 @@ pub fn settle(
 // A part of the agency's real tree, as each code and its parent. 99999 is for what can't be coded.
 const agency_codes: List<(Text, Text)> = [
   ("6", "root"),
+  ("600", "6"),
+  ("60020", "600"),
+  ("60030", "600"),
   ("632", "6"),
   ("63200", "632"),
   ("63202", "632"),
@@ -165,4 +168,10 @@ pub fn set_quorum(supervisor: TestClient, quorum: Int) {
 pub fn quorums_of(analyst: TestClient, answer: Str) -> List<Int> {
   reply = analyst.get("/phrases/{phrase_of(analyst, answer)}")
   List.filled_by(reply.int_at("rounds.size"), i => reply.int_at("rounds.{i}.quorum"))
+}
+
+pub fn split_title(supervisor: TestClient, title: Str) -> ignorable Reply {
+  reply = supervisor.post("/phrases/{title}/split", "")
+  expect reply.status() == 200
+  reply
 }

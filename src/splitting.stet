@@ -1,26 +1,121 @@
 // The routes for a vague title, such as "manager", whose answers can only be coded by their duties.
+// A split takes effect in one change, but there can be far too many answers to move in it. So a job
+// takes them to their parts a few at a time, and the request waits for it.
 import error
 import json { Json }
-import server/http { Request }
+import server/http { Request, Response }
+import server/jobs
+import server/saved_state { Tx }
 import server/verbs { Verbs }
-import ./access { Analyst }
+import ./access { Analyst, Supervisor }
+import ./matching
 import ./paging { Top }
-import ./state { database }
+import ./phrases { Answer, Part, Phrase }
+import ./rematching
+import ./review
+import ./rounds { Round }
+import ./state { database, Split, State, wait_until }
+
+const answers_per_step = 100
 
 pub fn add_routes(edit router: http.Router<Text>) {
   router.read("GET /phrases/:id/duties", rank_duties)
+  router.with(http.Options { time_limit: forever }, group => {
+    group.write("POST /phrases/:id/split", split)
+  })
 }
 
-data DutiesLine is Json { wording: Text, answers: Size }
+pub fn run_in_background(edit router: http.Router<Text>) {
+  router.background(() => {
+    jobs.when_due(database, state => state.splits.times(it => it.due), move_some)
+  })
+}
+
+// Looks up the title that a request names.
+fn title_at(state: State, id: Str) -> Phrase {
+  phrase = error.found(state.phrases.get(id))
+  if phrase.part is not none {
+    fail error.conflict("this is a part of a split title", "is_part")
+  }
+
+  phrase
+}
+
+fn find_part(state: State, title: Phrase, duties: Str) -> Text? {
+  state.phrases.find(it => it.wording, (title.language.name, title.wording, duties))?.0
+}
+
+data DutiesLine is Json { wording: Text, answers: Size, phrase: Text? }
 data DutiesRanking is Json { wordings: Int, duties: List<DutiesLine> }
 
 fn rank_duties(_: Analyst, request: Request, id: Str, top: Top) -> DutiesRanking {
   database.read(request, state => {
-    _ = error.found(state.phrases.get(id))
+    title = title_at(state, id)
 
     // Rows that tie in the index go by their keys, and so by wording.
     rows = state.duties.all_by(it => it.ranking).under(id).limit(top.limit).to_list()
-    duties = rows.map((((_, wording), answers)) => DutiesLine { wording, answers })
+    duties = rows.map((((_, wording), answers)) => {
+      DutiesLine { wording, answers, phrase: find_part(state, title, wording) }
+    })
+
     DutiesRanking { wordings: state.duties.count_under(id), duties }
   })
+}
+
+fn split(supervisor: Supervisor, request: Request, id: Str) -> Response {
+  response = database.write(request, supervisor, (state, tx) => {
+    begin_split(edit state, id, tx.now)
+    http.json_of(200, review.view(state, id, state.phrase(id)))
+  })
+
+  wait_until(state => not state.splits.has(id))
+  response
+}
+
+fn begin_split(edit state: State, id: Str, now: Moment) {
+  var title = title_at(state, id)
+  if title.is_split { return }
+  if title.status() is :coded(_) { rematching.schedule(edit state, id, title, now) }
+  title.split()
+  state.phrases.put(id, title)
+  state.splits.put(id, Split { due: now })
+}
+
+// Moves some of a split title's answers to their parts, and ends the job once none is left.
+fn move_some(edit state: State, edit tx: Tx, title: Str) {
+  leaving = state.answers.all_with_key(it => it.with_duties, title).limit(answers_per_step).keys()
+  for id in leaving {
+    answer = state.answers.get(id) else panic("an index has only the table's rows")
+    part = find_or_add_part(edit state, edit tx, answer)
+
+    // Coders may have settled the part already, but this answer came before they could.
+    state.answers.put(id, Answer { ..answer, phrase: part, position: 0 })
+    _ = state.phrases.update(part, row => row.count(answer))
+    _ = state.phrases.update(title, row => row.with_duties -= 1)
+  }
+
+  if state.phrase(title).leaving() == 0 {
+    state.splits.remove(title)
+  } else {
+    state.splits.put(title, Split { due: tx.now + 1ms })
+  }
+}
+
+// Returns the part for an answer that has duties, and whose `phrase` is a split title.
+pub fn find_or_add_part(edit state: State, edit tx: Tx, answer: Answer) -> Text {
+  title = state.phrase(answer.phrase)
+  if find_part(state, title, answer.duties_wording) is some(id) { return id }
+
+  id = tx.new_id()
+  part = Part { title: answer.phrase, duties: answer.duties_wording, sample: answer.duties }
+  round = Round(state.quorum, matching.start_for(state, title.language, title.wording))
+  state.phrases.insert(id, Phrase {
+    language: title.language,
+    wording: title.wording,
+    sample: title.sample,
+    round,
+    part,
+  })
+
+  id
 }

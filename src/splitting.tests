@@ -1,5 +1,8 @@
-import server/scenarios { TestClient }
-import ./scenes { new_analyst, new_coder, phrase_of, send, send_duties, with_tree }
+import server/scenarios { TestClient, wait }
+import ./scenes {
+  choose, set_quorum, quorums_of, settle, split_title, task_texts, Team, where_is, with_team,
+  new_analyst, new_coder, phrase_of, send, send_duties, with_tree,
+}
 
 // Returns each wording in a title's ranking, and its number of answers.
 fn duties_of(analyst: TestClient, title: Str, query: Str = "") -> List<(Text, Int)> {
@@ -29,5 +32,135 @@ test "a title's duties are ranked by their answers, and then in code point order
     expect ada.get("/phrases/{title}/duties?limit=0").status() == 400
     expect ada.get("/phrases/nothing/duties").status() == 404
     expect ann.get("/phrases/{title}/duties").status() == 403
+  })
+}
+
+fn origins(analyst: TestClient, answers: [Text]) -> List<Text> {
+  answers.map(id => analyst.get("/answers/{id}").text_at("origin"))
+}
+
+fn root_count(analyst: TestClient) -> Int { analyst.get("/counts/root").int_at("count") }
+
+// The ticket's first case, which returns the phrase of "manager".
+fn settle_managers(team: Team) -> Text {
+  Team { sue, ann, bob, .. } = team
+  send_duties(sue, [
+    ("r1", "Manager", "run a restaurant"),
+    ("r2", "manager", "Run a restaurant."),
+    ("r3", "manager", "run a shoe store"),
+  ])
+  send(sue, [("r4", "manager")])
+  send_duties(sue, [("r5", "manager", "?")])
+  send(sue, [("r6", "night manager")])
+
+  tasks = ann.get("/tasks")
+  expect task_texts(ann) == ["Manager", "night manager"]
+  expect tasks.int_at("tasks.0.answers") == 5 and not tasks.contains("duties")
+
+  title = phrase_of(sue, "r1")
+  ranking = sue.get("/phrases/{title}/duties")
+  expect ranking.int_at("wordings") == 2 and not ranking.contains(`"phrase"`)
+  expect duties_of(sue, title) == [("run a restaurant", 2), ("run a shoe store", 1)]
+
+  for coder in [ann, bob] { choose(coder, title, "60020") }
+  for id in ["r1", "r2", "r3", "r4", "r5"] {
+    expect where_is(sue, id) == "coded 60020" and origins(sue, [id]) == ["agreement"]
+  }
+
+  wait(5s)
+  expect where_is(sue, "r6") == "waiting 600"
+  title
+}
+
+test "a split gives each wording of duties a part, and leaves the rest with the title"
+    with scenarios {
+  with_team(team => {
+    Team { sue, ann, .. } = team
+    title = settle_managers(team)
+    before = sue.get("/phrases/{title}")
+    expect before.json_at("is_split") == "false"
+    for other in [ann, new_analyst(sue, "ada")] {
+      expect other.post("/phrases/{title}/split", "").status() == 403
+    }
+
+    expect sue.post("/phrases/nothing/split", "").status() == 404
+    reply = split_title(sue, title)
+    expect reply.json_at("is_split") == "true" and reply.int_at("answers") == 2
+    expect reply.json_at("rounds") == before.json_at("rounds")
+    expect reply.body == sue.get("/phrases/{title}").body
+    expect ["r4", "r5"].all(
+      id => where_is(sue, id) == "coded 60020" and phrase_of(sue, id) == title
+    )
+    expect origins(sue, ["r4", "r5"]) == ["agreement", "agreement"]
+
+    (restaurant, store) = (phrase_of(sue, "r1"), phrase_of(sue, "r3"))
+    expect phrase_of(sue, "r2") == restaurant and Set.of([title, restaurant, store]).size == 3
+    expect ["r1", "r2", "r3"].all(id => where_is(sue, id) == "waiting root")
+    for at, (duties, answers) in duties_of(sue, title) {
+      part = sue.get("/phrases/{title}/duties").text_at("duties.{at}.phrase")
+      shown = sue.get("/phrases/{part}")
+      expect part == [restaurant, store][at] and shown.int_at("answers") == answers
+      expect shown.text_at("wording") == "manager" and shown.text_at("duties") == duties
+      expect shown.text_at("part_of") == title and shown.json_at("is_split") == "false"
+      expect shown.json_at("rounds") == `[{"quorum":2,"decisions":[]}]`
+    }
+
+    wait(5s)
+    expect where_is(sue, "r6") == "waiting root" and root_count(sue) == 4
+    send(sue, [("r7", "manager")])
+    expect where_is(sue, "r7") == "coded 60020" and origins(sue, ["r7"]) == ["automatic"]
+
+    (shown, export) = (sue.get("/phrases/{title}").body, sue.get("/answers").body)
+    expect split_title(sue, title).body == shown and sue.get("/answers").body == export
+    expect sue.post("/phrases/{restaurant}/split", "").status() == 409
+    expect sue.get("/phrases/{restaurant}/duties").status() == 409
+  })
+}
+
+test "a title that a split leaves with no answers keeps its decisions and its claim"
+    with scenarios {
+  with_team(team => {
+    Team { sue, ann, bob, .. } = team
+    settle(sue, (ann, bob), "baker", "63202")
+    send_duties(sue, [("h1", "baker helper", "wash trays")])
+    title = phrase_of(sue, "h1")
+    choose(ann, title, "63200")
+    expect bob.put("/tasks/{title}/claim", "").status() == 200
+
+    expect split_title(sue, title).int_at("answers") == 0
+    part = phrase_of(sue, "h1")
+    expect where_is(sue, "h1") == "waiting 632" and root_count(sue) == 1
+    expect sue.get("/phrases/{part}").int_at("rounds.0.decisions.size") == 0
+    for coder in [ann, bob] {
+      tasks = coder.get("/tasks")
+      expect tasks.int_at("tasks.size") == 1 and tasks.text_at("tasks.0.id") == part
+    }
+
+    expect bob.post("/tasks/{title}/decision", `{"code":"63200"}`).text_at("status") == "coded"
+    wait(5s)
+    expect where_is(sue, "h1") == "waiting 632"
+    send(sue, [("h2", "baker helper")])
+    expect where_is(sue, "h2") == "coded 63200" and origins(sue, ["h2"]) == ["automatic"]
+  })
+}
+
+test "the answers that stay keep their origins, until the title is decided again" with scenarios {
+  with_team(team => {
+    Team { sue, ann, bob, .. } = team
+    title = settle_managers(team)
+    send(sue, [("r7", "manager")])
+    set_quorum(sue, 3)
+    split_title(sue, title)
+    send(sue, [("r8", "manager")])
+    expect origins(sue, ["r5", "r7", "r8"]) == ["agreement", "automatic", "automatic"]
+    expect quorums_of(sue, "r5") == [2] and quorums_of(sue, "r1") == [3]
+
+    expect sue.post("/phrases/{title}/objection", `{"code":"60030"}`).status() == 200
+    for coder in [ann, bob] { choose(coder, title, "60030") }
+    send(sue, [("r9", "manager")])
+    set_quorum(sue, 2)
+    send(sue, [("r10", "manager")])
+    expect origins(sue, ["r5", "r8", "r9", "r10"])
+      == ["agreement", "agreement", "agreement", "automatic"]
   })
 }

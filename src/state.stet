@@ -1,6 +1,7 @@
 // The stored data, and the rules that every change to it has to follow.
 part validity
 
+import error
 import server/saved_state { Tx }
 import server/store
 import ./access { analyst_role, supervisor_role }
@@ -17,31 +18,44 @@ pub NodeIndexes is store.Indexes<Text, Node> {
   }
 }
 
+pub data AnswerIndexes { with_duties: store.Index<Text> }  // by phrase
+
+pub AnswerIndexes is store.Indexes<Text, Answer> {
+  fn add_keys(edit self, _id: Text, answer: Answer) {
+    if answer.has_duties() { @with_duties.add(answer.phrase) }
+  }
+}
+
 // The index of words has every waiting phrase under this as well. No real word is empty.
 pub const any_word = ""
 
 pub data PhraseIndexes {
-  wording: store.Index<(Text, Text)>,
-  settled: store.Index<(Text, Text)>,
+  wording: store.Index<(Text, Text, Text)>,  // its language, its wording and any duties
+  settled: store.Index<(Text, Text)>,  // the phrases that can be evidence
   word: store.Index<(Text, Text)>,  // each word of a phrase that new evidence could move
   queue: store.Index<(Text, Int)>,  // tasks under each branch, those with the most answers first
-  backlog: store.Index<Text>,       // adds up the unresolved answers at exactly each branch
-  quorum: store.Index<Int>,         // the quorum of each phrase that has no code
-  disputed: store.Index<Text>,      // the branch where a phrase is disputed now
-  parted: store.Index<Text>,        // each branch where it ever was, which adds up their answers
+  backlog: store.Index<Text>,  // adds up the unresolved answers at exactly each branch
+  quorum: store.Index<Int>,  // the quorum of each phrase that has no code
+  disputed: store.Index<Text>,  // the branch where a phrase is disputed now
+  parted: store.Index<Text>,  // each branch where it ever was, which adds up their answers
 }
 
 pub PhraseIndexes is store.Indexes<Text, Phrase> {
   fn add_keys(edit self, _id: Text, phrase: Phrase) {
-    claim every key: (Text, Text) {
+    claim every key: (Text, Text, Text) {
       @wording.has(key)
-        == ((old @wording).has(key) or (key.0 == phrase.language.name and key.1 == phrase.wording))
+        == ((old @wording).has(key)
+          or (key.0 == phrase.language.name
+            and key.1 == phrase.wording
+            and key.2 == phrase.duties()))
     }
 
     claim every key: (Text, Text) {
       @settled.has(key)
         == ((old @settled).has(key)
           or (phrase.status() is :coded(_)
+            and not phrase.is_split
+            and phrase.part is none
             and key.0 == phrase.language.name
             and key.1 == phrase.wording))
     }
@@ -56,15 +70,21 @@ pub PhraseIndexes is store.Indexes<Text, Phrase> {
           or (phrase.status() is not :coded(_) and key == phrase.round.quorum))
     }
 
-    @wording.add_unique((phrase.language.name, phrase.wording))
+    @wording.add_unique((phrase.language.name, phrase.wording, phrase.duties()))
     status = phrase.status()
     if status is :coded(_) {
-      @settled.add_unique((phrase.language.name, phrase.wording))
+      if not phrase.is_split and phrase.part is none {
+        @settled.add_unique((phrase.language.name, phrase.wording))
+      }
+
+      if phrase.leaving() > 0 { @backlog.add_amount(tree.root, phrase.leaving()) }
     } else {
       @quorum.add(phrase.round.quorum)
-      @backlog.add_amount(tree.code_at(status.place()), phrase.answers)
-      @queue.add((tree.root, -phrase.answers))
-      for branch in status.place() { @queue.add((branch, -phrase.answers)) }
+      @backlog.add_amount(tree.code_at(status.place()), phrase.answers + phrase.leaving())
+      if phrase.answers > 0 {
+        @queue.add((tree.root, -phrase.answers))
+        for branch in status.place() { @queue.add((branch, -phrase.answers)) }
+      }
     }
 
     if status is :waiting(_) {
@@ -107,23 +127,40 @@ pub RolloutIndexes is store.Indexes<Text, Rollout> {
   fn add_keys(edit self, _id: Text, row: Rollout) { @due.add(row.due) }
 }
 
+// Some of a split title's answers have yet to move to their parts.
+pub data Split { due: Moment }
+
+pub data SplitIndexes { due: store.Due }
+
+pub SplitIndexes is store.Indexes<Text, Split> {
+  fn add_keys(edit self, _title: Text, row: Split) { @due.add(row.due) }
+}
+
 // The codes of the branches where a coder may work.
 pub type Specialties = List<Text> where it.size <= 100, "can have at most 100 branches"
 
 pub type State {
   pub nodes: store.Table<Text, Node, store.InMemory, NodeIndexes> = store.Table(),  // by code
   pub coders: store.Table<Text, Specialties> = store.Table(),  // by account id
-  pub answers: store.Table<Text, Answer> = store.Table(),  // by the agency's id
+  pub answers: store.Table<Text, Answer, store.InMemory, AnswerIndexes> = store.Table(),  // by id
   pub phrases: store.Table<Text, Phrase, store.InMemory, PhraseIndexes> = store.Table(),
   pub duties: store.Table<(Text, Text), Size, store.InMemory, DutiesIndexes> = store.Table(),
   pub rematches: store.Table<Text, Rematch, store.InMemory, RematchIndexes> = store.Table(),
   pub quorum: Quorum = 2,  // for every phrase that has no code
   pub rollouts: store.Table<Text, Rollout, store.InMemory, RolloutIndexes> = store.Table(),
+  pub splits: store.Table<Text, Split, store.InMemory, SplitIndexes> = store.Table(),  // by title
 }
 
 pub State is store.Tables
 
 pub const database = saved_state.Database<State>.new()
+
+// Waits for a job to finish, and for its work to be saved.
+pub fn wait_until(is_done: fn(State) -> Bool) {
+  if not store.on_sync.wait_until(forever, () => is_done(database.state())) {
+    fail error.new(504, "the server is stopping, and will finish when it starts again")
+  }
+}
 
 pub fn State.has_branch(self, code: Str) -> Bool {
   @nodes.get(code) is some(node) and not node.is_occupation
@@ -139,7 +176,17 @@ pub State is saved_state.Stored {
 
   fn rules(before: State, after: State, edit tx: Tx) {
     // A new table won't compile until it's listed here.
-    State { nodes, coders, answers, phrases, duties: _, rematches: _, quorum, rollouts: _ } = after
+    State {
+      nodes,
+      coders,
+      answers,
+      phrases,
+      duties: _,
+      rematches: _,
+      quorum,
+      rollouts: _,
+      splits: _,
+    } = after
 
     is_supervisor = tx.role >= supervisor_role
     tx.guard_rule(
@@ -157,11 +204,15 @@ pub State is saved_state.Stored {
     kept_codes_stay = tx.keeps_rule("a code keeps its place once there are answers", codes_stay)
     proved require kept_codes_stay
 
-    answers_stay = answers.all_old_rows(before.answers, _ => false)
-    kept_answers_stay = tx.keeps_rule("an answer is never changed or removed", answers_stay)
+    answers_stay = answers.all_changes(before.answers, (_, was, now) => {
+      earlier = was else return true
+      now is some(answer) and is_moved_by_split(earlier, answer, after)
+    })
+
+    kept_answers_stay = tx.keeps_rule("an answer stays as it is, but for a split", answers_stay)
     proved require kept_answers_stay
 
-    // An answer has its phrase's language and code, so these two keep it from getting another's.
+    // An answer has its phrase's language and code, so these keep it from getting another's.
     wording_stays = phrases.all_changes(before.phrases, (_, was, now) => {
       was is none or (now?.language == was?.language and now?.wording == was?.wording)
     })
@@ -169,9 +220,9 @@ pub State is saved_state.Stored {
     kept_wording_stays = tx.keeps_rule("a phrase keeps its language and wording", wording_stays)
     proved require kept_wording_stays
 
-    filed_by_wording = answers.all_changes(before.answers, (_, _, now) => {
+    filed_by_wording = answers.all_changes(before.answers, (_, was, now) => {
       answer = now else return true
-      phrases.get(answer.phrase)?.wording == wording.normalize(answer.text)
+      was is not none or phrases.get(answer.phrase)?.wording == wording.normalize(answer.text)
     })
 
     kept_filed_by_wording =
@@ -184,7 +235,7 @@ pub State is saved_state.Stored {
       amount: _ => 1,
       totals: phrases,
       totals_before: before.phrases,
-      total: phrase => phrase.answers,
+      total: phrase => phrase.answers + phrase.leaving(),
     )
     kept_counted_once = tx.keeps_rule("a phrase counts each of its answers once", counted_once)
     proved require kept_counted_once
@@ -251,6 +302,18 @@ pub State is saved_state.Stored {
       proved require if before.is_valid() and before.follows_policy() { after.follows_policy() }
     }
   }
+}
+
+// Returns whether an answer has only gone from a split title to the part for its duties.
+fn is_moved_by_split(earlier: Answer, answer: Answer, after: State) -> Bool {
+  title = after.phrases.get(earlier.phrase) else return false
+  part = after.phrases.get(answer.phrase) else return false
+  answer == Answer { ..earlier, phrase: answer.phrase, position: 0 }
+    and answer.has_duties()
+    and title.is_split
+    and part.language == title.language
+    and part.wording == title.wording
+    and part.duties() == answer.duties_wording
 }
 
 // Returns whether a new hold is the user's own, lasts the usual time, and is on an open task that

@@ -28,6 +28,7 @@ data Task is Json {
   id: Text,
   language: Language,
   text: Text,
+  duties: Text?,
   answers: Size,
   branch: Text,
   is_disputed: Bool,
@@ -40,6 +41,7 @@ fn task_of(id: Str, phrase: Phrase, now: Moment) -> Task {
     id,
     language: phrase.language,
     text: phrase.sample,
+    duties: phrase.part?.sample,
     answers: phrase.answers,
     branch: tree.code_at(status.place()),
     is_disputed: status is :disputed(_),
