@@ -1,26 +1,33 @@
 // Sends a phrase as far down the tree as the settled phrases inside it agree. So once coders have
-// settled "baker", "night baker" waits at the branch that holds the bakers' code.
+// settled "baker", "night baker" waits at the branch that holds the bakers' code. A part also
+// goes by the settled parts of its title whose duties are inside its own.
+import ./phrases { Family, Part }
 import ./state { State }
 import ./tree { is_deepest_shared, Place }
 import ./wording { Language }
 
 // Returns the branch where a phrase with this wording should wait.
-pub fn start_for(state: State, language: Language, normal: Str) -> Place {
+pub fn start_for(state: State, language: Language, normal: Str, part: Part? = none) -> Place {
   claim if state.is_valid() and state.nodes.has(tree.root) {
     tree.has_branch_at(state.nodes.contents(), result)
   }
 
-  branch_for(evidence_inside(state, language, normal))
+  var evidence = evidence_inside(state, Family { language }, normal)
+  if part is some(own) {
+    evidence += evidence_inside(state, Family { language, title: own.title }, own.duties)
+  }
+
+  branch_for(evidence)
 }
 
 // Returns the occupations of the settled phrases in `normal`, but for those marked as no evidence.
-fn evidence_inside(state: State, language: Language, normal: Str) -> List<Place> {
+fn evidence_inside(state: State, family: Family, normal: Str) -> List<Place> {
   claim every place in result {
-    is_agreed_code(state, language, place)
+    is_agreed_code(state, family, place)
       and state.nodes.row(tree.code_at(place))?.is_evidence == true
   }
 
-  var found = settled_inside(state, language, normal)
+  var found = settled_inside(state, family, normal)
   found.retain(place => {
     state.nodes.read(tree.code_at(place), node => node.is_evidence)
       else panic("no code is removed once there are answers")
@@ -45,34 +52,42 @@ fn branch_for(occupations: [Place]) -> Place {
   tree.shared_ancestor(occupations.map(place => tree.parent_of(place)))
 }
 
-spec fn is_agreed_code(state: State, language: Language, place: Place) -> Bool {
+spec fn is_agreed_code(state: State, family: Family, place: Place) -> Bool {
   any id: Text {
     state.phrases.row(id) is some(phrase)
-      and phrase.language == language
+      and phrase.language == family.language
+      and (if phrase.part is some(part) {
+        part.title == family.title
+      } else {
+        family.title.is_empty()
+      })
+      and not phrase.is_split
       and phrase.round.status() == :coded(place)
   }
 }
 
-// Returns the occupation of each settled phrase that is a run of whole words in `normal`.
+// Returns the occupation of each of a family's settled phrases that is a run of whole words in
+// `normal`.
 //
 // An answer can have 5,000 runs, which is too many to look up. So from each word this tries the
 // longest run first, and skips the shorter ones that its neighbor in the index rules out. That
 // takes a lookup or two for each word, and for each settled phrase that it comes across.
-fn settled_inside(state: State, language: Language, normal: Str) -> List<Place> {
-  // Only a code that coders have agreed on, in this language, can be evidence.
-  claim every place in result { is_agreed_code(state, language, place) }
+fn settled_inside(state: State, family: Family, normal: Str) -> List<Place> {
+  // Only a code that coders have agreed on, in this family, can be evidence, and never a split
+  // title's.
+  claim every place in result { is_agreed_code(state, family, place) }
 
   var found = Set<Place>(), tried = Set<Text>(), rest = normal
   while not rest.is_empty() {
-    invariant every place in found { is_agreed_code(state, language, place) }
+    invariant every place in found { is_agreed_code(state, family, place) }
 
     var run = rest
     while not run.is_empty() and tried.add(run) {
-      nearest = last_settled_through(state, language, run) else break
+      nearest = last_settled_through(state, family, run) else break
       if nearest == run
-          and state.phrases.find(it => it.settled, (language.name, run)) is some((id, phrase)) {
+          and state.phrases.find(it => it.settled, family.key(run)) is some((id, phrase)) {
         prove state.phrases.row(id) is some(saved) and identical(saved, phrase)
-        prove phrase.language == language
+        prove phrase.language == family.language
         prove phrase.round.status() == :coded(phrase.status().place())
         found.add(phrase.status().place())
       }
@@ -89,9 +104,10 @@ fn settled_inside(state: State, language: Language, normal: Str) -> List<Place> 
 }
 
 // Returns this wording if it's settled, or else the settled one that sorts just before it.
-fn last_settled_through(state: State, language: Language, normal: Str) -> Text? {
-  settled = state.phrases.all_by(it => it.settled).under(language.name)
-  settled.through((language.name, normal)).reversed().limit(1).values().first()?.wording
+fn last_settled_through(state: State, family: Family, normal: Str) -> Text? {
+  settled = state.phrases.all_by(it => it.settled).under((family.language.name, family.title))
+  nearest = try settled.through(family.key(normal)).reversed().limit(1).values().first()
+  copy nearest.own_wording()
 }
 
 fn without_last_word(run: Str) -> Str {

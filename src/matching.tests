@@ -77,19 +77,27 @@ table Word | text: Str {
 
 type ShortWording = List<Word> where it.size <= 4
 type LongWording = List<Word> where it.size <= 12
-type Standing = settled | undecided | one_vote | split
+type Standing = settled | undecided | one_vote | split | split_title
 
-data Known { language: Language, words: ShortWording, standing: Standing = :settled }
+// The titles of each language, and the parts of two English titles, whose ids begin alike.
+table Group   | family: Family {
+  english     | Family { language: :en }
+  french      | Family { language: :fr }
+  parts       | Family { language: :en, title: "a" }
+  other_parts | Family { language: :en, title: "a a" }
+}
+
+data Known { group: Group, words: ShortWording, standing: Standing = :settled }
 
 fn spelled(words: [Word]) -> Text { words.map(word => "{word.text}").join(" ") }
 
 // Each phrase has an occupation of its own, so a result says exactly which were found.
-fn occupation_of(known: Known) -> Place { [known.language.name, spelled(known.words)] }
+fn occupation_of(known: Known) -> Place { [known.group.name, spelled(known.words)] }
 
 fn stored(known: Known) -> Phrase {
   own = occupation_of(known)
   choices: List<Place> = match known.standing {
-    :settled => [own, own]
+    :settled | :split_title => [own, own]
     :undecided => []
     :one_vote => [own]
     :split => [own, ["other"]]
@@ -101,16 +109,24 @@ fn stored(known: Known) -> Phrase {
   }
 
   normal = spelled(known.words)
-  Phrase { language: known.language, wording: normal, sample: normal, round }
+  Family { language, title } = known.group.family
+  is_split = known.standing is :split_title
+  if title.is_empty() {
+    return Phrase { language, wording: normal, sample: normal, round, is_split }
+  }
+
+  // A part's duties always have a word, so this gives it one that no search has.
+  part = Part { title, duties: if normal.is_empty() { "z" } else { normal }, sample: normal }
+  Phrase { language, wording: title, sample: title, round, is_split, part }
 }
 
 // Compares the search with one that tries every phrase at every word.
-fn expect_plain_result(phrases: [Known], language: Language, words: [Word]) {
+fn expect_plain_result(phrases: [Known], group: Group, words: [Word]) {
   by_id = Map.of(phrases, known => (occupation_of(known).join("/"), known))
   var state = State {}, expected = Set<Place>()
   for id, known in by_id {
     state.phrases.insert(id, stored(known))
-    if known.standing is not :settled or known.language != language { continue }
+    if known.standing is not :settled or known.group != group { continue }
     for first in 0..words.size {
       if not known.words.is_empty() and words[first..].starts_with(known.words) {
         expected.add(occupation_of(known))
@@ -118,15 +134,15 @@ fn expect_plain_result(phrases: [Known], language: Language, words: [Word]) {
     }
   }
 
-  expect Set.of(settled_inside(state, language, spelled(words))) == expected
+  expect Set.of(settled_inside(state, group.family, spelled(words))) == expected
 }
 
 test "the search finds just what a plain one does" (
   phrases: List<Known>,
-  language: Language,
+  group: Group,
   words: LongWording,
 ) {
-  expect_plain_result(phrases, language, words)
+  expect_plain_result(phrases, group, words)
 }
 
 // Returns every list of up to `size` of these words.
@@ -142,11 +158,11 @@ fn wordings_up_to(size: Int, words: [Word]) -> List<List<Word>> {
 
 test "the search is right for every pair of short phrases, in every wording of up to five words" {
   vocabulary: List<Word> = [:a, each(:ab, :a_null)]
-  phrases = wordings_up_to(3, vocabulary).map(words => Known { language: :fr, words })
+  phrases = wordings_up_to(3, vocabulary).map(words => Known { group: :french, words })
   for at, first in phrases {
     for second in phrases[at..] {
       for words in wordings_up_to(5, vocabulary) {
-        expect_plain_result([first, second], :fr, words)
+        expect_plain_result([first, second], :french, words)
       }
     }
   }
@@ -173,7 +189,7 @@ test "a search takes at most 2 ms, however far the settled phrases follow the wo
 ) {
   words = List.filled_by(100, i => "w{i % period}")
   wordings = List.filled_by(100, i => words[i..].first_items(overlap).join(" ") + ending.text)
-  settled = stored(Known { language: :en, words: [] })
+  settled = stored(Known { group: :english, words: [] })
   var state = State {}
   for normal in wordings {
     state.phrases.put(normal, Phrase { ..settled, wording: normal })
@@ -182,7 +198,8 @@ test "a search takes at most 2 ms, however far the settled phrases follow the wo
   answer = words.join(" ")
   tasks.isolated(limits: tasks.Limits { cpu: :total(25 * 2ms) }, () => {
     for _ in 0..25 {
-      expect settled_inside(state, :en, answer).is_empty() == (ending is not :nothing)
+      expect settled_inside(state, Group.english.family, answer).is_empty()
+        == (ending is not :nothing)
     }
   })
 }

@@ -14,7 +14,7 @@ pub data Hold { coder: Text, until: Moment }
 // A round that a supervisor objected to. It's kept for the record, and is no longer evidence.
 pub data SetAside { round: Round, objection: Decision }
 
-// Keys have "" in place of these for a phrase that isn't a part.
+// Index keys have "" in place of these for a title.
 pub type TitleId = Text where not it.is_empty()
 pub type DutiesWording = Text where not it.is_empty()
 
@@ -40,6 +40,18 @@ pub data Phrase {
 // Returns a part's wording of duties, or "" for a title.
 pub fn Phrase.duties(self) -> Str {
   if @part is some(part) { part.duties } else { "" }
+}
+
+// A phrase is evidence within its family: the titles of one language, or the parts of one title.
+pub data Family { language: Language, title: Text = "" }
+
+pub fn Family.key(self, words: Str) -> (Text, Text, Text) { (@language.name, @title, words) }
+
+pub fn Phrase.family(self) -> Family { Family { language: @language, title: @part?.title else "" } }
+
+// Returns the wording that tells it from the rest of its family.
+pub fn Phrase.own_wording(self) -> Str {
+  if @part is some(part) { part.duties } else { @wording }
 }
 
 // Returns how many answers it has ever had.

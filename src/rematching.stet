@@ -5,7 +5,7 @@ import server/http
 import server/jobs
 import server/saved_state { Tx }
 import ./matching
-import ./phrases { Phrase }
+import ./phrases { Family, Phrase }
 import ./state { any_word, database, Rematch, State }
 import ./wording { Language }
 
@@ -17,13 +17,21 @@ pub fn run_in_background(edit router: http.Router<Text>) {
   })
 }
 
-// Call this in the change in which a phrase gains or loses its code, or a coded title is split.
+// Call this in the change in which a phrase gains or loses its code, or just before a coded title
+// is split.
 pub fn schedule(edit state: State, id: Str, phrase: Phrase, now: Moment) {
+  if phrase.is_split { return }  // It's no evidence, with a code or without.
+
   // Whatever contains the phrase has all of its words, so the rarest one finds them all.
-  words = phrase.wording.words().list()
-  rarest = words.min_by(word => state.phrases.count_by(it => it.word, (phrase.language.name, word)))
-    else return
-  state.rematches.put(id, Rematch { language: phrase.language, word: rarest, due: now })
+  family = phrase.family()
+  words = phrase.own_wording().words().list()
+  word = words.min_by(each => state.phrases.count_by(it => it.word, family.key(each))) else return
+  state.rematches.put(id, Rematch {
+    language: family.language,
+    title: family.title,
+    word,
+    due: now,
+  })
 }
 
 // Call this in the change in which an occupation becomes evidence, or stops being it. Too many
@@ -36,14 +44,15 @@ pub fn schedule_all(edit state: State, now: Moment) {
 
 fn rematch_some(edit state: State, edit _tx: Tx, id: Str) {
   rematch = state.rematches.get(id) else panic("a row that's due is there")
+  family = Family { language: rematch.language, title: rematch.title }
   candidates = state.phrases
-    .all_with_key(it => it.word, (rematch.language.name, rematch.word))
+    .all_with_key(it => it.word, family.key(rematch.word))
     .after(rematch.after)
     .limit(phrases_per_step)
     .keys()
   for candidate in candidates {
     phrase = state.phrase(candidate)
-    start = matching.start_for(state, phrase.language, phrase.wording)
+    start = matching.start_for(state, phrase.language, phrase.wording, phrase.part)
     if start != phrase.round.start {
       _ = state.phrases.update(candidate, row => row.round.move_to(start))
     }

@@ -108,7 +108,7 @@ pub fn find_or_add_part(edit state: State, edit tx: Tx, answer: Answer) -> Text 
 
   id = tx.new_id()
   part = Part { title: answer.phrase, duties: answer.duties_wording, sample: answer.duties }
-  round = Round(state.quorum, matching.start_for(state, title.language, title.wording))
+  round = Round(state.quorum, matching.start_for(state, title.language, title.wording, part))
   state.phrases.insert(id, Phrase {
     language: title.language,
     wording: title.wording,

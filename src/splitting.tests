@@ -1,7 +1,7 @@
-import server/scenarios { TestClient, wait }
+import server/scenarios { start, TestClient, wait }
 import ./scenes {
-  choose, set_quorum, quorums_of, settle, split_title, task_texts, Team, where_is, with_team,
-  new_analyst, new_coder, phrase_of, send, send_duties, with_tree,
+  upload_agency_tree, choose, set_quorum, quorums_of, settle, split_title, task_texts, Team,
+  where_is, with_team, new_analyst, new_coder, phrase_of, send, send_duties, with_tree,
 }
 
 // Returns each wording in a title's ranking, and its number of answers.
@@ -162,5 +162,116 @@ test "the answers that stay keep their origins, until the title is decided again
     send(sue, [("r10", "manager")])
     expect origins(sue, ["r5", "r8", "r9", "r10"])
       == ["agreement", "agreement", "agreement", "automatic"]
+  })
+}
+
+// Splits the managers, and has Ann and Bob settle those who run a restaurant.
+fn settle_restaurant_managers(team: Team) {
+  split_title(team.sue, settle_managers(team))
+  for coder in [team.ann, team.bob] { choose(coder, phrase_of(team.sue, "r1"), "60030") }
+}
+
+test "a settled part codes the same duties, and steers only its own title's parts" with scenarios {
+  with_team(team => {
+    Team { sue, ann, .. } = team
+    settle_restaurant_managers(team)
+    task = ann.put("/tasks/{phrase_of(sue, "r3")}/claim", "")
+    expect task.text_at("task.text") == "Manager"
+      and task.text_at("task.duties") == "run a shoe store"
+    expect ann.get("/tasks").text_at("tasks.1.duties") == "run a shoe store"
+    expect ["r1", "r2"].all(id => where_is(sue, id) == "coded 60030")
+    expect origins(sue, ["r1", "r2"]) == ["agreement", "agreement"]
+
+    start([])
+    send_duties(sue, [
+      ("r8", "MANAGER", "run a restaurant!"),
+      ("r9", "manager", "run a restaurant at night"),
+      ("r10", "owner", "run a restaurant"),
+    ])
+    send_duties(sue, [("r11", "manager", "run a restaurant")], language: "fr")
+    wait(5s)
+    expect where_is(sue, "r8") == "coded 60030" and origins(sue, ["r8"]) == ["automatic"]
+    expect where_is(sue, "r9") == "waiting 600"
+    expect sue.get("/phrases/{phrase_of(sue, "r9")}").text_at("part_of") == phrase_of(sue, "r4")
+    for id in ["r10", "r11", "r6"] {
+      expect where_is(sue, id) == "waiting root"
+      expect not sue.get("/phrases/{phrase_of(sue, id)}").contains("part_of")
+    }
+
+    expect upload_agency_tree(sue, no_evidence: ["60030"]).status() == 200
+    wait(5s)
+    expect where_is(sue, "r9") == "waiting root"
+  })
+}
+
+test "a part is disputed, settled and reopened like any other phrase" with scenarios {
+  with_team(team => {
+    Team { sue, ann, bob, cyd, .. } = team
+    settle_restaurant_managers(team)
+    part = phrase_of(sue, "r3")
+    choose(ann, part, "60020")
+    choose(bob, part, "63200")
+    expect where_is(sue, "r3") == "disputed 6"
+    ranking = sue.get("/confusion")
+    expect ranking.int_at("branches.size") == 1 and ranking.text_at("branches.0.code") == "6"
+    expect ranking.int_at("branches.0.phrases") == 1 and ranking.int_at("branches.0.answers") == 1
+
+    choose(cyd, part, "60020")
+    expect where_is(sue, "r3") == "coded 60020" and origins(sue, ["r3"]) == ["majority"]
+    expect sue.post("/phrases/{part}/objection", `{"code":"60030"}`).status() == 200
+    expect ["r3", "r4", "r1"].map(id => where_is(sue, id))
+      == ["disputed 600", "coded 60020", "coded 60030"]
+  })
+}
+
+test "an answer that a split has moved is still the same answer" with scenarios {
+  with_team(team => {
+    sue = team.sue
+    settle_restaurant_managers(team)
+    (r1, r4) = (`"id":"r1","text":"Manager"`, `"id":"r4","text":"manager"`)
+    for (fields, is_same) in [
+      (r1 + `,"duties":"run a restaurant"`, true),
+      (r4 + `,"duties":""`, true),
+      (r1 + `,"duties":"run a café"`, false),
+      (r1 + "", false),
+      (r4 + `,"duties":"run a restaurant"`, false),
+    ] {
+      reply = sue.post("/answers", `{"answers":[{"language":"en",` + fields + "}]}")
+      expect if is_same { reply.int_at("repeated") == 1 } else { reply.status() == 409 }
+    }
+
+    expect ["r2", "r5"].map(id => sue.get("/answers/{id}").text_at("duties"))
+      == ["Run a restaurant.", "?"]
+  })
+}
+
+test "a waiting part follows the titles inside its title, and the parts inside its duties"
+    with scenarios {
+  with_team(team => {
+    Team { sue, ann, bob, .. } = team
+    send_duties(sue, [
+      ("long", "head baker", "cook at night"),
+      ("short", "head baker", "at night"),
+      ("other", "head cook", "cook at night"),
+      ("title", "cook at night", ""),
+    ])
+    for id in ["long", "other"] { split_title(sue, phrase_of(sue, id)) }
+    settle(sue, (ann, bob), "night", "99999")  // It's only inside the parts' duties.
+    baker = settle(sue, (ann, bob), "baker", "63202")
+    wait(5s)
+    expect where_is(sue, "long") == "waiting 632"
+
+    short = phrase_of(sue, "short")
+    for coder in [ann, bob] { choose(coder, short, "60020") }
+    wait(5s)
+    expect ["long", "other", "title"].map(id => where_is(sue, id))
+      == ["waiting 6", "waiting root", "waiting 9"]
+
+    split_title(sue, baker)
+    wait(5s)
+    expect where_is(sue, "long") == "waiting 600"
+    expect sue.post("/phrases/{short}/objection", `{"code":"60030"}`).status() == 200
+    wait(5s)
+    expect where_is(sue, "long") == "waiting root"
   })
 }

@@ -5,7 +5,7 @@ import error
 import server/saved_state { Tx }
 import server/store
 import ./access { analyst_role, supervisor_role }
-import ./phrases { Answer, Hold, hold_time, Phrase, SetAside }
+import ./phrases { Answer, Family, Hold, hold_time, Phrase, SetAside }
 import ./rounds { Quorum, Round }
 import ./tree { Node, Place }
 import ./wording { Language }
@@ -31,8 +31,8 @@ pub const any_word = ""
 
 pub data PhraseIndexes {
   wording: store.Index<(Text, Text, Text)>,  // its language, its wording and any duties
-  settled: store.Index<(Text, Text)>,  // the phrases that can be evidence
-  word: store.Index<(Text, Text)>,  // each word of a phrase that new evidence could move
+  settled: store.Index<(Text, Text, Text)>,  // the family and own wording of what can be evidence
+  word: store.Index<(Text, Text, Text)>,  // each word of a phrase that new evidence could move
   queue: store.Index<(Text, Int)>,  // tasks under each branch, those with the most answers first
   backlog: store.Index<Text>,  // adds up the unresolved answers at exactly each branch
   quorum: store.Index<Int>,  // the quorum of each phrase that has no code
@@ -50,17 +50,15 @@ pub PhraseIndexes is store.Indexes<Text, Phrase> {
             and key.2 == phrase.duties()))
     }
 
-    claim every key: (Text, Text) {
+    claim every key: (Text, Text, Text) {
       @settled.has(key)
         == ((old @settled).has(key)
           or (phrase.status() is :coded(_)
             and not phrase.is_split
-            and phrase.part is none
-            and key.0 == phrase.language.name
-            and key.1 == phrase.wording))
+            and key == phrase.family().key(phrase.own_wording())))
     }
 
-    claim every key: (Text, Text) {
+    claim every key: (Text, Text, Text) {
       if @word.has(key) { (old @word).has(key) or phrase.status() is :waiting(_) }
     }
 
@@ -73,8 +71,8 @@ pub PhraseIndexes is store.Indexes<Text, Phrase> {
     @wording.add_unique((phrase.language.name, phrase.wording, phrase.duties()))
     status = phrase.status()
     if status is :coded(_) {
-      if not phrase.is_split and phrase.part is none {
-        @settled.add_unique((phrase.language.name, phrase.wording))
+      if not phrase.is_split {
+        @settled.add_unique(phrase.family().key(phrase.own_wording()))
       }
 
       if phrase.leaving() > 0 { @backlog.add_amount(tree.root, phrase.leaving()) }
@@ -88,8 +86,10 @@ pub PhraseIndexes is store.Indexes<Text, Phrase> {
     }
 
     if status is :waiting(_) {
-      @word.add((phrase.language.name, any_word))
-      for word in phrase.wording.words() { @word.add((phrase.language.name, word)) }
+      titles = Family { language: phrase.language }
+      @word.add(titles.key(any_word))
+      for word in phrase.wording.words() { @word.add(titles.key(word)) }
+      for word in phrase.duties().words() { @word.add(phrase.family().key(word)) }
     }
 
     if status is :disputed(branch) { @disputed.add(tree.code_at(branch)) }
@@ -106,8 +106,15 @@ pub DutiesIndexes is store.Indexes<(Text, Text), Size> {
   }
 }
 
-// The waiting phrases that have this word are to be matched again, in the order of their ids.
-pub data Rematch { language: Language, word: Text, after: Text? = none, due: Moment }
+// The waiting phrases that have this word are to be matched again, in the order of their ids. The
+// word is in their title, or if `title` is an id, in the duties of that title's parts.
+pub data Rematch {
+  language: Language,
+  title: Text = "",
+  word: Text,
+  after: Text? = none,
+  due: Moment,
+}
 
 pub data RematchIndexes { due: store.Due }
 
