@@ -236,6 +236,33 @@ pub State is saved_state.Stored {
       tx.keeps_rule("an answer belongs to a phrase with its own wording", filed_by_wording)
     proved require kept_filed_by_wording
 
+    filed_by_duties = answers.all_changes(before.answers, (_, was, now) => {
+      answer = now else return true
+      was is not none
+        or (phrases.get(answer.phrase) is some(phrase) and suits_duties(phrase, answer))
+    })
+
+    kept_filed_by_duties =
+      tx.keeps_rule("a split title's answer belongs to the part for its duties", filed_by_duties)
+    proved require kept_filed_by_duties
+
+    splits_stay = phrases.all_changes(before.phrases, (_, was, now) => match (was, now) {
+      (none, some(phrase)) => not phrase.is_split and is_title_or_true_part(phrase, after)
+      (some(earlier), some(phrase)) => phrase.part == earlier.part
+        and (phrase.is_split == earlier.is_split or (phrase.is_split and phrase.part is none))
+      else => false
+    })
+
+    kept_splits_stay =
+      tx.keeps_rule("a title is split for good, and only then has parts", splits_stay)
+    proved require kept_splits_stay
+
+    nothing_is_split = phrases.all_changes(before.phrases, (_, was, now) => {
+      was is none or now?.is_split == was?.is_split
+    })
+
+    tx.guard_rule("only a supervisor splits a title", is_supervisor or nothing_is_split)
+
     counted_once = answers.totals_match(
       before.answers,
       key: answer => answer.phrase,
@@ -246,6 +273,18 @@ pub State is saved_state.Stored {
     )
     kept_counted_once = tx.keeps_rule("a phrase counts each of its answers once", counted_once)
     proved require kept_counted_once
+
+    // With the rule above, this makes a split title's `answers` just those without duties.
+    duties_counted = answers.totals_match(
+      before.answers,
+      key: answer => answer.phrase,
+      amount: answer => if answer.has_duties() { 1 } else { 0 },
+      totals: phrases,
+      totals_before: before.phrases,
+      total: phrase => phrase.with_duties,
+    )
+    kept_duties_counted = tx.keeps_rule("a phrase counts its answers with duties", duties_counted)
+    proved require kept_duties_counted
 
     holds_are_kept = phrases.all_changes(before.phrases, (_, was, now) => {
       if was?.live_hold(tx.now) is some(hold) {
@@ -309,6 +348,19 @@ pub State is saved_state.Stored {
       proved require if before.is_valid() and before.follows_policy() { after.follows_policy() }
     }
   }
+}
+
+// Returns whether a new answer's duties let it be in this phrase. Until a title is split, any do.
+fn suits_duties(phrase: Phrase, answer: Answer) -> Bool {
+  answer.duties_wording == wording.normalize(answer.duties)
+    and (phrase.duties() == answer.duties_wording or (phrase.part is none and not phrase.is_split))
+}
+
+// Returns false for a part, unless its title is split and has the same language and wording.
+fn is_title_or_true_part(phrase: Phrase, after: State) -> Bool {
+  part = phrase.part else return true
+  title = after.phrases.get(part.title) else return false
+  title.is_split and title.language == phrase.language and title.wording == phrase.wording
 }
 
 // Returns whether an answer has only gone from a split title to the part for its duties.

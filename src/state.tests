@@ -1,5 +1,6 @@
 // These tests break each rule in `State.rules` on purpose. The routes never do, so nothing else
 // would notice if a rule were weakened or removed.
+import ./phrases { Part }
 import ./rounds { Decision, Round }
 import ./tree { Titles }
 
@@ -292,4 +293,122 @@ test "only an open round takes a new quorum" {
   )
 
   expect broken == if standing == "coded" { moves_a_disagreement } else { none }
+}
+
+const night_baker = Answer {
+  text: "Baker",
+  duties: "Night!",
+  duties_wording: "night",
+  phrase: "p",
+  position: 1,
+}
+
+fn file(edit state: State, id: Str, answer: Answer) {
+  state.answers.put(id, answer)
+  expect state.phrases.update(answer.phrase, row => row.count(answer))
+}
+
+fn split(edit state: State) { edit_phrase(edit state, row => row.split()) }
+
+fn part_for(duties: Str) -> Phrase {
+  Phrase { ..phrase("baker"), part: Part { title: "p", duties, sample: duties } }
+}
+
+test "only a supervisor splits a title" {
+  user = each("sue", "ada", "ann", "")
+  expect broken_rule(user, _ => {}, split)
+    == if user == "sue" { none } else { "only a supervisor splits a title" }
+}
+
+test "a title is split for good, and only then has parts" {
+  slip = each(0..8)
+  broken = broken_rule(
+    "sue",
+    state => {
+      if slip != 1 { split(edit state) }
+      state.phrases.put("q", part_for("night"))
+    },
+    state => {
+      state.phrases.put("r", Phrase {
+        ..part_for("day"),
+        language: if slip == 2 { :fr } else { :en },
+        wording: if slip == 3 { "cook" } else { "baker" },
+        is_split: slip == 4,
+      })
+
+      if slip == 5 { state.phrases.put("q", part_for("dawn")) }
+      if slip == 6 {
+        state.phrases.put("q", Phrase { ..part_for("night"), is_split: true })
+      }
+
+      if slip == 7 {
+        state.phrases.remove("r")
+        edit_phrase(edit state, row => row.is_split = false)
+      }
+    },
+  )
+
+  expect broken
+    == if slip == 0 { none } else { "a title is split for good, and only then has parts" }
+}
+
+test "a split title's answer belongs to the part for its duties" {
+  (home, duties, duties_wording) =
+    (each("p", "q"), each("Night!", "day", "?"), each("night", "day", ""))
+  broken = broken_rule(
+    "sue",
+    state => {
+      split(edit state)
+      state.phrases.put("q", part_for("night"))
+    },
+    state => {
+      file(edit state, "b", Answer { ..night_baker, phrase: home, duties, duties_wording })
+
+      // A split title doesn't count an answer with duties among its own.
+      if home == "p" and duties_wording != "" { edit_phrase(edit state, row => row.answers -= 1) }
+    },
+  )
+
+  is_right = (home, duties, duties_wording) is ("q", "Night!", "night") | ("p", "?", "")
+  expect broken
+    == if is_right { none } else { "a split title's answer belongs to the part for its duties" }
+}
+
+test "an answer moves only from a split title to its own part, and is otherwise unchanged" {
+  slip = each(0..8)
+  broken = broken_rule(
+    "",
+    state => {
+      file(edit state, "b", night_baker)
+      if slip != 1 { split(edit state) }
+      state.phrases.put("q", Phrase {
+        ..part_for(if slip == 2 { "day" } else { "night" }),
+        language: if slip == 3 { :fr } else { :en },
+        wording: if slip == 4 { "cook" } else { "baker" },
+      })
+    },
+    state => {
+      var moved = Answer { ..night_baker, phrase: "q", position: if slip == 5 { 1 } else { 0 } }
+      if slip == 6 { moved.text = "baker" }
+      if slip == 7 { moved.duties = "night" }
+      file(edit state, "b", moved)
+      edit_phrase(edit state, row => row.with_duties -= 1)
+    },
+  )
+
+  expect broken == if slip == 0 { none } else { "an answer stays as it is, but for a split" }
+}
+
+test "a split takes just the answers that have duties" {
+  taken: Size = each(0..3)
+  broken = broken_rule(
+    "sue",
+    state => file(edit state, "b", night_baker),
+    state => edit_phrase(edit state, row => {
+      row.with_duties = taken
+      row.split()
+    }),
+  )
+
+  expect broken == if taken == 1 { none } else { "a phrase counts its answers with duties" }
 }
