@@ -87,7 +87,15 @@ table Job | place: Place {
 // There are few ids, so rows are often saved again with another status or number of answers.
 type RowId = Int where 0 <= it < 4
 type Choices = List<Job> where it.size <= 4
-data Save { id: RowId, answers: u32, start: Branch, choices: Choices }
+
+data Save {
+  id: RowId,
+  answers: u32,
+  with_duties: u32,
+  is_split: Bool,
+  start: Branch,
+  choices: Choices,
+}
 
 // This is `index_is_right`, which the proof of the counts supposes.
 test "the index has the unresolved answers at each place, after any saves" (saves: List<Save>) {
@@ -105,12 +113,17 @@ test "the index has the unresolved answers at each place, after any saves" (save
       sample: id,
       answers: Int(save.answers),
       round,
+      is_split: save.is_split,
+      with_duties: Int(save.with_duties),
     })
 
     open = state.phrases.all().values().filter(phrase => phrase.status() is not :coded(_))
+    coded = state.phrases.all().values().filter(phrase => phrase.status() is :coded(_))
     for place in Branch.all.map(branch => branch.place) + Job.all.map(job => job.place) {
+      here = open.filter(phrase => phrase.status().place() == place)
+      withheld = if place.is_empty() { coded.sum(phrase => phrase.leaving()) } else { 0 }
       expect state.phrases.sum_by(it => it.backlog, tree.code_at(place))
-        == open.filter(phrase => phrase.status().place() == place).sum(phrase => phrase.answers)
+        == here.sum(phrase => phrase.answers + phrase.leaving()) + withheld
     }
   }
 }

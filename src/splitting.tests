@@ -1,4 +1,5 @@
-import server/scenarios { start, TestClient, wait }
+import tasks
+import server/scenarios { Reply, start, TestClient, wait }
 import ./scenes {
   upload_agency_tree, choose, set_quorum, quorums_of, settle, split_title, task_texts, Team,
   where_is, with_team, new_analyst, new_coder, phrase_of, send, send_duties, with_tree,
@@ -273,5 +274,135 @@ test "a waiting part follows the titles inside its title, and the parts inside i
     expect sue.post("/phrases/{short}/objection", `{"code":"60030"}`).status() == 200
     wait(5s)
     expect where_is(sue, "long") == "waiting root"
+  })
+}
+
+// Runs a scene with a title that has this many answers with different duties, and one with none.
+fn with_managers(answers: Int, scene: fn(Team, Str)) {
+  with_team(team => {
+    send(team.sue, [("plain", "manager")])
+    send_duties(team.sue, List.filled_by(answers, i => ("{i.zero_pad(3)}", "manager", "task {i}")))
+    scene(team, phrase_of(team.sue, "plain"))
+  })
+}
+
+fn count_in(reply: Reply, text: Str) -> Int { reply.body.count(text) }
+
+test "during a split, each answer is counted once and none with duties has the title's code"
+    with scenarios {
+  (is_coded, answers) = (each(true, false), 5 * answers_per_step)
+  with_managers(answers, (team, title) => {
+    Team { sue, ann, bob, .. } = team
+    if is_coded {
+      for coder in [ann, bob] { choose(coder, title, "60020") }
+    }
+
+    _ = tasks.map_index(2, task => if task == 0 {
+      _ = split_title(sue, title)
+    } else {
+      while sue.get("/phrases/{title}").json_at("is_split") == "false" {}
+      var looks = 0
+      loop {
+        expect sue.get("/phrases/{title}").int_at("answers") == 1
+        expect root_count(sue) == if is_coded { answers } else { answers + 1 }
+        export = sue.get("/answers?limit=1000")
+        coded = if is_coded { 1 } else { 0 }
+        expect count_in(export, `"code"`) == coded and count_in(export, `"origin"`) == coded
+        expect count_in(export, `"branch":"root"`) == answers + 1 - coded
+        if count_in(export, title) == 1 { break }
+        looks += 1
+      }
+
+      expect looks > 0  // Otherwise this has never seen a split that's under way.
+    })
+  })
+}
+
+test "whatever fails, a split does nothing or is finished" with scenarios {
+  set_time_limit(5m)
+  answers = answers_per_step + 1
+  with_managers(answers, (team, title) => {
+    sue = team.sue
+    for coder in [team.ann, team.bob] { choose(coder, title, "60020") }
+    rounds = sue.get("/phrases/{title}").json_at("rounds")
+
+    reply = simulate(() => sue.post("/phrases/{title}/split", ""))
+    shown = sue.get("/phrases/{title}")
+    is_split = shown.json_at("is_split") == "true"
+    moved = if is_split { answers } else { 0 }
+    expect shown.json_at("rounds") == rounds and shown.int_at("answers") == answers + 1 - moved
+    expect root_count(sue) == moved
+    expect count_in(sue.get("/answers?limit=1000"), `"code"`) == answers + 1 - moved
+
+    if reply.end is :status(200) {
+      expect is_split
+    } else {
+      wait(2m)  // A step that failed is tried again within a minute.
+    }
+
+    expect count_in(sue.get("/answers?limit=1000"), title) == answers + 1 - moved
+    expect count_in(sue.get("/phrases/{title}/duties?limit=1000"), `"phrase"`) == moved
+  })
+}
+
+test "two splits, new answers, a decision and a quorum that come together are all kept"
+    with scenarios {
+  set_time_limit(5m)
+  answers = answers_per_step + 1
+  with_managers(answers, (team, title) => {
+    Team { sue, ann, bob, .. } = team
+    choose(ann, title, "60020")
+    expect bob.put("/tasks/{title}/claim", "").status() == 200
+
+    last = (answers - 1).zero_pad(3)
+    _ = simulate(only: [], () => tasks.map_index(5, task => match task {
+      0 | 1 => {
+        split_title(sue, title)
+        expect phrase_of(sue, last) != title
+      }
+      2 => send_duties(sue, [("late", "manager", "Task {answers - 1}"), ("none", "manager", "")])
+      3 => expect bob.post("/tasks/{title}/decision", `{"code":"60030"}`).status() == 200
+      else => set_quorum(sue, 3)
+    }))
+
+    part = phrase_of(sue, last)
+    expect phrase_of(sue, "late") == part and sue.get("/phrases/{part}").int_at("answers") == 2
+    expect ["000", last, "plain"].all(id => quorums_of(sue, id) == [3])
+    expect sue.get("/phrases/{title}").int_at("rounds.0.decisions.size") == 2
+    expect sue.get("/counts/root").int_at("own") == answers + 1 and root_count(sue) == answers + 3
+
+    confusion = sue.get("/confusion")
+    expect confusion.int_at("branches.size") == 1 and confusion.int_at("branches.0.answers") == 2
+  })
+}
+
+test "an answer isn't automatic if coders settle its part before the split has moved it" {
+  var state = State {}, tx = saved_state.fake_tx("", Moment.epoch(), 0)
+  state.phrases.put("title", Phrase {
+    language: :en,
+    wording: "",
+    sample: "?",
+    round: Round(2, []),
+  })
+
+  answer = Answer { text: "?", duties: "a", duties_wording: "a", phrase: "title", position: 0 }
+  for position in 0..=answers_per_step {
+    state.answers.put(position.zero_pad(3), Answer { ..answer, position })
+    expect state.phrases.update("title", row => row.count(answer))
+  }
+
+  begin_split(edit state, "title", tx.now)
+  move_some(edit state, edit tx, "title")
+  id = find_part(state, state.phrase("title"), "a") else panic("the first step makes it")
+  for coder in ["ann", "bob"] {
+    var part = Phrase { ..state.phrase(id), hold: phrases.Hold { coder, until: tx.now + 1m } }
+    part.decide(coder, ["9"], tx.now)
+    state.phrases.put(id, part)
+  }
+
+  move_some(edit state, edit tx, "title")
+  expect not state.splits.has("title")
+  expect state.answers.all().values().all(moved => {
+    moved.phrase == id and state.phrase(id).origin_of(moved) == :agreement
   })
 }
