@@ -4,17 +4,27 @@
 import json
 import server/scenarios { Reply, TestClient, kill, start, wait }
 import ./scenes {
-  codes, id_of, new_coder, phrase_of, quorums_of, send, set_quorum, upload, where_is, with_tree,
+  codes, id_of, new_coder, phrase_of, send_duties, set_quorum, upload, where_is, with_tree,
 }
 
-// "Cook" is said in both languages, and is a different phrase in each.
-table Title     | text: Str          | language: Str {
-  baker         | "baker"            | "en"
-  cook          | "cook"             | "en"
-  night_baker   | "night baker"      | "en"
-  both          | "cook night baker" | "en"
-  cook_fr       | "cook"             | "fr"
-  night_cook_fr | "cook de nuit"     | "fr"
+// "Cook" is said in both languages, and is a different phrase in each. A row with duties is a
+// phrase of its own only once its title is split.
+table Title              | text: Str          | language: Str | duties: Str {
+  baker                  | "baker"            | "en"          | ""
+  cook                   | "cook"             | "en"          | ""
+  night_baker            | "night baker"      | "en"          | ""
+  both                   | "cook night baker" | "en"          | ""
+  cook_fr                | "cook"             | "fr"          | ""
+  night_cook_fr          | "cook de nuit"     | "fr"          | ""
+  baker_cooks            | "baker"            | "en"          | "cook"
+  baker_cooks_pies       | "baker"            | "en"          | "cook pies"
+  night_baker_cooks_pies | "night baker"      | "en"          | "cook pies"
+  cook_fr_pies           | "cook"             | "fr"          | "pies"
+}
+
+fn Title.without_duties(self) -> Title {
+  Title.all.first_where(row => (row.text, row.language, row.duties) == (@text, @language, ""))
+    else panic("each title has a row with no duties")
 }
 
 // The last three are at other depths, and are only in some editions of the tree.
@@ -71,6 +81,7 @@ type Step =
   | holder_decides(Title, Job)
   | everyone_decides(Title, Job)
   | object(Title, Job)
+  | split(Title)
   | set_quorum(SmallQuorum)
   | reassign(Person, Field)
   | revise(Edition)
@@ -80,10 +91,14 @@ type Step =
 
 type Steps = List<Step> where it.size <= 30
 
+// `came_later` says whether it came after its phrase was coded.
+data Sent { id: Text, written: Title, came_later: Bool = false }
+
 data Entry {
+  id: Text,
   quorum: Int,
-  earlier_quorums: List<Int> = [],   // of the rounds that were set aside
-  answers: List<(Text, Bool)> = [],  // each id, and whether it came after the phrase was coded
+  earlier_quorums: List<Int> = [],  // of the rounds that were set aside
+  answers: List<Sent> = [],
   votes: List<(Person, Text)> = [],
   reopened_at: Text? = none,
   parted_at: Set<Text> = Set(),
@@ -98,7 +113,7 @@ fn Entry.code(self) -> Text? {
   })
 }
 
-fn Entry.is_split(self) -> Bool { Set.of(@votes.map(vote => vote.1)).size > 1 }
+fn Entry.has_dissent(self) -> Bool { Set.of(@votes.map(vote => vote.1)).size > 1 }
 
 fn Entry.has_vote_by(self, person: Person) -> Bool { @votes.any(vote => vote.0 == person) }
 
@@ -120,6 +135,7 @@ fn is_occupation(tree: [Text], code: Str) -> Bool { tree.has(code) and not is_br
 
 data Model {
   entries: Map<Title, Entry> = Map(),
+  split: Set<Title> = Set(),
   submitted: Int = 0,
   quorum: Int = 2,
   tree: List<Text>,
@@ -127,10 +143,15 @@ data Model {
   fields: List<Field>,  // by person
 }
 
+// Returns the phrase that an answer belongs to.
+fn Model.home(self, written: Title) -> Title {
+  if @split.has(written.without_duties()) { written } else { written.without_duties() }
+}
+
 fn Model.status(self, title: Title) -> (Text, Text) {
   entry = @entries[title]
   if entry.code() is some(code) { return ("coded", code) }
-  if entry.is_split() {
+  if entry.has_dissent() {
     return ("disputed", common_prefix(entry.votes.map(vote => vote.1)))
   }
 
@@ -138,7 +159,12 @@ fn Model.status(self, title: Title) -> (Text, Text) {
 
   var branches = List<Text>()
   for other, settled in @entries {
-    is_inside = title.language == other.language and title.text.contains(other.text)
+    is_inside = if other.duties.is_empty() {
+      title.language == other.language and title.text.contains(other.text) and not @split.has(other)
+    } else {
+      title.without_duties() == other.without_duties() and title.duties.contains(other.duties)
+    }
+
     if is_inside and settled.code() is some(code) and not @no_evidence.has(code) {
       branches.push(code[..code.size - 1])
     }
@@ -180,18 +206,35 @@ fn ending(reply: Reply) -> Text {
   "{reply.status()} {reply.text_at("error")}"
 }
 
-fn World.submit(edit self, title: Title) {
-  id = "{@model.submitted}"
-  @model.submitted += 1
-  send(@sue, [(id, title.text)], title.language)
-  edit entry = @model.entries.get_or_insert(title, Entry { quorum: @model.quorum })
-  entry.answers.push((id, entry.code() is not none))
+fn World.file(edit self, id: Str, written: Title) {
+  fresh = Entry { id: phrase_of(@sue, id), quorum: @model.quorum }
+  edit entry = @model.entries.get_or_insert(@model.home(written), fresh)
+  entry.answers.push(Sent { id, written, came_later: entry.code() is not none })
 }
 
-// Submits an answer first if the title has none.
-fn World.phrase(edit self, title: Title) -> Text {
-  if not @model.entries.has(title) { @submit(title) }
-  phrase_of(@sue, @model.entries[title].answers[0].0)
+fn World.submit(edit self, written: Title) {
+  id = @model.submitted.zero_pad(3)
+  @model.submitted += 1
+  send_duties(@sue, [(id, written.text, written.duties)], written.language)
+  @file(id, written)
+}
+
+// Returns the phrase for what's written, and submits an answer first if there's no such phrase.
+fn World.find(edit self, written: Title) -> Title {
+  if not @model.entries.has(@model.home(written)) { @submit(written) }
+  @model.home(written)
+}
+
+fn World.phrase(self, title: Title) -> Text { @model.entries[title].id }
+
+fn World.split(edit self, title: Title) {
+  reply = @sue.post("/phrases/{@phrase(title)}/split", "")
+  expect ending(reply) == if title.duties.is_empty() { "200" } else { "409 is_part" }
+  if not title.duties.is_empty() or not @model.split.add(title) { return }
+
+  leaving = @model.entries[title].answers.filter(sent => sent.written != title)
+  @model.entries[title].answers.retain(sent => sent.written == title)
+  for sent in leaving { @file(sent.id, sent.written) }
 }
 
 fn body_for(job: Job) -> Text { json.object().put("code", job.code).finish() }
@@ -258,7 +301,7 @@ fn World.object(edit self, title: Title, job: Job) {
   } else if entry.code() is some(code) {
     if code == job.code { "409 same_code" } else { "200" }
   } else {
-    if entry.is_split() { "200" } else { "409 still_open" }
+    if entry.has_dissent() { "200" } else { "409 still_open" }
   }
 
   expect ending(@sue.post(path, body_for(job))) == expected
@@ -267,7 +310,7 @@ fn World.object(edit self, title: Title, job: Job) {
     entry.earlier_quorums.push(entry.quorum)
     entry.quorum = @model.quorum
     entry.votes.clear()
-    for edit answer in entry.answers { answer.1 = false }
+    for edit answer in entry.answers { answer.came_later = false }
     @model.note_dispute(title)
   }
 }
@@ -322,15 +365,17 @@ fn World.flip_mark(edit self, job: Job) {
 fn World.run(edit self, step: Step) {
   match step {
     :submit(title) => @submit(title)
-    :hold(person, title) => @hold(person, title)
-    :release(person, title) => @release(person, title)
-    :decide(person, title, job) => @decide(person, title, job)
-    :decide_without_claiming(person, title, job) => @send_decision(person, title, job)
-    :holder_decides(title, job) => if @model.entries.get(title)?.holder is some(holder) {
-      @send_decision(holder, title, job)
+    :hold(person, title) => @hold(person, @find(title))
+    :release(person, title) => @release(person, @find(title))
+    :decide(person, title, job) => @decide(person, @find(title), job)
+    :decide_without_claiming(person, title, job) => @send_decision(person, @find(title), job)
+    :holder_decides(written, job) => {
+      title = @model.home(written)
+      if @model.entries.get(title)?.holder is some(holder) { @send_decision(holder, title, job) }
     }
-    :everyone_decides(title, job) => for person in Person.all { @decide(person, title, job) }
-    :object(title, job) => @object(title, job)
+    :everyone_decides(title, job) => for person in Person.all { @decide(person, @find(title), job) }
+    :object(title, job) => @object(@find(title), job)
+    :split(title) => @split(@find(title))
     :set_quorum(quorum) => @change_quorum(quorum)
     :reassign(person, field) => @reassign(person, field)
     :revise(edition) => @revise(edition.codes(), @model.no_evidence)
@@ -355,8 +400,15 @@ fn World.run(edit self, step: Step) {
 fn World.compare_answers(self) {
   for title, entry in @model.entries {
     (status, place) = @model.status(title)
-    expect quorums_of(@sue, entry.answers[0].0) == entry.earlier_quorums + [entry.quorum]
-    for (id, came_later) in entry.answers {
+    shown = @sue.get("/phrases/{entry.id}")
+    quorums = List.filled_by(shown.int_at("rounds.size"), i => shown.int_at("rounds.{i}.quorum"))
+    expect quorums == entry.earlier_quorums + [entry.quorum]
+    expect shown.int_at("rounds.{quorums.size - 1}.decisions.size") == entry.votes.size
+    expect shown.int_at("answers") == entry.answers.size
+    expect shown.text_at("outcome.status") == status
+    expect shown.json_at("is_split") == "{@model.split.has(title)}"
+    for Sent { id, came_later, .. } in entry.answers {
+      expect phrase_of(@sue, id) == entry.id
       expect where_is(@sue, id) == "{status} {named(place)}"
       if status != "coded" { continue }
       reply = @sue.get("/answers/{id}")
@@ -365,7 +417,7 @@ fn World.compare_answers(self) {
       expect reply.text_at("origin")
         == if came_later {
           "automatic"
-        } else if entry.is_split() {
+        } else if entry.has_dissent() {
           "majority"
         } else {
           "agreement"
@@ -376,18 +428,44 @@ fn World.compare_answers(self) {
 
 fn World.compare_tasks(self) {
   for person in Person.all {
-    titles = @model.entries.keys().filter(title => @model.answer_to_claim(person, title) == "ok")
+    titles = @model.entries.keys().filter(title => {
+      @model.answer_to_claim(person, title) == "ok" and not @model.entries[title].answers.is_empty()
+    })
+
     expected = titles.sorted_by(title => -@model.entries[title].answers.size).map(title => {
-      "{title.language} {title.text} at {named(@model.status(title).1)}"
+      "{title.language} {title.text} / {title.duties} at {named(@model.status(title).1)}"
     })
 
     reply = @coders[Int(person)].get("/tasks")
     listed = List.filled_by(reply.int_at("tasks.size"), i => {
       fields = ["language", "text", "branch"].map(name => reply.text_at("tasks.{i}.{name}"))
-      "{fields[0]} {fields[1]} at {fields[2]}"
+      has_duties = reply.json_at("tasks.{i}").contains("duties")
+      duties = if has_duties { reply.text_at("tasks.{i}.duties") } else { "" }
+      "{fields[0]} {fields[1]} / {duties} at {fields[2]}"
     })
 
     expect listed == expected
+  }
+}
+
+fn World.compare_duties(self) {
+  sent = @model.entries.values().flat_map(entry => entry.answers.map(answer => answer.written))
+  for title in @model.entries.keys().filter(title => title.duties.is_empty()) {
+    rows = Title.all.filter(row => row != title and row.without_duties() == title and sent.has(row))
+    expected = rows
+      .map(row => (-sent.count(each => each == row), "{row.duties}", row))
+      .sorted_by(line => (line.0, line.1[..]))
+    reply = @sue.get("/phrases/{@phrase(title)}/duties")
+    expect reply.int_at("wordings") == rows.size and reply.int_at("duties.size") == rows.size
+    for i, (fewer, duties, row) in expected {
+      line = json.object().put("wording", duties).put("answers", -fewer)
+      expect reply.json_at("duties.{i}")
+        == if @model.split.has(title) {
+          line.put("phrase", @phrase(row)).finish()
+        } else {
+          line.finish()
+        }
+    }
   }
 }
 
@@ -404,14 +482,19 @@ fn World.compare_reports(self) {
     }
   }
 
-  var expected = Map<Text, Int>(), ranked = Map<Text, Int>()
+  var expected = Map<Text, (Int, Int)>(), ranked = Map<Text, (Int, Int)>()
   for _, entry in @model.entries {
-    for branch in entry.parted_at { expected.increment(branch) }
+    for branch in entry.parted_at {
+      (phrases, answers) = expected.get(branch) else (0, 0)
+      expected[branch] = (phrases + 1, answers + entry.answers.size)
+    }
   }
 
   reply = @sue.get("/confusion")
   for i in 0..reply.int_at("branches.size") {
-    ranked[reply.text_at("branches.{i}.code")] = reply.int_at("branches.{i}.phrases")
+    at = "branches.{i}"
+    ranked[reply.text_at("{at}.code")] =
+      (reply.int_at("{at}.phrases"), reply.int_at("{at}.answers"))
   }
 
   expect ranked == expected and ranked.values().reversed().is_sorted()
@@ -431,6 +514,7 @@ fn compare_with_model(edition: Edition, steps: [Step]) {
       wait(2s)  // for waiting phrases to be matched again
       world.compare_answers()
       world.compare_tasks()
+      world.compare_duties()
       world.compare_reports()
     }
   })
@@ -532,5 +616,42 @@ test "marks come and go over waiting, disputed and coded phrases in both languag
     :decide(:cy, :night_baker, :trucker),
     :flip_mark(:trucker),
     :holder_decides(:both, :baker),
+  ])
+}
+
+test "titles are split while they're coded, disputed, held and waiting" with scenarios {
+  compare_with_model(:first, [
+    :submit(:baker_cooks_pies),
+    :submit(:baker),
+    :everyone_decides(:baker_cooks, :baker),
+    :submit(:baker_cooks),
+    :submit(:baker),
+    :decide(:ann, :night_baker_cooks_pies, :baker),
+    :split(:night_baker),
+    :hold(:bo, :night_baker),
+    :decide(:ann, :cook_fr_pies, :cook),
+    :decide(:bo, :cook_fr_pies, :cashier),
+    :hold(:cy, :cook_fr),
+    :set_quorum(3),
+    :split(:cook_fr),
+    :split(:baker),
+    :split(:baker),
+    :split(:baker_cooks),
+    :crash,
+    :everyone_decides(:cook, :trucker),
+    :everyone_decides(:baker_cooks, :cook),
+    :submit(:baker_cooks),
+    :flip_mark(:cook),
+    :flip_mark(:cook),
+    :holder_decides(:cook_fr, :cook),
+    :set_quorum(2),
+    :submit(:cook_fr),
+    :submit(:night_cook_fr),
+    :object(:baker, :cook),
+    :submit(:baker),
+    :everyone_decides(:baker, :cook),
+    :object(:baker_cooks, :trucker),
+    :everyone_decides(:baker_cooks_pies, :baker),
+    :submit(:night_baker),
   ])
 }
