@@ -1,26 +1,18 @@
 // Runs the built server on real sockets and files, with the largest tree and batches that it takes.
 import exec
 import json { Json }
-import settings
 import tasks
 import unix
 import web
+import ./driver { add_coders, decide, Entry, log_in, start, Titles, upload }
 
-const password = "a long password"
 const tree_size = 10_000
 const batch_size = 500
 const batches = 40
 const open_phrases = 200_000
 
-data Login is Json { name: Text, password: Text }
-data NewCoder is Json { name: Text, password: Text, specialties: List<Text> }
-data Session is Json { token: Text }
-data Titles is Json { en: Text, fr: Text }
-data Entry is Json { code: Text, parent: Text, title: Titles }
-data Upload is Json { codes: List<Entry> }
 data Answer is Json { id: Text, language: Text, text: Text }
 data Batch is Json { answers: List<Answer> }
-data Choice is Json { code: Text }
 data Task is Json { id: Text, text: Text }
 data Tasks is Json { tasks: List<Task> }
 data Counts is Json { count: Int, own: Int }
@@ -28,32 +20,6 @@ data Result is Json { phrase: Text, origin: Text? }
 data Policy is Json { quorum: Int }
 data History is Json { rounds: List<Policy> }
 data Results is Json { answers: List<Result>, next: Text? }
-
-// Starts the server, and waits until it says that it's ready.
-fn start() -> exec.Child {
-  program = settings.program("PROGRAM") else panic("PROGRAM isn't set")
-  options = exec.Start {
-    env: [
-      exec.Variable { name: "SUPERVISOR_NAME", value: "sue" },
-      exec.Variable { name: "SUPERVISOR_PASSWORD", value: password },
-    ],
-    output: :pipe,
-    error: :inherit,
-    overrides: exec.any_environment(),
-  }
-
-  :started(server) = exec.start(program, options) else panic("the server didn't start")
-  if Exec.stream(server, :output)?.next() is none { panic("the server didn't start") }
-  server
-}
-
-fn log_in(name: Str) -> web.Client {
-  url = settings.url("URL") else panic("URL isn't set")
-  var api = web.Client { site: web.site(url) }
-  token = api.post_json<Session>("/login", json.encode(Login { name, password })).token
-  api.auth = web.bearer_from_secret(copy token, url)
-  api
-}
 
 fn code(number: Int) -> Text { number.zero_pad(64) }
 
@@ -64,8 +30,7 @@ fn upload_largest_tree(supervisor: web.Client) {
     Entry { code: code(i), parent: if i == 0 { "root" } else { code(min(i - 1, 8)) }, title }
   })
 
-  body = json.encode(Upload { codes })
-  _ = supervisor.request("/tree", web.Request { method: "PUT", body: :json(body) })
+  upload(supervisor, codes)
 }
 
 // Submits a full batch, and passes `text_of` each answer's number in the whole survey.
@@ -78,15 +43,10 @@ fn submit(supervisor: web.Client, batch: Int, text_of: fn(Int) -> Text) {
   _ = supervisor.post("/answers", :json(json.encode(Batch { answers })))
 }
 
-fn decide(coder: web.Client, task: Str) {
-  _ = coder.request("/tasks/{task}/claim", web.Request { method: "PUT" })
-  _ = coder.post("/tasks/{task}/decision", :json(json.encode(Choice { code: code(9) })))
-}
-
 // Has each coder decide on the task that has the most answers.
 fn settle_first_task(coders: [web.Client]) {
   for coder in coders {
-    decide(coder, coder.get_json<Tasks>("/tasks?limit=1000").tasks[0].id)
+    decide(coder, coder.get_json<Tasks>("/tasks?limit=1000").tasks[0].id, code(9))
   }
 }
 
@@ -98,7 +58,7 @@ fn submit_near_misses(supervisor: web.Client, coders: [web.Client]) {
   for i in 0..letters.size {
     id = (batches * batch_size + i).zero_pad(64)
     task = supervisor.get_json<Result>("/answers/{id}").phrase
-    for coder in coders { decide(coder, task) }
+    for coder in coders { decide(coder, task, code(9)) }
   }
 
   submit(supervisor, batches + 1, number => "{letters.join(" ")} {number}")
@@ -122,7 +82,7 @@ fn change_quorum_of_survey(supervisor: web.Client, coders: [web.Client]) {
     panic("a higher quorum missed an open phrase")
   }
 
-  for coder in coders { decide(coder, task) }
+  for coder in coders { decide(coder, task, code(9)) }
   set_quorum(supervisor, 2)
   if supervisor.get_json<Result>("/answers/{last}").origin != "agreement" {
     panic("a lower quorum didn't code a phrase that meets it")
@@ -154,10 +114,7 @@ fn main() {
   var server = start()
   sue = log_in("sue")
   upload_largest_tree(sue)
-  coders = ["ann", "bo"].map(name => {
-    _ = sue.post("/coders", :json(json.encode(NewCoder { name, password, specialties: ["root"] })))
-    log_in(name)
-  })
+  coders = add_coders(sue)
 
   // The longest answers, and then some that begin like those at every word but never match.
   submit(sue, 0, _ => "a ".repeat(100))
