@@ -131,6 +131,11 @@ fn add(edit state: State, edit tx: Tx, new: NewAnswer) {
 }
 
 fn find_or_add_title(edit state: State, edit tx: Tx, new: NewAnswer) -> Text {
+  claim state.phrases.row(result) is some(saved)
+    and saved.language == new.language
+    and saved.wording == wording.normalize(new.text)
+    and saved.part is none
+
   normal = wording.normalize(new.text)
   if state.phrases.find(it => it.wording, (new.language.name, normal, "")) is some((id, _)) {
     return id

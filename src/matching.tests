@@ -77,6 +77,8 @@ table Word | text: Str {
 
 type ShortWording = List<Word> where it.size <= 4
 type LongWording = List<Word> where it.size <= 12
+
+// A part can't be split, so one that's drawn as `split_title` is left undecided.
 type Standing = settled | undecided | one_vote | split | split_title
 
 // The titles of each language, and the parts of two English titles, whose ids begin alike.
@@ -97,7 +99,8 @@ fn occupation_of(known: Known) -> Place { [known.group.name, spelled(known.words
 fn stored(known: Known) -> Phrase {
   own = occupation_of(known)
   choices: List<Place> = match known.standing {
-    :settled | :split_title => [own, own]
+    :settled => [own, own]
+    :split_title => if known.group.family.title.is_empty() { [own, own] } else { [] }
     :undecided => []
     :one_vote => [own]
     :split => [own, ["other"]]
@@ -117,7 +120,7 @@ fn stored(known: Known) -> Phrase {
 
   // A part's duties always have a word, so this gives it one that no search has.
   part = Part { title, duties: if normal.is_empty() { "z" } else { normal }, sample: normal }
-  Phrase { language, wording: title, sample: title, round, is_split, part }
+  Phrase { language, wording: title, sample: title, round, part }
 }
 
 // Compares the search with one that tries every phrase at every word.

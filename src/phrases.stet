@@ -35,7 +35,7 @@ pub data Phrase {
   is_split: Bool = false,
   with_duties: Size = 0,  // how many of the answers that name it have duties
   split_off: Size = 0,    // how many answers its split took
-}
+} where part is none or not is_split
 
 // Returns a part's wording of duties, or "" for a title.
 pub fn Phrase.duties(self) -> Str {

@@ -30,17 +30,23 @@ fn show_counts(_: Analyst, request: Request, code: Str) -> CountsView {
   database.read(request, state => counts_for(state, code))
 }
 
-// One backlog for each phrase. A coded one has only the answers that a split has yet to move.
+// Each phrase has a backlog of its own, which is empty if it's coded, and one of the answers that a
+// split has yet to move out of it.
 spec fn unresolved(state: State) -> [Backlog] {
-  state.phrases.entries().map(((_, phrase)) => {
-    match phrase.status() {
-      :coded(_) => Backlog { place: [], answers: phrase.leaving() }
-      :waiting(place) | :disputed(place) => Backlog {
-        place,
-        answers: phrase.answers + phrase.leaving(),
-      }
+  own = state.phrases.entries().map(((_, phrase)) => {
+    status = phrase.status()
+    Backlog { place: status.place(), answers: if status is :coded(_) { 0 } else { phrase.answers } }
+  })
+
+  leaving = state.phrases.entries().map(((_, phrase)) => {
+    status = phrase.status()
+    Backlog {
+      place: if status is :coded(_) { [] } else { status.place() },
+      answers: phrase.leaving(),
     }
   })
+
+  own + leaving
 }
 
 spec fn unresolved_with_code(backlogs: [Backlog], code: Str) -> Int {
@@ -142,6 +148,11 @@ fn backlogs(state: State) -> List<Backlog> {
         state.nodes.row(tree.code_at(phrase.status().place()))?.place == phrase.status().place()
       } by {
         rounds.status_is_on_tree(phrase.round, state.nodes.contents())
+      }
+
+      prove every (_, phrase) in state.phrases.entries() {
+        tree.has_branch_at(state.nodes.contents(), phrase.round.start)
+          and tree.has_branch_at(state.nodes.contents(), [])
       }
 
       prove every each in unresolved(state) {

@@ -42,6 +42,13 @@ fn title_at(state: State, id: Str) -> Phrase {
 }
 
 fn find_part(state: State, title: Phrase, duties: Str) -> Text? {
+  claim if result is some(id) {
+    state.phrases.row(id) is some(part)
+      and part.language == title.language
+      and part.wording == title.wording
+      and part.duties() == duties
+  }
+
   state.phrases.find(it => it.wording, (title.language.name, title.wording, duties))?.0
 }
 
@@ -91,7 +98,7 @@ fn move_some(edit state: State, edit tx: Tx, title: Str) {
     // Coders may have settled the part already, but this answer came before they could.
     state.answers.put(id, Answer { ..answer, phrase: part, position: 0 })
     _ = state.phrases.update(part, row => row.count(answer))
-    _ = state.phrases.update(title, row => row.with_duties -= 1)
+    _ = state.phrases.update(answer.phrase, row => row.with_duties -= 1)
   }
 
   if state.phrase(title).leaving() == 0 {
@@ -103,6 +110,13 @@ fn move_some(edit state: State, edit tx: Tx, title: Str) {
 
 // Returns the part for an answer that has duties, and whose `phrase` is a split title.
 pub fn find_or_add_part(edit state: State, edit tx: Tx, answer: Answer) -> Text {
+  require answer.has_duties(), state.phrase(answer.phrase).is_split
+  claim state.phrases.row(result) is some(saved)
+    and (old state).phrases.row(answer.phrase) is some(was)
+    and saved.language == was.language
+    and saved.wording == was.wording
+    and saved.part?.duties == answer.duties_wording
+
   title = state.phrase(answer.phrase)
   if find_part(state, title, answer.duties_wording) is some(id) { return id }
 

@@ -248,8 +248,8 @@ pub State is saved_state.Stored {
 
     splits_stay = phrases.all_changes(before.phrases, (_, was, now) => match (was, now) {
       (none, some(phrase)) => not phrase.is_split and is_title_or_true_part(phrase, after)
-      (some(earlier), some(phrase)) => phrase.part == earlier.part
-        and (phrase.is_split == earlier.is_split or (phrase.is_split and phrase.part is none))
+      (some(earlier), some(phrase)) =>
+        phrase.part == earlier.part and (phrase.is_split or not earlier.is_split)
       else => false
     })
 

@@ -333,14 +333,14 @@ test "a title is split for good, and only then has parts" {
         ..part_for("day"),
         language: if slip == 2 { :fr } else { :en },
         wording: if slip == 3 { "cook" } else { "baker" },
-        is_split: slip == 4,
       })
 
-      if slip == 5 { state.phrases.put("q", part_for("dawn")) }
-      if slip == 6 {
-        state.phrases.put("q", Phrase { ..part_for("night"), is_split: true })
+      if slip == 4 {
+        state.phrases.put("s", Phrase { ..phrase("cook"), is_split: true })
       }
 
+      if slip == 5 { state.phrases.put("q", part_for("dawn")) }
+      if slip == 6 { state.phrases.put("q", phrase("baker")) }
       if slip == 7 {
         state.phrases.remove("r")
         edit_phrase(edit state, row => row.is_split = false)
