@@ -174,6 +174,17 @@ fn view(state: State, id: Str, answer: Answer) -> AnswerView {
     and result.origin == saved.origin_of(answer)
     and result.language == saved.language
 
+  // An answer with duties never has a split title's code, even before it has moved to its part.
+  claim if state.phrases.row(answer.phrase)?.is_split == true and answer.duties_wording != "" {
+    result.outcome is not :coded(_) and result.origin is none
+  }
+
+  // Every other answer has its phrase's.
+  claim if state.phrases.row(answer.phrase) is some(saved)
+      and (not saved.is_split or answer.duties_wording == "") {
+    outcomes.is_true_of(result.outcome, saved)
+  }
+
   phrase = state.phrase(answer.phrase)
   AnswerView {
     id,

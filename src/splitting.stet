@@ -79,7 +79,26 @@ fn split(supervisor: Supervisor, request: Request, id: Str) -> Response {
   response
 }
 
+// Every phrase has the decisions, the claim and the record that it had, and a new one has none.
+spec fn keeps_decisions(before: State, after: State) -> Bool {
+  every id: Text {
+    match (before.phrases.row(id), after.phrases.row(id)) {
+      (some(was), some(now)) => now.round == was.round
+        and now.set_aside == was.set_aside
+        and now.parted_at == was.parted_at
+        and now.hold == was.hold
+      (none, some(now)) => now.round.decisions.is_empty() and now.set_aside.is_empty()
+      (was, none) => was is none
+    }
+  }
+}
+
 fn begin_split(edit state: State, id: Str, now: Moment) {
+  claim succeeds == ((old state).phrases.row(id) is some(was) and was.part is none)
+  claim if succeeds { state.phrases.row(id)?.is_split == true }
+  claim if (old state).phrases.row(id)?.is_split == true { identical(state, old state) }
+  claim keeps_decisions(old state, state)
+
   var title = title_at(state, id)
   if title.is_split { return }
   if title.status() is :coded(_) { rematching.schedule(edit state, id, title, now) }
@@ -90,6 +109,8 @@ fn begin_split(edit state: State, id: Str, now: Moment) {
 
 // Moves some of a split title's answers to their parts, and ends the job once none is left.
 fn move_some(edit state: State, edit tx: Tx, title: Str) {
+  claim keeps_decisions(old state, state)
+
   leaving = state.answers.all_with_key(it => it.with_duties, title).limit(answers_per_step).keys()
   for id in leaving {
     answer = state.answers.get(id) else panic("an index has only the table's rows")
