@@ -12,6 +12,11 @@ Answers with the same language and wording are one **phrase**. A phrase is:
 - **coded** once a quorum of different coders, who are also a majority, have chosen one occupation.
   Its later answers get that code automatically.
 
+An answer may also have **duties**. They change nothing until the supervisor **splits** a vague
+title, such as "manager". Then its answers with duties are in **parts**, one phrase for each wording
+of duties, and the title is no longer evidence. A part's evidence is the settled titles inside its
+title, and the settled parts of that title whose duties are inside its own.
+
 NOTES.md has the finer rules.
 
 ## Running it
@@ -54,6 +59,17 @@ In another shell:
     call $SUE GET /answers      # r1 is coded by agreement, r2 automatically, and r3 waits at 632
     call $SUE GET /counts/root
 
+To split a title, look at its duties first, since a split can't be undone:
+
+    call $SUE POST /answers '{"answers": [
+      {"id": "r4", "language": "en", "text": "helper", "duties": "knead dough"},
+      {"id": "r5", "language": "en", "text": "helper", "duties": "make soup"},
+      {"id": "r6", "language": "en", "text": "helper"}]}'
+    TITLE=$(call $SUE GET /answers/r4 | field phrase)
+    call $SUE GET /phrases/$TITLE/duties
+    call $SUE POST /phrases/$TITLE/split
+    call $CODER GET /tasks      # r4 and r5 are now tasks that show their duties, and r6 is a third
+
 ## Routes
 
 Bodies are JSON, and an error is `{"error", "message"}`, with `field` if one is at fault. The
@@ -66,18 +82,20 @@ supervisor may also use the analysts' routes.
 | | `PUT /me/password` | `{old_password, password}`, for a new `token` |
 | | `GET /tree/:code` | A code's titles, path and children, and an occupation's `is_evidence`. The top is `root` |
 | Supervisor | `PUT /tree` | `{codes: [{code, parent, title: {en, fr}, is_evidence}]}`: the whole tree, of up to 10,000 codes, 10 levels and 32 MiB. `is_evidence` is true if left out, and only an occupation's can be false |
-| | `POST /answers` | `{answers: [{id, language, text}]}`: up to 500, in `en` or `fr`, of up to 200 characters |
+| | `POST /answers` | `{answers: [{id, language, text, duties}]}`: up to 500, in `en` or `fr`. `text` and the optional `duties` each have up to 200 characters |
 | | `PUT /policy` | `{quorum}`, from 2 to 9, for every phrase that isn't coded. With 200,000 of those it takes 2 to 8 s |
 | | `POST /phrases/:id/objection` | `{code}`, which reopens a coded or disputed phrase |
+| | `POST /phrases/:id/split` | Splits a title for good, and replies with its phrase once every answer has moved. 50,000 take about 1 s, or 7 s if their duties are long. A part gets 409 |
 | | `POST /coders` | `{name, password, specialties}`, which are codes of branches |
 | | `POST /analysts`, `GET /people` | `{name, password}` |
 | | `PUT /people/:id/specialties`, `/access`, `/password` | `{specialties}`, `{is_enabled}`, `{password}` |
-| Coder | `GET /tasks?limit=` | What they may claim, those with the most answers first |
+| Coder | `GET /tasks?limit=` | What they may claim, those with the most answers first. A part's task has `duties` |
 | | `PUT /tasks/:id/claim` | Holds a task for 30 minutes, and gives the choices at its branch |
 | | `DELETE /tasks/:id/claim` | Gives it back |
 | | `POST /tasks/:id/decision` | `{code}`, which is an occupation: a code with no children |
-| Analyst | `GET /answers?from=&limit=`, `GET /answers/:id` | Each answer's `outcome` and `origin`. Pass a page's `next` as `from` until there's none |
-| | `GET /phrases/:id` | Who decided what, and when |
+| Analyst | `GET /answers?from=&limit=`, `GET /answers/:id` | Each answer's `duties`, `outcome` and `origin`. Pass a page's `next` as `from` until there's none |
+| | `GET /phrases/:id` | Who decided what, and when, and `is_split`. A part has its `duties`, and its title's id as `part_of` |
+| | `GET /phrases/:id/duties?limit=` | How many `wordings` a title's duties have, and the commonest as `duties: [{wording, answers}]`. Once it's split, each has its part's id as `phrase`. A part gets 409 |
 | | `GET /counts/:code` | Unresolved answers: a branch's `count`, its `own` and its children's |
 | | `GET /confusion?limit=` | The branches where the most phrases have been disputed |
 | | `GET /policy` | |
@@ -91,7 +109,7 @@ The numbers are those of the rules in NOTES.md.
 
 1. **A code needs enough coders.** A phrase is coded exactly when a quorum of its decisions, and more
    than half of them, choose one code, and no coder has two of those decisions. That's the code that
-   an analyst is shown for its answers, with the true number of votes.
+   an analyst is shown for its answers, with the true number of votes, except as rule 11 says.
    - No route or job changes a coded phrase's quorum or decisions, except by an objection, which
      keeps them on record. So changing the quorum never removes or changes a code, nor any decision.
    - Except while a new quorum is being applied, every open phrase has the one that's in force. In
@@ -112,9 +130,11 @@ The numbers are those of the rules in NOTES.md.
      saved, and the branches of longer phrases, which do hint at a settled code. That the list's
      order and length give nothing away is only tested.
    - The search for similar wording finds only codes that coders agreed on in the same language,
-     and none that's marked as no evidence. The branch that's worked out from them is the deepest
-     one above them all, and is never one of them. That it finds just the phrases inside the
-     wording, and that the phrase is then saved at that branch, are only tested.
+     and none that's marked as no evidence. Among titles it uses no split title and no part, and
+     among a title's parts it uses nothing else. The branch that's worked out from them is the
+     deepest one above them all, and is never one of them. That it finds just the phrases inside
+     the wording, that a part is searched for by its title and its duties, and that the phrase is
+     then saved at that branch, are only tested.
 3. **A disagreement is at the deepest shared branch.** When coders differ and no code has won, the
    phrase is at exactly the deepest branch that all of their choices share. An objection reopens it
    at the deepest one that the objection shares with the code, or with the disputed choices, and
@@ -126,8 +146,11 @@ The numbers are those of the rules in NOTES.md.
 5. **Claims.** A claim is granted exactly when the task is open, in the coder's specialties, new to
    them and not held by someone else. It's then that coder's for 30 minutes. No route or job grants
    any other claim, or takes a task from the coder who holds it unless the phrase is then coded.
-6. **Answers are kept.** Each answer in an accepted batch is stored with the text and language that
-   were sent. No route or job changes or removes one, or counts it other than once in its phrase.
+6. **Answers are kept.** Each answer in an accepted batch is stored with the text, language and
+   duties that were sent. No route or job removes one or changes those, or moves it except from a
+   split title to the part for its duties. Its phrase counts it exactly once at every step of a
+   split: among its own answers, or among those that have yet to move, which rule 4 counts as
+   unresolved.
    Once there's a tree, a well-formed batch whose ids are all different is accepted, unless one
    belongs to another answer.
 7. **Codes stay.** Once there are answers, no route or job removes a code, moves it, or turns an
@@ -139,6 +162,17 @@ The numbers are those of the rules in NOTES.md.
    different person, who is a supervisor, in the same change. That it picks the one who's named, and
    disables just the other supervisors, is only tested.
 
+And for splits:
+
+11. **A split title's code never reaches an answer with duties,** even one that has yet to move. No
+    route or job puts an answer in a part with another title or other duties, or files a new one
+    that has duties under a split title. So rule 1 applies to that very title and those duties.
+    That every answer does move, before the reply or after a restart, is only tested.
+12. **A split keeps every decision.** Each of its steps leaves every phrase's decisions, quorum,
+    claim and record of disputes as they were, and a new part has no decisions. Any title can be
+    split, a request for a part is refused, and splitting again changes nothing. No route or job
+    undoes a split, or makes a part of a title that isn't split.
+
 **Where the proofs stop.** They take the store's own operations on trust, including saving to disk.
 Where a request is said to be accepted, the proof doesn't rule out a panic or running out of time,
 memory or disk.
@@ -149,18 +183,19 @@ it, but nothing checks it in data that an earlier version saved, and the proofs 
 the quorum rely on it. So it is with the fact that nobody holds a coded phrase.
 
 **Checked at every change, but not proved:** only a supervisor edits the tree, the coders or the
-quorum, or sets decisions aside, and no analyst or supervisor adds a decision.
+quorum, splits a title or sets decisions aside, and no analyst or supervisor adds a decision.
 
 **Only tested,** besides what's named above: that every valid tree is accepted, that waiting phrases
-do move as evidence and marks change (rule 10), origins, the confusion ranking, page links, the
-roles for each route, races, and surviving crashes and disk faults.
+do move as evidence and marks change (rule 10), origins, the rankings of confusion and of duties,
+that a title with no answers is in nobody's list, page links, the roles for each route, races, and
+surviving crashes and disk faults.
 
 - The whole server is compared with a plain model on generated steps. They use both languages,
-  quorums that change from 2 to 4, open and expired claims, changing specialties and marks, and a
-  tree that grows unevenly.
+  quorums that change from 2 to 4, open and expired claims, changing specialties and marks, duties
+  and splits, and a tree that grows unevenly.
 - Access is checked after generated series of starts, and exports with each link damaged.
 - Every route is called by other coders in two worlds that differ only in what the first ones chose.
 - The search for settled phrases is compared with a plain one, on generated and on small cases,
   and is held to a limit on its work where up to 100 of them overlap an answer.
 - The built server is run on the largest tree and batches, and changes the quorum of 200,000
-  phrases.
+  phrases. It splits a title of 50,000 answers, and does so again with a kill partway.
