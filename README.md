@@ -117,8 +117,8 @@ The numbers are those of the rules in NOTES.md.
      that takes a quorum is either coded, with no claim and no answer counted as automatic, or keeps
      its branch and its claim. That the work finishes before the reply is only tested.
    - No route or job files an answer under a phrase with other wording, or changes a phrase's
-     wording or language. Normalizing the wording is only tested, and so is that the text a coder is
-     shown has that wording.
+     wording or language. Normalizing the wording is only tested, and so is that the text and any
+     duties that a coder is shown have the phrase's wording.
 2. **Evidence is human and independent.**
    - No route or job adds a decision, except one from the coder who holds the task, in their own
      name. The holder's first decision in a round is accepted if it names an occupation, and that's
