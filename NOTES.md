@@ -22,6 +22,9 @@ None.
 11. Once a title is split, an answer with duties has a code only if enough different coders chose it
     for that very title and those duties.
 12. A split is for good, and never removes, copies or changes a decision.
+13. Once phrases have had time to move, where one waits doesn't depend on when it arrived, or on the
+    order in which its evidence was settled.
+14. A longer match never gives a code, and never moves a disputed phrase.
 
 ## Other rules
 - The quorum is two until the supervisor changes it. A phrase on which every coder has agreed, but
@@ -62,12 +65,20 @@ None.
   all matter, so "boulanger" and "boulangère" are two phrases. Answers that are all punctuation are
   one phrase in each language.
 - A settled phrase is inside another if its words are there whole, in order and side by side.
+- A settled phrase has no say wherever a longer one covers it, by matching those very words. It
+  still counts if it also occurs uncovered, and phrases that only overlap both count. A title never
+  covers duties, nor duties a title.
+- Only evidence covers. So a split title covers nothing, and by rule 10 nor does a phrase whose code
+  is marked as no evidence: if "nurse aide" has such a code, "night nurse aide" goes by "nurse".
 - A split title is evidence for nothing, not even its own parts. A part's evidence is the settled
   titles inside its title, and the settled parts of that title whose duties are inside its duties.
   A part is evidence for nothing else, and similar duties never give a code.
 - A waiting phrase moves, usually within seconds, when a phrase inside it gains or loses its code or
   is split, or that code's mark of no evidence is set or cleared. A disputed one moves only by a
   decision or an objection.
+- Phrases that were saved before longer matches won move soon after the first start, while requests
+  are served, and keep their decisions and claims. After a crash, or on a full disk, that goes on as
+  soon as it can.
 - An occupation that's marked as no evidence is otherwise like any other: coders can choose it,
   disputes over it are placed as usual, and the same wording gets it automatically. Each upload sets
   every mark, so one that leaves a mark out clears it.
