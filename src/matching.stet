@@ -1,6 +1,7 @@
 // Sends a phrase as far down the tree as the settled phrases inside it agree. So once coders have
 // settled "baker", "night baker" waits at the branch that holds the bakers' code. A part also
-// goes by the settled parts of its title whose duties are inside its own.
+// goes by the settled parts of its title whose duties are inside its own. The longer match wins, so
+// "nurse" has no say in "night nurse aide" once "nurse aide" is settled.
 import ./phrases { Family, Part }
 import ./state { State }
 import ./tree { is_deepest_shared, Place }
@@ -20,20 +21,46 @@ pub fn start_for(state: State, language: Language, normal: Str, part: Part? = no
   branch_for(evidence)
 }
 
-// Returns the occupations of the settled phrases in `normal`, but for those marked as no evidence.
+// Returns the occupations of the settled phrases in `normal`, but for those that are marked as no
+// evidence, or that longer ones cover.
 fn evidence_inside(state: State, family: Family, normal: Str) -> List<Place> {
   claim every place in result {
     is_agreed_code(state, family, place)
       and state.nodes.row(tree.code_at(place))?.is_evidence == true
   }
 
+  // The marked ones go first, since one that covered another would steer the phrase.
   var found = settled_inside(state, family, normal)
-  found.retain(place => {
+  found.retain((_, place) => {
     state.nodes.read(tree.code_at(place), node => node.is_evidence)
       else panic("no code is removed once there are answers")
   })
 
-  found
+  uncovered(normal, found.keys()).map(settled => found[settled])
+}
+
+// Returns those of `wordings` that occur somewhere in `normal` with no longer one covering them.
+fn uncovered(normal: Str, wordings: [Text]) -> Set<Text> {
+  longest_first = wordings.sorted_by(each => -each.size)
+  var kept = Set<Text>(), covered_to = 0
+  for start in 0..normal.size {
+    if start > 0 and normal[start - 1] != ' ' { continue }
+
+    // This covers the others that start here. An earlier one covers it, unless it reaches further.
+    longest = longest_first.first_where(each => is_at(normal, start, each)) else continue
+    if start + longest.size > covered_to {
+      kept.add(longest)
+      covered_to = start + longest.size
+    }
+  }
+
+  kept
+}
+
+// Returns whether `normal` has these words from `start` on, and the last of them is whole.
+fn is_at(normal: [u8], start: Size, words: [u8]) -> Bool {
+  rest = normal[start..].strip_prefix(words) else return false
+  rest.is_empty() or rest[0] == ' '
 }
 
 // Returns the deepest branch that holds all of these occupations, or the root if there are none.
@@ -66,20 +93,20 @@ spec fn is_agreed_code(state: State, family: Family, place: Place) -> Bool {
   }
 }
 
-// Returns the occupation of each of a family's settled phrases that is a run of whole words in
-// `normal`.
+// Returns the wording and the occupation of each of a family's settled phrases that is a run of
+// whole words in `normal`.
 //
 // An answer can have 5,000 runs, which is too many to look up. So from each word this tries the
 // longest run first, and skips the shorter ones that its neighbor in the index rules out. That
 // takes a lookup or two for each word, and for each settled phrase that it comes across.
-fn settled_inside(state: State, family: Family, normal: Str) -> List<Place> {
+fn settled_inside(state: State, family: Family, normal: Str) -> Map<Text, Place> {
   // Only a code that coders have agreed on, in this family, can be evidence, and never a split
   // title's.
-  claim every place in result { is_agreed_code(state, family, place) }
+  claim every _, place in result { is_agreed_code(state, family, place) }
 
-  var found = Set<Place>(), tried = Set<Text>(), rest = normal
+  var found = Map<Text, Place>(), tried = Set<Text>(), rest = normal
   while not rest.is_empty() {
-    invariant every place in found { is_agreed_code(state, family, place) }
+    invariant every _, place in found { is_agreed_code(state, family, place) }
 
     var run = rest
     while not run.is_empty() and tried.add(run) {
@@ -89,7 +116,7 @@ fn settled_inside(state: State, family: Family, normal: Str) -> List<Place> {
         prove state.phrases.row(id) is some(saved) and identical(saved, phrase)
         prove phrase.language == family.language
         prove phrase.round.status() == :coded(phrase.status().place())
-        found.add(phrase.status().place())
+        found[run] = phrase.status().place()
       }
 
       // A settled phrase that begins the run sorts no later than `nearest`, so it begins that too.
@@ -100,7 +127,7 @@ fn settled_inside(state: State, family: Family, normal: Str) -> List<Place> {
     rest = rest.cut(' ').1 else ""
   }
 
-  found.keys()
+  found
 }
 
 // Returns this wording if it's settled, or else the settled one that sorts just before it.

@@ -1,8 +1,11 @@
 import tasks
-import server/scenarios
+import server/scenarios { TestClient, wait }
 import ./phrases { Phrase }
 import ./rounds { Decision, Round }
-import ./scenes { ann_and_bo, choose, phrase_of, send, settle, where_is, with_tree }
+import ./scenes {
+  ann_and_bo, choose, phrase_of, send, send_duties, settle, split_title, task_texts, Team,
+  upload_health_tree, where_is, with_health_team, with_tree,
+}
 
 test "new wording goes as far down as the settled phrases inside it agree" with scenarios {
   with_tree(sue => {
@@ -62,6 +65,124 @@ test "coders can overrule the branch that a task was sent to" with scenarios {
     expect where_is(sue, "a") == "waiting 63"
     choose(bo, phrase_of(sue, "a"), "732")
     expect where_is(sue, "a") == "disputed 73"
+  })
+}
+
+// Submits an answer with new wording, and returns where it is at once.
+fn where_new(sue: TestClient, text: Str, duties: Str = "", language: Str = "en") -> Text {
+  id = "{language}.{text}.{duties}".replace(" ", "_").replace(",", "")
+  send_duties(sue, [(id, text, duties)], language)
+  where_is(sue, id)
+}
+
+fn where_soon(sue: TestClient, answer: Str) -> Text {
+  wait(5s)
+  where_is(sue, answer)
+}
+
+test "a longer match wins over the phrases that it covers, until it's lost" with scenarios {
+  with_health_team(team => {
+    Team { sue, ann, bob, dee, .. } = team
+    send(sue, [("a", "night nurse aide")])
+    settle(sue, (ann, bob), "nurse", "31301")
+    expect where_soon(sue, "a") == "waiting 313"
+    aide = settle(sue, (ann, bob), "nurse aide", "33102")
+    expect where_soon(sue, "a") == "waiting 331"
+    expect where_new(sue, "Nurse-aide, days") == "waiting 331"
+    expect where_new(sue, "night nurse") == "waiting 313"
+    expect task_texts(dee) == ["night nurse aide", "Nurse-aide, days"]
+    counts = sue.get("/counts/3")
+    expect counts.int_at("count") == 3 and counts.int_at("own") == 0
+
+    expect where_new(sue, "nurse and nurse aide") == "waiting 3"
+    expect where_new(sue, "nurse aide and nurse") == "waiting 3"
+    expect where_new(sue, "aide nurse") == "waiting 313"
+    expect where_new(sue, "night nurse aide", language: "fr") == "waiting root"
+    settle(sue, (ann, bob), "cook", "63200")
+    expect where_new(sue, "nurse aide cook") == "waiting root"
+
+    expect sue.post("/phrases/{aide}/objection", `{"code":"31301"}`).status() == 200
+    expect where_soon(sue, "a") == "waiting 313"
+    for coder in [ann, bob] { choose(coder, aide, "33102") }
+    expect where_soon(sue, "a") == "waiting 331"
+    split_title(sue, aide)
+    expect where_soon(sue, "a") == "waiting 313"
+  })
+}
+
+test "phrases that only overlap both count" with scenarios {
+  with_health_team(team => {
+    Team { sue, ann, bob, .. } = team
+    for (text, code) in [("cook helper", "65201"), ("pastry cook", "63202"), ("cook", "63200")] {
+      settle(sue, (ann, bob), text, code)
+    }
+
+    expect where_new(sue, "night cook helper") == "waiting 652"
+    expect where_new(sue, "head pastry cook") == "waiting 632"
+    send(sue, [("a", "night pastry cook helper")])
+    expect where_is(sue, "a") == "waiting 6"
+    settle(sue, (ann, bob), "pastry cook helper", "65201")
+    expect where_soon(sue, "a") == "waiting 652"
+  })
+}
+
+test "longer duties win among a title's parts" with scenarios {
+  with_health_team(team => {
+    Team { sue, ann, bob, .. } = team
+    send(sue, [("a", "worker")])
+    split_title(sue, phrase_of(sue, "a"))
+    for (duties, code) in [("bake", "63202"), ("help bake", "65201")] {
+      send_duties(sue, [(code, "worker", duties)])
+      for coder in [ann, bob] { choose(coder, phrase_of(sue, code), code) }
+    }
+
+    expect where_new(sue, "worker", "help bake bread") == "waiting 652"
+    expect where_new(sue, "worker", "bake and help bake") == "waiting 6"
+  })
+}
+
+test "a title never covers duties, nor duties a title" with scenarios {
+  with_health_team(team => {
+    Team { sue, ann, bob, .. } = team
+    settle(sue, (ann, bob), "cook", "63200")
+    settle(sue, (ann, bob), "cook helper", "65201")
+    send_duties(sue, [("a", "night cook helper", "cook")])
+    split_title(sue, phrase_of(sue, "a"))
+    expect where_is(sue, "a") == "waiting 652"
+    for coder in [ann, bob] { choose(coder, phrase_of(sue, "a"), "63200") }
+    expect where_new(sue, "night cook helper", "cook helper tasks") == "waiting 6"
+
+    send_duties(sue, [("b", "head cook", "head cook")])
+    split_title(sue, phrase_of(sue, "b"))
+    for coder in [ann, bob] { choose(coder, phrase_of(sue, "b"), "65201") }
+    expect where_new(sue, "head cook", "head cook tasks") == "waiting 6"
+  })
+}
+
+test "a longer match doesn't move a disputed phrase" with scenarios {
+  with_health_team(team => {
+    Team { sue, ann, bob, .. } = team
+    settle(sue, (ann, bob), "nurse", "31301")
+    send(sue, [("a", "night nurse aide")])
+    choose(ann, phrase_of(sue, "a"), "31301")
+    choose(bob, phrase_of(sue, "a"), "33102")
+    expect where_is(sue, "a") == "disputed 3"
+    settle(sue, (ann, bob), "nurse aide", "33102")
+    expect where_soon(sue, "a") == "disputed 3"
+  })
+}
+
+test "a phrase whose code is marked as no evidence covers nothing" with scenarios {
+  with_health_team(team => {
+    Team { sue, ann, bob, .. } = team
+    send(sue, [("a", "night nurse aide")])
+    settle(sue, (ann, bob), "nurse", "31301")
+    settle(sue, (ann, bob), "nurse aide", "33102")
+    expect upload_health_tree(sue, no_evidence: ["33102"]).status() == 200
+    expect where_new(sue, "day nurse aide") == "waiting 313"
+    expect where_soon(sue, "a") == "waiting 313"
+    expect upload_health_tree(sue).status() == 200
+    expect where_soon(sue, "a") == "waiting 331"
   })
 }
 
@@ -137,7 +258,7 @@ fn expect_plain_result(phrases: [Known], group: Group, words: [Word]) {
     }
   }
 
-  expect Set.of(settled_inside(state, group.family, spelled(words))) == expected
+  expect Set.of(settled_inside(state, group.family, spelled(words)).values()) == expected
 }
 
 test "the search finds just what a plain one does" (

@@ -157,20 +157,46 @@ fn Model.status(self, title: Title) -> (Text, Text) {
 
   if entry.reopened_at is some(branch) { return ("disputed", branch) }
 
-  var branches = List<Text>()
+  var titles = List<(Text, Text)>(), parts = List<(Text, Text)>()
   for other, settled in @entries {
-    is_inside = if other.duties.is_empty() {
-      title.language == other.language and title.text.contains(other.text) and not @split.has(other)
-    } else {
-      title.without_duties() == other.without_duties() and title.duties.contains(other.duties)
-    }
-
-    if is_inside and settled.code() is some(code) and not @no_evidence.has(code) {
-      branches.push(code[..code.size - 1])
+    code = settled.code() else continue
+    if @no_evidence.has(code) or @split.has(other) or other.language != title.language { continue }
+    if other.duties.is_empty() {
+      titles.push((other.text, code))
+    } else if other.text == title.text {
+      parts.push((other.duties, code))
     }
   }
 
+  evidence = uncovered_codes(title.text, titles) + uncovered_codes(title.duties, parts)
+  branches = evidence.map(code => copy code[..code.size - 1])
   ("waiting", if branches.is_empty() { "" } else { common_prefix(branches) })
+}
+
+// `positions` are those of the words that a settled phrase matches.
+data Occurrence { code: Text, positions: Set<Int> }
+
+// Returns a code for each place where a settled wording is in `text`, and no longer one covers it.
+fn uncovered_codes(text: Str, settled: [(Text, Text)]) -> List<Text> {
+  words = text.words().list()
+  var found = List<Occurrence>()
+  for (wording, code) in settled {
+    for first in 0..words.size {
+      var positions = Set<Int>()
+      for last in first..words.size {
+        positions.add(last)
+        if words[first..=last].join(" ") == wording { found.push(Occurrence { code, positions }) }
+      }
+    }
+  }
+
+  found
+    .filter(one => {
+      not found.any(other => {
+        other.positions.size > one.positions.size and other.positions.has_all(one.positions)
+      })
+    })
+    .map(one => one.code)
 }
 
 // Returns the error that a claim gets, or "ok".

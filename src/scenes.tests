@@ -160,6 +160,35 @@ pub fn with_team(scene: fn(Team)) {
   })
 }
 
+// Another part of that tree, with nurses, aides, cooks, bakers and kitchen helpers.
+const health_codes: List<(Text, Text)> = [
+  ("3", "root"),
+  ("313", "3"),
+  ("31301", "313"),
+  ("331", "3"),
+  ("33102", "331"),
+  ("6", "root"),
+  ("632", "6"),
+  ("63200", "632"),
+  ("63202", "632"),
+  ("652", "6"),
+  ("65201", "652"),
+]
+
+pub fn upload_health_tree(supervisor: TestClient, no_evidence: [Text] = []) -> Reply {
+  upload_entries(supervisor, health_codes.map(((code, parent)) => entry(code, parent, no_evidence)))
+}
+
+// Runs a scene on that part of the tree. Dee's only specialty is the aides.
+pub fn with_health_team(scene: fn(Team)) {
+  with_server(() => {
+    sue = log_in("sue")
+    expect upload_health_tree(sue).status() == 200
+    (ann, bob) = (new_coder(sue, "ann"), new_coder(sue, "bob"))
+    scene(Team { sue, ann, bob, cyd: new_coder(sue, "cyd"), dee: new_coder(sue, "dee", ["331"]) })
+  })
+}
+
 pub fn set_quorum(supervisor: TestClient, quorum: Int) {
   expect supervisor.put("/policy", json.object().put("quorum", quorum).finish()).status() == 200
 }
