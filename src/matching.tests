@@ -1,5 +1,6 @@
 import tasks
 import server/scenarios { TestClient, wait }
+import ./model
 import ./phrases { Phrase }
 import ./rounds { Decision, Round }
 import ./scenes {
@@ -200,7 +201,7 @@ type ShortWording = List<Word> where it.size <= 4
 type LongWording = List<Word> where it.size <= 12
 
 // A part can't be split, so one that's drawn as `split_title` is left undecided.
-type Standing = settled | undecided | one_vote | split | split_title
+type Standing = settled | marked | undecided | one_vote | split | split_title
 
 // The titles of each language, and the parts of two English titles, whose ids begin alike.
 table Group   | family: Family {
@@ -215,12 +216,12 @@ data Known { group: Group, words: ShortWording, standing: Standing = :settled }
 fn spelled(words: [Word]) -> Text { words.map(word => "{word.text}").join(" ") }
 
 // Each phrase has an occupation of its own, so a result says exactly which were found.
-fn occupation_of(known: Known) -> Place { [known.group.name, spelled(known.words)] }
+fn occupation_of(known: Known) -> Place { ["{known.group.name}/{spelled(known.words)}"] }
 
 fn stored(known: Known) -> Phrase {
   own = occupation_of(known)
   choices: List<Place> = match known.standing {
-    :settled => [own, own]
+    :settled | :marked => [own, own]
     :split_title => if known.group.family.title.is_empty() { [own, own] } else { [] }
     :undecided => []
     :one_vote => [own]
@@ -244,21 +245,36 @@ fn stored(known: Known) -> Phrase {
   Phrase { language, wording: title, sample: title, round, part }
 }
 
-// Compares the search with one that tries every phrase at every word.
+fn node_of(known: Known) -> tree.Node {
+  tree.Node {
+    place: occupation_of(known),
+    title: tree.Titles { en: "Job", fr: "Emploi" },
+    is_occupation: true,
+    is_evidence: known.standing is not :marked,
+  }
+}
+
+// Compares the search with one that tries every phrase at every word, and the evidence that's left
+// with the model's.
 fn expect_plain_result(phrases: [Known], group: Group, words: [Word]) {
-  by_id = Map.of(phrases, known => (occupation_of(known).join("/"), known))
-  var state = State {}, expected = Set<Place>()
-  for id, known in by_id {
-    state.phrases.insert(id, stored(known))
-    if known.standing is not :settled or known.group != group { continue }
+  by_code = Map.of(phrases, known => (occupation_of(known)[0], known))
+  var state = State {}, expected = Map<Text, Place>(), unmarked = List<(Text, Text)>()
+  for code, known in by_code {
+    state.phrases.insert(code, stored(known))
+    state.nodes.insert(code, node_of(known))
+    if known.standing is not (:settled | :marked) or known.group != group { continue }
+    if known.standing is :settled { unmarked.push((spelled(known.words), code)) }
     for first in 0..words.size {
       if not known.words.is_empty() and words[first..].starts_with(known.words) {
-        expected.add(occupation_of(known))
+        expected[spelled(known.words)] = occupation_of(known)
       }
     }
   }
 
-  expect Set.of(settled_inside(state, group.family, spelled(words)).values()) == expected
+  normal = spelled(words)
+  expect settled_inside(state, group.family, normal) == expected
+  evidence = evidence_inside(state, group.family, normal).map(place => tree.code_at(place))
+  expect Set.of(evidence) == Set.of(model.uncovered_codes(normal, unmarked))
 }
 
 test "the search finds just what a plain one does" (
@@ -267,6 +283,22 @@ test "the search finds just what a plain one does" (
   words: LongWording,
 ) {
   expect_plain_result(phrases, group, words)
+}
+
+// Phrases that are drawn freely seldom nest, so these are runs of the wording itself.
+type Position = Int where 0 <= it <= 12
+
+test "nested and overlapping phrases leave just the evidence that the model does" (
+  words: LongWording,
+  runs: List<(Position, Position, Bool)>,
+) {
+  phrases = runs.map(((first, size, is_marked)) => Known {
+    group: :english,
+    words: words.last_items(first).first_items(size % 5),
+    standing: if is_marked { :marked } else { :settled },
+  })
+
+  expect_plain_result(phrases, :english, words)
 }
 
 // Returns every list of up to `size` of these words.
@@ -313,8 +345,10 @@ test "a search takes at most 2 ms, however far the settled phrases follow the wo
 ) {
   words = List.filled_by(100, i => "w{i % period}")
   wordings = List.filled_by(100, i => words[i..].first_items(overlap).join(" ") + ending.text)
-  settled = stored(Known { group: :english, words: [] })
+  known = Known { group: :english, words: [] }
+  settled = stored(known)
   var state = State {}
+  state.nodes.insert(occupation_of(known)[0], node_of(known))
   for normal in wordings {
     state.phrases.put(normal, Phrase { ..settled, wording: normal })
   }
@@ -322,7 +356,7 @@ test "a search takes at most 2 ms, however far the settled phrases follow the wo
   answer = words.join(" ")
   tasks.isolated(limits: tasks.Limits { cpu: :total(25 * 2ms) }, () => {
     for _ in 0..25 {
-      expect settled_inside(state, Group.english.family, answer).is_empty()
+      expect evidence_inside(state, Group.english.family, answer).is_empty()
         == (ending is not :nothing)
     }
   })

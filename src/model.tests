@@ -9,17 +9,20 @@ import ./scenes {
 
 // "Cook" is said in both languages, and is a different phrase in each. A row with duties is a
 // phrase of its own only once its title is split.
-table Title              | text: Str          | language: Str | duties: Str {
-  baker                  | "baker"            | "en"          | ""
-  cook                   | "cook"             | "en"          | ""
-  night_baker            | "night baker"      | "en"          | ""
-  both                   | "cook night baker" | "en"          | ""
-  cook_fr                | "cook"             | "fr"          | ""
-  night_cook_fr          | "cook de nuit"     | "fr"          | ""
-  baker_cooks            | "baker"            | "en"          | "cook"
-  baker_cooks_pies       | "baker"            | "en"          | "cook pies"
-  night_baker_cooks_pies | "night baker"      | "en"          | "cook pies"
-  cook_fr_pies           | "cook"             | "fr"          | "pies"
+table Title              | text: Str           | language: Str | duties: Str {
+  baker                  | "baker"             | "en"          | ""
+  cook                   | "cook"              | "en"          | ""
+  night_baker            | "night baker"       | "en"          | ""
+  both                   | "cook night baker"  | "en"          | ""
+  cook_night             | "cook night"        | "en"          | ""
+  baker_twice            | "baker night baker" | "en"          | ""
+  cook_fr                | "cook"              | "fr"          | ""
+  night_cook_fr          | "cook de nuit"      | "fr"          | ""
+  baker_cooks            | "baker"             | "en"          | "cook"
+  baker_cooks_pies       | "baker"             | "en"          | "cook pies"
+  baker_cooks_pies_daily | "baker"             | "en"          | "cook pies daily"
+  night_baker_cooks_pies | "night baker"       | "en"          | "cook pies"
+  cook_fr_pies           | "cook"              | "fr"          | "pies"
 }
 
 fn Title.without_duties(self) -> Title {
@@ -177,7 +180,7 @@ fn Model.status(self, title: Title) -> (Text, Text) {
 data Occurrence { code: Text, positions: Set<Int> }
 
 // Returns a code for each place where a settled wording is in `text`, and no longer one covers it.
-fn uncovered_codes(text: Str, settled: [(Text, Text)]) -> List<Text> {
+pub fn uncovered_codes(text: Str, settled: [(Text, Text)]) -> List<Text> {
   words = text.words().list()
   var found = List<Occurrence>()
   for (wording, code) in settled {
@@ -679,5 +682,33 @@ test "titles are split while they're coded, disputed, held and waiting" with sce
     :object(:baker_cooks, :trucker),
     :everyone_decides(:baker_cooks_pies, :baker),
     :submit(:night_baker),
+  ])
+}
+
+test "longer matches come and go over titles and parts" with scenarios {
+  compare_with_model(:first, [
+    :submit(:both),
+    :submit(:baker_twice),
+    :submit(:night_baker_cooks_pies),
+    :everyone_decides(:baker, :trucker),
+    :everyone_decides(:night_baker, :baker),
+    :hold(:eve, :both),
+    :everyone_decides(:cook, :trucker),
+    :set_quorum(3),
+    :decide(:ann, :cook_night, :cashier),
+    :decide(:bo, :cook_night, :cashier),
+    :set_quorum(2),
+    :flip_mark(:baker),
+    :flip_mark(:baker),
+    :object(:cook_night, :cook),
+    :everyone_decides(:cook_night, :cook),
+    :split(:night_baker),
+    :split(:baker),
+    :submit(:baker_cooks_pies_daily),
+    :everyone_decides(:baker_cooks, :trucker),
+    :everyone_decides(:baker_cooks_pies, :cook),
+    :crash,
+    :object(:baker_cooks_pies, :baker),
+    :holder_decides(:both, :baker),
   ])
 }

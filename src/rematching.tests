@@ -1,7 +1,7 @@
 import server/scenarios { kill, start, wait }
 import ./scenes {
   ann_and_bo, choose, phrase_of, send, settle, Team, codes, upload, upload_agency_tree, where_is,
-  with_team, with_tree,
+  with_health_team, with_team, with_tree,
 }
 
 test "waiting phrases move as evidence comes in, and disputed ones stay" with scenarios {
@@ -87,5 +87,31 @@ test "the last of several quick marks reaches every phrase, despite a crash" wit
     start([])
     wait(5s)
     expect sue.get("/counts/{if ends_marked { "root" } else { "63" }}").int_at("own") == waiting
+  })
+}
+
+// Without a pause, the next step comes while phrases are still being matched again.
+test "where a phrase waits doesn't depend on the order of it and its evidence" with scenarios {
+  with_health_team(team => {
+    Team { sue, ann, bob, .. } = team
+    pause = each(0s, 5s)
+    var steps: List<(Text, Text?)> = [
+      ("night pastry cook helper", none),
+      ("cook", "31301"),
+      ("pastry cook", "63202"),
+      ("cook helper", "65201"),
+    ]
+
+    while not steps.is_empty() {
+      match steps.remove(each(0..steps.size)) {
+        (text, some(code)) => settle(sue, (ann, bob), text, code)
+        (text, none) => send(sue, [("a", text)])
+      }
+
+      wait(pause)
+    }
+
+    wait(5s)
+    expect where_is(sue, "a") == "waiting 6"
   })
 }
