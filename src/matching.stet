@@ -7,6 +7,10 @@ import ./state { State }
 import ./tree { is_deepest_shared, Place }
 import ./wording { Language }
 
+// Raise this when the rules here change, and the phrases that are saved will be matched again. In
+// version 1, no phrase covered another.
+pub const version = 2
+
 // Returns the branch where a phrase with this wording should wait.
 pub fn start_for(state: State, language: Language, normal: Str, part: Part? = none) -> Place {
   claim if state.is_valid() and state.nodes.has(tree.root) {

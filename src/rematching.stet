@@ -3,6 +3,7 @@
 // thousands of them, so that's done in the background, a few at a time.
 import server/http
 import server/jobs
+import server/rules
 import server/saved_state { Tx }
 import ./matching
 import ./phrases { Family, Phrase }
@@ -12,8 +13,19 @@ import ./wording { Language }
 const phrases_per_step = 100
 
 pub fn run_in_background(edit router: http.Router<Text>) {
+  router.background(catch_up)
   router.background(() => {
     jobs.when_due(database, state => state.rematches.times(it => it.due), rematch_some)
+  })
+}
+
+// Has every waiting phrase matched again if other rules placed it. This isn't part of starting, so
+// that the service still starts on a full disk. The router tries it again if it fails.
+fn catch_up() {
+  if database.state().matching_version == matching.version { return }
+  database.change(rules.no_caller(), (state, tx) => {
+    schedule_all(edit state, tx.now)
+    state.matching_version = matching.version
   })
 }
 

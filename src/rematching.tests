@@ -1,7 +1,8 @@
-import server/scenarios { kill, start, wait }
+import server/saved_state
+import server/scenarios { kill, main_host, set_disk_fault, start, wait }
 import ./scenes {
-  ann_and_bo, choose, phrase_of, send, settle, Team, codes, upload, upload_agency_tree, where_is,
-  with_health_team, with_team, with_tree,
+  ann_and_bo, choose, phrase_of, send, send_duties, settle, split_title, Team, codes, upload,
+  upload_agency_tree, where_is, with_health_team, with_team, with_tree,
 }
 
 test "waiting phrases move as evidence comes in, and disputed ones stay" with scenarios {
@@ -113,5 +114,78 @@ test "where a phrase waits doesn't depend on the order of it and its evidence" w
 
     wait(5s)
     expect where_is(sue, "a") == "waiting 6"
+  })
+}
+
+// Stops the server, and leaves its data as a version without longer matches did, with every
+// waiting phrase at 3.
+fn stop_with_old_data() {
+  wait(5s)
+  kill()
+  main_host().run_function(() => {
+    with saved_state.Store = database.open() {
+      database.change(rules.no_caller(), (state, _) => {
+        state.matching_version = State {}.matching_version
+        for id in state.phrases.all().keys() {
+          if state.phrase(id).status() is not :waiting(_) { continue }
+          expect state.phrases.update(id, row => row.round.move_to(["3"]))
+        }
+      })
+    }
+  })
+}
+
+test "a phrase in old data moves after the start, with its decision and its claim" with scenarios {
+  with_health_team(team => {
+    Team { sue, ann, bob, .. } = team
+    settle(sue, (ann, bob), "nurse", "31301")
+    settle(sue, (ann, bob), "nurse aide", "33102")
+    send(sue, [("a", "night nurse aide")])
+    phrase = phrase_of(sue, "a")
+    choose(ann, phrase, "33102")
+    expect bob.put("/tasks/{phrase}/claim", "").status() == 200
+    stop_with_old_data()
+
+    // The service starts even if it can't save anything yet.
+    if each(false, true) {
+      set_disk_fault(:full)
+      start([])
+      wait(5s)
+      expect where_is(sue, "a") == "waiting 3"
+      set_disk_fault(:ok)
+      wait(1m)
+    } else {
+      start([])
+    }
+
+    wait(5s)
+    expect where_is(sue, "a") == "waiting 331"
+    expect bob.post("/tasks/{phrase}/decision", `{"code":"33102"}`).status() == 200
+    expect where_is(sue, "a") == "coded 33102"
+    expect sue.get("/answers/a").text_at("origin") == "agreement"
+  })
+}
+
+test "whatever fails, old data's titles and parts all move, in both languages" with scenarios {
+  with_health_team(team => {
+    Team { sue, ann, bob, .. } = team
+    for language in ["en", "fr"] {
+      settle(sue, (ann, bob), "nurse", "31301", language)
+      settle(sue, (ann, bob), "nurse aide", "33102", language)
+    }
+
+    send(sue, List.filled_by(phrases_per_step, i => ("{i}", "nurse aide {i}")))
+    send(sue, [("fr", "night nurse aide")], language: "fr")
+    send_duties(sue, [("part", "head nurse aide", "lift")])
+    split_title(sue, phrase_of(sue, "part"))
+    stop_with_old_data()
+
+    simulate(() => {
+      start([])
+      wait(2s)
+    })
+
+    wait(2m)  // A step that failed is tried again within a minute.
+    expect sue.get("/counts/331").int_at("own") == phrases_per_step + 2
   })
 }

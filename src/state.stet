@@ -156,6 +156,7 @@ pub type State {
   pub quorum: Quorum = 2,  // for every phrase that has no code
   pub rollouts: store.Table<Text, Rollout, store.InMemory, RolloutIndexes> = store.Table(),
   pub splits: store.Table<Text, Split, store.InMemory, SplitIndexes> = store.Table(),  // by title
+  pub matching_version: Int = 1,  // of the rules that waiting phrases follow, once they have moved
 }
 
 pub State is store.Tables
@@ -193,6 +194,7 @@ pub State is saved_state.Stored {
       quorum,
       rollouts: _,
       splits: _,
+      matching_version: _,
     } = after
 
     is_supervisor = tx.role >= supervisor_role
