@@ -28,18 +28,9 @@ pub fn start_for(state: State, language: Language, normal: Str, part: Part? = no
 // Returns the occupations of the settled phrases in `normal`, but for those that are marked as no
 // evidence, or that longer ones cover.
 fn evidence_inside(state: State, family: Family, normal: Str) -> List<Place> {
-  claim every place in result {
-    is_agreed_code(state, family, place)
-      and state.nodes.row(tree.code_at(place))?.is_evidence == true
-  }
+  claim every place in result { may_steer(state, family, place) }
 
-  // The marked ones go first, since one that covered another would steer the phrase.
-  var found = settled_inside(state, family, normal)
-  found.retain((_, place) => {
-    state.nodes.read(tree.code_at(place), node => node.is_evidence)
-      else panic("no code is removed once there are answers")
-  })
-
+  found = longest_inside(state, family, normal)
   uncovered(normal, found.keys()).map(settled => found[settled])
 }
 
@@ -83,6 +74,10 @@ fn branch_for(occupations: [Place]) -> Place {
   tree.shared_ancestor(occupations.map(place => tree.parent_of(place)))
 }
 
+spec fn may_steer(state: State, family: Family, place: Place) -> Bool {
+  is_agreed_code(state, family, place) and state.nodes.row(tree.code_at(place))?.is_evidence == true
+}
+
 spec fn is_agreed_code(state: State, family: Family, place: Place) -> Bool {
   any id: Text {
     state.phrases.row(id) is some(phrase)
@@ -97,20 +92,21 @@ spec fn is_agreed_code(state: State, family: Family, place: Place) -> Bool {
   }
 }
 
-// Returns the wording and the occupation of each of a family's settled phrases that is a run of
-// whole words in `normal`.
+// Returns, for each word of `normal`, the longest run of whole words from there that is one of a
+// family's settled phrases, with its occupation. One that's marked as no evidence is passed over,
+// since it would steer the phrase if it covered another.
 //
 // An answer can have 5,000 runs, which is too many to look up. So from each word this tries the
 // longest run first, and skips the shorter ones that its neighbor in the index rules out. That
 // takes a lookup or two for each word, and for each settled phrase that it comes across.
-fn settled_inside(state: State, family: Family, normal: Str) -> Map<Text, Place> {
+fn longest_inside(state: State, family: Family, normal: Str) -> Map<Text, Place> {
   // Only a code that coders have agreed on, in this family, can be evidence, and never a split
   // title's.
-  claim every _, place in result { is_agreed_code(state, family, place) }
+  claim every _, place in result { may_steer(state, family, place) }
 
   var found = Map<Text, Place>(), tried = Set<Text>(), rest = normal
   while not rest.is_empty() {
-    invariant every _, place in found { is_agreed_code(state, family, place) }
+    invariant every _, place in found { may_steer(state, family, place) }
 
     var run = rest
     while not run.is_empty() and tried.add(run) {
@@ -120,7 +116,11 @@ fn settled_inside(state: State, family: Family, normal: Str) -> Map<Text, Place>
         prove state.phrases.row(id) is some(saved) and identical(saved, phrase)
         prove phrase.language == family.language
         prove phrase.round.status() == :coded(phrase.status().place())
-        found[run] = phrase.status().place()
+        place = phrase.status().place()
+        if is_evidence(state, place) {
+          found[run] = place
+          break
+        }
       }
 
       // A settled phrase that begins the run sorts no later than `nearest`, so it begins that too.
@@ -132,6 +132,11 @@ fn settled_inside(state: State, family: Family, normal: Str) -> Map<Text, Place>
   }
 
   found
+}
+
+fn is_evidence(state: State, place: Place) -> Bool {
+  state.nodes.read(tree.code_at(place), node => node.is_evidence)
+    else panic("no code is removed once there are answers")
 }
 
 // Returns this wording if it's settled, or else the settled one that sorts just before it.

@@ -258,23 +258,29 @@ fn node_of(known: Known) -> tree.Node {
 // with the model's.
 fn expect_plain_result(phrases: [Known], group: Group, words: [Word]) {
   by_code = Map.of(phrases, known => (occupation_of(known)[0], known))
-  var state = State {}, expected = Map<Text, Place>(), unmarked = List<(Text, Text)>()
+  var state = State {}
   for code, known in by_code {
     state.phrases.insert(code, stored(known))
     state.nodes.insert(code, node_of(known))
-    if known.standing is not (:settled | :marked) or known.group != group { continue }
-    if known.standing is :settled { unmarked.push((spelled(known.words), code)) }
-    for first in 0..words.size {
-      if not known.words.is_empty() and words[first..].starts_with(known.words) {
-        expected[spelled(known.words)] = occupation_of(known)
-      }
-    }
+  }
+
+  usable = by_code.values().filter(known => {
+    known.standing is :settled and known.group == group and not known.words.is_empty()
+  })
+
+  var expected = Map<Text, Place>()
+  for first in 0..words.size {
+    starting_here = usable.filter(known => words[first..].starts_with(known.words))
+    longest = starting_here.max_by(known => known.words.size) else continue
+    expected[spelled(longest.words)] = occupation_of(longest)
   }
 
   normal = spelled(words)
-  expect settled_inside(state, group.family, normal) == expected
+  expect longest_inside(state, group.family, normal) == expected
+
+  settled = usable.map(known => (spelled(known.words), occupation_of(known)[0]))
   evidence = evidence_inside(state, group.family, normal).map(place => tree.code_at(place))
-  expect Set.of(evidence) == Set.of(model.uncovered_codes(normal, unmarked))
+  expect Set.of(evidence) == Set.of(model.uncovered_codes(normal, settled))
 }
 
 test "the search finds just what a plain one does" (
