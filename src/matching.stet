@@ -36,9 +36,39 @@ fn evidence_inside(state: State, family: Family, normal: Str) -> List<Place> {
 
 // Returns those of `wordings` that occur somewhere in `normal` with no longer one covering them.
 fn uncovered(normal: Str, wordings: [Text]) -> Set<Text> {
+  require wordings.all(words => not words.is_empty())
+  claim every words: Text {
+    result.has(words) == any start in 0..normal.size { counts_at(normal, wordings, start, words) }
+  }
+
+  // Covering never leaves a phrase without evidence, which would send it back to the root.
+  claim every words in wordings {
+    every start in 0..normal.size {
+      if occurs_at(normal, start, words) { not result.is_empty() }
+    }
+  }
+
   longest_first = wordings.sorted_by(each => -each.size)
   var kept = Set<Text>(), covered_to = 0
   for start in 0..normal.size {
+    invariant every words: Text {
+      kept.has(words) == any earlier in 0..start { counts_at(normal, wordings, earlier, words) }
+    }
+
+    // The matches so far reach exactly to `covered_to`.
+    invariant every words in wordings {
+      every earlier in 0..start {
+        if occurs_at(normal, earlier, words) { earlier + words.size <= covered_to }
+      }
+    }
+
+    invariant covered_to == 0
+      or (not kept.is_empty() and any words in wordings {
+        any earlier in 0..start {
+          occurs_at(normal, earlier, words) and earlier + words.size == covered_to
+        }
+      })
+
     if start > 0 and normal[start - 1] != ' ' { continue }
 
     // This covers the others that start here. An earlier one covers it, unless it reaches further.
@@ -50,6 +80,25 @@ fn uncovered(normal: Str, wordings: [Text]) -> Set<Text> {
   }
 
   kept
+}
+
+spec fn occurs_at(normal: [u8], start: Int, words: [u8]) -> Bool {
+  end = start + words.size
+  0 <= start < end <= normal.size
+    and normal[start..end] == words
+    and (start == 0 or normal[start - 1] == ' ')
+    and (end == normal.size or normal[end] == ' ')
+}
+
+// The words are one of `wordings`, they occur at `start`, and no longer one takes in all of them.
+spec fn counts_at(normal: [u8], wordings: [Text], start: Int, words: Text) -> Bool {
+  wordings.has(words) and occurs_at(normal, start, words) and every longer in wordings {
+    every first in 0..=start {
+      if longer.size > words.size and occurs_at(normal, first, longer) {
+        first + longer.size < start + words.size
+      }
+    }
+  }
 }
 
 // Returns whether `normal` has these words from `start` on, and the last of them is whole.
