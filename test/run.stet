@@ -51,7 +51,8 @@ fn settle_first_task(coders: [web.Client]) {
 }
 
 // Submits a batch of the longest answers, in which nearly every run of words is the beginning of a
-// settled phrase. It takes the two batches after the usual ones.
+// settled phrase, and then one in which those phrases all match and cover each other. It takes the
+// three batches after the usual ones.
 fn submit_near_misses(supervisor: web.Client, coders: [web.Client]) {
   letters = List.filled_by(96, i => "{Char(u8(97 + (i * i + i / 26) % 26))}")
   submit(supervisor, batches, number => "{letters[number % letters.size..].join(" ")} end")
@@ -62,6 +63,12 @@ fn submit_near_misses(supervisor: web.Client, coders: [web.Client]) {
   }
 
   submit(supervisor, batches + 1, number => "{letters.join(" ")} {number}")
+
+  at_root = supervisor.get_json<Counts>("/counts/root").own
+  submit(supervisor, batches + 2, number => "{letters.join(" ")} end {number % batch_size}")
+  if supervisor.get_json<Counts>("/counts/root").own != at_root {
+    panic("an answer that's full of nested phrases has no evidence left")
+  }
 }
 
 fn set_quorum(supervisor: web.Client, quorum: Int) {
@@ -72,8 +79,8 @@ fn set_quorum(supervisor: web.Client, quorum: Int) {
 // Raises the quorum of a whole survey that's open, and lowers it again to settle the last phrase.
 // It takes the batches after the near misses.
 fn change_quorum_of_survey(supervisor: web.Client, coders: [web.Client]) {
-  end = batches + 2 + open_phrases / batch_size
-  for batch in batches + 2..end { submit(supervisor, batch, number => "cook {number}") }
+  end = batches + 3 + open_phrases / batch_size
+  for batch in batches + 3..end { submit(supervisor, batch, number => "cook {number}") }
   last = (end * batch_size - 1).zero_pad(64)
   task = supervisor.get_json<Result>("/answers/{last}").phrase
 
