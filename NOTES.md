@@ -103,7 +103,8 @@ None.
   different text, different duties or another language under that id is refused. Duties are compared
   as they were written, so "?" isn't the same as none.
 - A batch that takes over five seconds to match gets 422, and has to be sent in smaller parts. That
-  takes long answers that each contain over a thousand settled phrases.
+  takes long answers that each nearly match over a thousand settled phrases, or contain as many
+  whose codes are marked as no evidence.
 - A `from` that can't be read as a page's `next` gets 400. An empty or missing one gets the first
   page of answers.
 - A branch's confusion counts each phrase that was ever disputed at exactly that branch, once.

@@ -17,6 +17,19 @@ title, such as "manager". Then its answers with duties are in **parts**, one phr
 of duties, and the title is no longer evidence. A part's evidence is the settled titles inside its
 title, and the settled parts of that title whose duties are inside its own.
 
+**The longer match wins.** A settled phrase is passed over wherever a longer one covers it, by
+matching those very words. If "nurse" is settled under 313 and "nurse aide" under 331:
+
+| Phrase | Waits at | Why |
+|-|-|-|
+| night nurse aide | 331 | "nurse aide" covers "nurse" |
+| night nurse | 313 | Only "nurse" is there |
+| nurse and nurse aide | 3 | The first "nurse" isn't covered, so both count |
+
+Phrases that only overlap both count, as "pastry cook" and "cook helper" do in "night pastry cook
+helper". A part's title and its duties are each matched on their own. A split title covers nothing,
+and nor does a phrase whose code is marked as no evidence.
+
 NOTES.md has the finer rules.
 
 ## Running it
@@ -26,6 +39,9 @@ NOTES.md has the finer rules.
 
 It listens on `HOST` and `PORT` (127.0.0.1:8080), and saves in the folder `DATA` (data/). Rows are
 kept in memory: 500,000 answers in 180,000 phrases took about 200 MB.
+
+On data from before longer matches won, the waiting phrases move by themselves after the first
+start. 200,000 took 3 to 6 s. Take a backup first, since an earlier version then refuses the data.
 
 To replace the supervisor, start it with another `SUPERVISOR_NAME`. That supervisor is added if
 they're new, or enabled, and every other one is disabled before any request is served. If the name
@@ -132,9 +148,12 @@ The numbers are those of the rules in NOTES.md.
    - The search for similar wording finds only codes that coders agreed on in the same language,
      and none that's marked as no evidence. Among titles it uses no split title and no part, and
      among a title's parts it uses nothing else. The branch that's worked out from them is the
-     deepest one above them all, and is never one of them. That it finds just the phrases inside
-     the wording, that a part is searched for by its title and its duties, and that the phrase is
-     then saved at that branch, are only tested.
+     deepest one above them all, and is never one of them. That it finds just the longest
+     phrase that starts at each word, that a part is searched for by its title and its duties, and
+     that the phrase is then saved at that branch, are only tested.
+   - Of the phrases that the search finds, those that are kept are exactly the ones that occur
+     somewhere with no longer one covering them. If any occurs, at least one is kept. That the
+     branch is worked out from just those is only tested.
 3. **A disagreement is at the deepest shared branch.** When coders differ and no code has won, the
    phrase is at exactly the deepest branch that all of their choices share. An objection reopens it
    at the deepest one that the objection shares with the code, or with the disputed choices, and
@@ -173,6 +192,11 @@ And for splits:
     split, a request for a part is refused, and splitting again changes nothing. No route or job
     undoes a split, or makes a part of a title that isn't split.
 
+And for longer matches:
+
+14. **A longer match gives no code, and moves no dispute.** By rules 1 to 3, a code takes a quorum of
+    coders' own decisions, and no job moves a disputed phrase by matching it again.
+
 **Where the proofs stop.** They take the store's own operations on trust, including saving to disk.
 Where a request is said to be accepted, the proof doesn't rule out a panic or running out of time,
 memory or disk.
@@ -186,16 +210,18 @@ the quorum rely on it. So it is with the fact that nobody holds a coded phrase.
 quorum, splits a title or sets decisions aside, and no analyst or supervisor adds a decision.
 
 **Only tested,** besides what's named above: that every valid tree is accepted, that waiting phrases
-do move as evidence and marks change (rule 10), origins, the rankings of confusion and of duties,
-that a title with no answers is in nobody's list, page links, the roles for each route, races, and
-surviving crashes and disk faults.
+do move as evidence and marks change (rule 10), to the same branch in any order (rule 13) and in an
+earlier version's data, origins, the rankings of confusion and of duties, that a title with no
+answers is in nobody's list, page links, the roles for each route, races, and surviving crashes and
+disk faults.
 
 - The whole server is compared with a plain model on generated steps. They use both languages,
   quorums that change from 2 to 4, open and expired claims, changing specialties and marks, duties
   and splits, and a tree that grows unevenly.
 - Access is checked after generated series of starts, and exports with each link damaged.
 - Every route is called by other coders in two worlds that differ only in what the first ones chose.
-- The search for settled phrases is compared with a plain one, on generated and on small cases,
-  and is held to a limit on its work where up to 100 of them overlap an answer.
+- The search for settled phrases, and the evidence that's left after covering, are compared with
+  plain versions on generated and on small cases. They're held to a limit on their work where up to
+  100 phrases overlap an answer.
 - The built server is run on the largest tree and batches, and changes the quorum of 200,000
   phrases. It splits a title of 50,000 answers, and does so again with a kill partway.
