@@ -121,7 +121,9 @@ the answer came after they had settled its phrase.
 
 ## What's proved
 
-The numbers are those of the rules in NOTES.md.
+The numbers are those of the rules in NOTES.md. Rules 10 and 13 are only tested. A **round** is a
+phrase's decisions since it began or was last objected to, and a **job** is work that the service
+does in the background.
 
 1. **A code needs enough coders.** A phrase is coded exactly when a quorum of its decisions, and more
    than half of them, choose one code, and no coder has two of those decisions. That's the code that
@@ -130,8 +132,9 @@ The numbers are those of the rules in NOTES.md.
      keeps them on record. So changing the quorum never removes or changes a code, nor any decision.
    - Except while a new quorum is being applied, every open phrase has the one that's in force. In
      data that an earlier version saved, that starts with the next `PUT /policy`. An open phrase
-     that takes a quorum is either coded, with no claim and no answer counted as automatic, or keeps
-     its branch and its claim. That the work finishes before the reply is only tested.
+     that gets a new quorum either becomes coded, which ends any claim on it, or keeps its branch
+     and its claim. That the answers it already had aren't then shown as `automatic`, and that the
+     work finishes before the reply, are only tested.
    - No route or job files an answer under a phrase with other wording, or changes a phrase's
      wording or language. Normalizing the wording is only tested, and so is that the text and any
      duties that a coder is shown have the phrase's wording.
@@ -145,15 +148,12 @@ The numbers are those of the rules in NOTES.md.
      differ or reach the quorum. The proof leaves out timing, the reply to a decision that has been
      saved, and the branches of longer phrases, which do hint at a settled code. That the list's
      order and length give nothing away is only tested.
-   - The search for similar wording finds only codes that coders agreed on in the same language,
-     and none that's marked as no evidence. Among titles it uses no split title and no part, and
-     among a title's parts it uses nothing else. The branch that's worked out from them is the
-     deepest one above them all, and is never one of them. That it finds just the longest
-     phrase that starts at each word, that a part is searched for by its title and its duties, and
-     that the phrase is then saved at that branch, are only tested.
-   - Of the phrases that the search finds, those that are kept are exactly the ones that occur
-     somewhere with no longer one covering them. If any occurs, at least one is kept. That the
-     branch is worked out from just those is only tested.
+   - Every code that similar wording gives as evidence is one that coders agreed on in the same
+     language, for a title that isn't split or for a part of the same title. None is marked as no
+     evidence.
+   - The branch that's worked out from the evidence is the deepest one above all of its codes.
+   - The steps around those two are only tested: finding the right settled phrases in a title or
+     its duties, passing on just their codes, and saving the phrase at that branch.
 3. **A disagreement is at the deepest shared branch.** When coders differ and no code has won, the
    phrase is at exactly the deepest branch that all of their choices share. An objection reopens it
    at the deepest one that the objection shares with the code, or with the disputed choices, and
@@ -167,9 +167,7 @@ The numbers are those of the rules in NOTES.md.
    any other claim, or takes a task from the coder who holds it unless the phrase is then coded.
 6. **Answers are kept.** Each answer in an accepted batch is stored with the text, language and
    duties that were sent. No route or job removes one or changes those, or moves it except from a
-   split title to the part for its duties. Its phrase counts it exactly once at every step of a
-   split: among its own answers, or among those that have yet to move, which rule 4 counts as
-   unresolved.
+   split title to the part for its duties. It's counted exactly once, even partway through a split.
    Once there's a tree, a well-formed batch whose ids are all different is accepted, unless one
    belongs to another answer.
 7. **Codes stay.** Once there are answers, no route or job removes a code, moves it, or turns an
@@ -177,7 +175,7 @@ The numbers are those of the rules in NOTES.md.
 8. **Everything is on the tree.** An accepted upload is a tree, with each code under the parent that
    it was given. Every decision is one of its occupations, and every task is at one of its branches.
    That each code with no children can be chosen as an occupation is only tested.
-9. **There's always a supervisor.** The handover at startup disables nobody unless it has enabled a
+9. **Starting never disables the last supervisor.** It disables nobody unless it has enabled a
    different person, who is a supervisor, in the same change. That it picks the one who's named, and
    disables just the other supervisors, is only tested.
 
@@ -186,6 +184,7 @@ And for splits:
 11. **A split title's code never reaches an answer with duties,** even one that has yet to move. No
     route or job puts an answer in a part with another title or other duties, or files a new one
     that has duties under a split title. So rule 1 applies to that very title and those duties.
+    Duties with no words, such as "?", count as none, so such an answer does get the title's code.
     That every answer does move, before the reply or after a restart, is only tested.
 12. **A split keeps every decision.** Each of its steps leaves every phrase's decisions, quorum,
     claim and record of disputes as they were, and a new part has no decisions. Any title can be
@@ -196,15 +195,20 @@ And for longer matches:
 
 14. **A longer match gives no code, and moves no dispute.** By rules 1 to 3, a code takes a quorum of
     coders' own decisions, and no job moves a disputed phrase by matching it again.
+    - Of the settled phrases that were found inside a phrase, those that are kept are exactly the
+      ones that occur somewhere with no longer one covering them. Covering never removes them all.
+      As in rule 2, finding them and using the result are only tested.
 
 **Where the proofs stop.** They take the store's own operations on trust, including saving to disk.
 Where a request is said to be accepted, the proof doesn't rule out a panic or running out of time,
 memory or disk.
 A sentence that says "no route or job" also covers any that are added later. Those about a request
 or a reply cover the function that its handler calls, so reading the request, passing on the right
-caller and writing the JSON are only tested. Rule 8 is proved of a new store and of every change to
-it, but nothing checks it in data that an earlier version saved, and the proofs of rule 4 and of
-the quorum rely on it. So it is with the fact that nobody holds a coded phrase.
+caller and writing the JSON are only tested.
+
+Two facts are proved of a new store and of every change to it, but aren't checked in data that an
+earlier version saved: rule 8, and that nobody holds a claim on a coded phrase. The proofs of rules
+1 and 4 rely on them.
 
 **Checked at every change, but not proved:** only a supervisor edits the tree, the coders or the
 quorum, splits a title or sets decisions aside, and no analyst or supervisor adds a decision.
