@@ -13,6 +13,7 @@ pub data Titles is Json { en: Text, fr: Text }
 pub data Entry is Json { code: Text, parent: Text, title: Titles }
 data Upload is Json { codes: List<Entry> }
 data Choice is Json { code: Text }
+pub data Policy is Json { quorum: Int }
 
 // Starts the server, and waits until it says that it's ready.
 pub fn start(folder: Str = "data") -> exec.Child {
@@ -58,4 +59,9 @@ pub fn add_coders(supervisor: web.Client) -> List<web.Client> {
 pub fn decide(coder: web.Client, task: Str, code: Str) {
   _ = coder.request("/tasks/{task}/claim", web.Request { method: "PUT" })
   _ = coder.post("/tasks/{task}/decision", :json(json.encode(Choice { code })))
+}
+
+pub fn set_quorum(supervisor: web.Client, quorum: Int) {
+  body = json.encode(Policy { quorum })
+  _ = supervisor.request("/policy", web.Request { method: "PUT", body: :json(body) })
 }

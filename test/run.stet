@@ -4,7 +4,7 @@ import json { Json }
 import tasks
 import unix
 import web
-import ./driver { add_coders, decide, Entry, log_in, start, Titles, upload }
+import ./driver { add_coders, decide, Entry, log_in, Policy, set_quorum, start, Titles, upload }
 
 const tree_size = 10_000
 const batch_size = 500
@@ -17,7 +17,6 @@ data Task is Json { id: Text, text: Text }
 data Tasks is Json { tasks: List<Task> }
 data Counts is Json { count: Int, own: Int }
 data Result is Json { phrase: Text, origin: Text? }
-data Policy is Json { quorum: Int }
 data History is Json { rounds: List<Policy> }
 data Results is Json { answers: List<Result>, next: Text? }
 
@@ -69,11 +68,6 @@ fn submit_near_misses(supervisor: web.Client, coders: [web.Client]) {
   if supervisor.get_json<Counts>("/counts/root").own != at_root {
     panic("an answer that's full of nested phrases has no evidence left")
   }
-}
-
-fn set_quorum(supervisor: web.Client, quorum: Int) {
-  body = json.encode(Policy { quorum })
-  _ = supervisor.request("/policy", web.Request { method: "PUT", body: :json(body) })
 }
 
 // Raises the quorum of a whole survey that's open, and lowers it again to settle the last phrase.

@@ -1,0 +1,151 @@
+// Codes many phrases together on the built server, and times the moves of those that wait.
+import exec
+import io
+import json { Json }
+import tasks
+import web
+import ./driver { add_coders, decide, Entry, log_in, set_quorum, start, Titles, upload }
+
+const batch_size = 500
+
+data Answer is Json { id: Text, language: Text, text: Text, duties: Text }
+data Batch is Json { answers: List<Answer> }
+data Outcome is Json { branch: Text? }
+data Result is Json { phrase: Text, outcome: Outcome }
+data Counts is Json { own: Int }
+
+fn upload_tree(supervisor: web.Client) {
+  title = Titles { en: "Job", fr: "Emploi" }
+  parents: List<(Text, Text)> = [
+    ("6", "root"),
+    ("632", "6"),
+    ("652", "6"),
+    ("63200", "632"),
+    ("63202", "632"),
+    ("65201", "652"),
+  ]
+
+  upload(supervisor, parents.map(((code, parent)) => Entry { code, parent, title }))
+}
+
+// Submits answers whose ids are `prefix` and a number. `written` gives their text and duties.
+fn submit(supervisor: web.Client, prefix: Str, count: Int, written: fn(Int) -> (Text, Text)) {
+  for first in 0..count by batch_size {
+    answers = List.filled_by(min(batch_size, count - first), i => {
+      (text, duties) = written(first + i)
+      Answer { id: "{prefix}{first + i}", language: "en", text, duties }
+    })
+
+    _ = supervisor.post("/answers", :json(json.encode(Batch { answers })))
+  }
+}
+
+fn phrase_of(analyst: web.Client, answer: Str) -> Text {
+  analyst.get_json<Result>("/answers/{answer}").phrase
+}
+
+fn choose_bakers(coders: [web.Client], phrases: [Text]) {
+  for coder in coders {
+    for phrase in phrases { decide(coder, phrase, "63202") }
+  }
+}
+
+fn lower_quorum(supervisor: web.Client) {
+  began = Clock.monotonic()
+  set_quorum(supervisor, 2)
+  took = Clock.monotonic() - began
+  if took > 8s { panic("the new quorum took {took}") }
+}
+
+fn file_sizes(folder: Str) -> List<Int?> {
+  io.list_names("./{folder}").map(name => io.stat("./{folder}/{name}")?.size)
+}
+
+// Expects that within 20 s each of these branches has this `own`, and the server is idle. Each step
+// of its work is saved, so it's idle once its files have stayed the same for a second.
+fn expect_moves(analyst: web.Client, folder: Str, expected: [(Text, Int)]) {
+  deadline = Clock.monotonic() + 20s
+  while Clock.monotonic() <= deadline {
+    sizes = file_sizes(folder)
+    has_moved = expected.all(((code, own)) => analyst.get_json<Counts>("/counts/{code}").own == own)
+    _ = tasks.sleep(1s)
+    if has_moved and file_sizes(folder) == sizes { return }
+  }
+
+  panic("the phrases in {folder} haven't all moved, or the server is still busy")
+}
+
+// Splits "manager", and gives it 500 short parts and 50,000 long ones, each with 25 of those inside
+// it. Returns the short ones.
+fn submit_parts(supervisor: web.Client) -> List<Text> {
+  submit(supervisor, "title", 1, _ => ("manager", ""))
+  title = phrase_of(supervisor, "title0")
+  _ = supervisor.request("/phrases/{title}/split", web.Request { method: "POST" })
+  submit(supervisor, "short", 500, i => ("manager", "w{i}"))
+  submit(supervisor, "long", 50_000, k => {
+    ("manager", "n{k} " + List.filled_by(25, j => "w{(k + 17 * j) % 500}").join(" "))
+  })
+
+  List.filled_by(500, i => phrase_of(supervisor, "short{i}"))
+}
+
+fn code_parts(folder: Str, by_quorum: Bool) {
+  server = start(folder)
+  sue = log_in("sue")
+  upload_tree(sue)
+  if by_quorum { set_quorum(sue, 3) }
+  choose_bakers(add_coders(sue), submit_parts(sue))
+  if by_quorum { lower_quorum(sue) }
+  expect_moves(sue, folder, [("632", 50_000), ("root", 1)])
+  _ = exec.stop(server, :kill, 0s)
+}
+
+fn short_title(number: Int) -> Text { "field{number / 100} role{number % 100}" }
+
+// Saves 10,000 titles that are one decision short of the quorum, and 190,000 that contain them.
+fn save_titles() {
+  server = start("titles")
+  sue = log_in("sue")
+  upload_tree(sue)
+  set_quorum(sue, 3)
+  submit(sue, "short", 10_000, i => (short_title(i), ""))
+  submit(sue, "long", 190_000, i => ("level{i / 10_000} {short_title(i % 10_000)}", ""))
+  choose_bakers(add_coders(sue), List.filled_by(10_000, i => phrase_of(sue, "short{i}")))
+  _ = exec.stop(server, :kill, 0s)
+}
+
+// What happens just after the reply.
+type Sequel = nothing | kill | objection
+
+fn code_titles(sequel: Sequel) {
+  folder = sequel.name
+  io.make_folders("./{folder}")
+  for name in io.list_names("titles") { io.copy_file("titles/{name}", "./{folder}/{name}") }
+
+  var server = start(folder)
+  sue = log_in("sue")
+  lower_quorum(sue)
+  if sequel is :kill {
+    _ = exec.stop(server, :kill, 0s)
+    server = start(folder)
+  }
+
+  if sequel is :objection {
+    _ = sue.post("/phrases/{phrase_of(sue, "short0")}/objection", :json(`{"code":"65201"}`))
+    expect_moves(sue, folder, [("632", 189_981), ("6", 1), ("root", 19)])
+    if sue.get_json<Result>("/answers/long0").outcome.branch != "root" {
+      panic("a phrase still goes by a code that was objected to")
+    }
+  } else {
+    expect_moves(sue, folder, [("632", 190_000), ("root", 0)])
+  }
+
+  _ = exec.stop(server, :kill, 0s)
+}
+
+fn main() {
+  code_parts("quorum", by_quorum: true)
+  code_parts("decisions", by_quorum: false)
+  save_titles()
+  for sequel in Sequel.all { code_titles(sequel) }
+}
