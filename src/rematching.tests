@@ -1,5 +1,9 @@
+import tasks
 import server/saved_state
 import server/scenarios { kill, main_host, set_disk_fault, start, wait }
+import ./phrases { Part }
+import ./rounds { Decision, Round }
+import ./tree
 import ./scenes {
   ann_and_bo, choose, phrase_of, send, send_duties, settle, split_title, Team, codes, upload,
   upload_agency_tree, where_is, with_health_team, with_team, with_tree,
@@ -188,4 +192,130 @@ test "whatever fails, old data's titles and parts all move, in both languages" w
     wait(2m)  // A step that failed is tried again within a minute.
     expect sue.get("/counts/331").int_at("own") == phrases_per_step + 2
   })
+}
+
+// The tests below take the job's steps themselves, on a survey in which each long phrase contains
+// many short ones. A test counts its CPU time in steps, so the machine's speed doesn't matter.
+table Group | family: Family {
+  english   | Family { language: :en }
+  french    | Family { language: :fr }
+  parts     | Family { language: :en, title: "manager" }
+}
+
+const vocabulary = 16
+const short_phrases = 4 * vocabulary
+const long_phrases = phrases_per_step * 3 / 2
+const occupations: List<tree.Place> = [["6", "63", "631"], ["6", "63", "632"], ["6", "65", "651"]]
+
+type Survey { state: State = State {} }
+
+fn Survey.new() -> Survey {
+  var survey = Survey {}
+  title = tree.Titles { en: "Job", fr: "Emploi" }
+  for place in occupations {
+    survey.state.nodes.insert(tree.code_at(place), tree.Node { place, title, is_occupation: true })
+  }
+
+  for group in Group.all {
+    for i in 0..short_phrases {
+      survey.add(group, "short {i}", run_of(i, 1 + i / vocabulary))
+    }
+
+    for i in 0..long_phrases {
+      survey.add(group, "long {i}", "{run_of(i, 4)} n{i} {run_of(i / 5, 4)}")
+    }
+  }
+
+  survey
+}
+
+fn run_of(first: Int, size: Int) -> Text {
+  List.filled_by(size, i => "w{(first + i) % vocabulary}").join(" ")
+}
+
+// The parts' title has the first short title inside it.
+fn Survey.add(edit self, group: Group, name: Str, words: Str) {
+  Family { language, title } = group.family
+  phrase = Phrase { language, wording: words, sample: words, round: Round(2, []) }
+  @state.phrases.insert(
+    "{group.name} {name}",
+    if title.is_empty() {
+      phrase
+    } else {
+      Phrase { ..phrase, wording: "w0 {title}", part: Part { title, duties: words, sample: words } }
+    },
+  )
+}
+
+// Gives a short phrase a code, or objects to the one that it has.
+fn Survey.flip(edit self, group: Group, number: Int) {
+  id = "{group.name} short {number % short_phrases}"
+  place = occupations[number / 8 % occupations.size]
+  var phrase = @state.phrase(id)
+  if phrase.status() is :coded(_) {
+    phrase.reopen(Decision { coder: "sue", place: ["9"], at: Moment.epoch() }, 2)
+  } else {
+    for coder in ["ann", "bob"] {
+      phrase.round.add(Decision { coder, place, at: Moment.epoch() })
+    }
+  }
+
+  @state.phrases.put(id, phrase)
+  schedule(edit @state, id, phrase, Moment.epoch())
+}
+
+fn Survey.flip_mark(edit self) {
+  expect @state.nodes.update("631", node => node.is_evidence = not node.is_evidence)
+  schedule_all(edit @state, Moment.epoch())
+}
+
+// Takes one of the job's steps, or returns false if it's idle.
+fn Survey.step(edit self) -> Bool {
+  id = @state.rematches.all_by(it => it.due.index).limit(1).keys().first() else return false
+  var tx = saved_state.fake_tx("", Moment.epoch(), 0)
+  rematch_some(edit @state, edit tx, id)
+  true
+}
+
+// Returns the waiting phrases that aren't where they would be if they arrived now.
+fn Survey.misplaced(self) -> List<Text> {
+  @state.phrases.all().keys().filter(id => {
+    phrase = @state.phrase(id)
+    phrase.status() is :waiting(start)
+      and start != matching.start_for(@state, phrase.language, phrase.wording, phrase.part)
+  })
+}
+
+type ShortCount = Int where 1 <= it <= short_phrases
+type StepCount = Int where 1 <= it <= 8
+type Event = flip(Group, first: ShortCount, count: ShortCount) | flip_mark | work(StepCount)
+type Events = List<Event> where it.size <= 12
+
+// This is about twice what a mark takes, once every short phrase has a code.
+const time_for_moves = 50ms
+
+fn expect_quick_moves(events: [Event]) {
+  var survey = Survey()
+  for event in events {
+    match event {
+      :flip(group, first, count) => for i in 0..count { survey.flip(group, first + i) }
+      :flip_mark => survey.flip_mark()
+      :work(steps) => for _ in 0..steps { _ = survey.step() }
+    }
+  }
+
+  moved = tasks.isolated(limits: tasks.Limits { cpu: :total(time_for_moves) }, () => {
+    var working = copy survey
+    while working.step() {}
+    working
+  })
+
+  expect moved.misplaced() == []
+}
+
+test "whatever gains or loses a code, all phrases move about as fast as after a mark" (
+  events: Events,
+) {
+  set_time_limit(5m)
+  expect_quick_moves(events)
 }
