@@ -23,7 +23,7 @@ None.
     for that very title and those duties.
 12. A split is for good, and never removes, copies or changes a decision.
 13. Once phrases have had time to move, where one waits doesn't depend on when it arrived, or on the
-    order in which its evidence was settled.
+    order in which its evidence was settled, or on whether that was together or one at a time.
 14. A longer match never gives a code, and never moves a disputed phrase.
 
 ## Other rules
@@ -76,9 +76,12 @@ None.
 - A waiting phrase moves, usually within seconds, when a phrase inside it gains or loses its code or
   is split, or that code's mark of no evidence is set or cleared. A disputed one moves only by a
   decision or an objection.
-- Phrases that were saved before longer matches won move soon after the first start, while requests
-  are served, and keep their decisions and claims. After a crash, or on a full disk, that goes on as
-  soon as it can.
+- However many phrases gain or lose their codes together, the waiting ones move in about the time
+  that a mark takes. Changes that keep arriving don't put off earlier moves, and one decision's
+  moves don't wait for a mark's. Moves are slower while a new quorum is being applied.
+- Waiting phrases that an earlier version saved are all matched again soon after the first start,
+  while requests are served, and keep their decisions and claims. After a crash, or on a full disk,
+  that goes on as soon as it can.
 - An occupation that's marked as no evidence is otherwise like any other: coders can choose it,
   disputes over it are placed as usual, and the same wording gets it automatically. Each upload sets
   every mark, so one that leaves a mark out clears it.

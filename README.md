@@ -40,8 +40,9 @@ NOTES.md has the finer rules.
 It listens on `HOST` and `PORT` (127.0.0.1:8080), and saves in the folder `DATA` (data/). Rows are
 kept in memory: 500,000 answers in 180,000 phrases took about 200 MB.
 
-On data from before longer matches won, the waiting phrases move by themselves after the first
-start. 200,000 took 3 to 6 s. Take a backup first, since an earlier version then refuses the data.
+On an earlier version's data, the waiting phrases are all matched again after the first start, which
+finishes any moves that it owed. 200,000 took 3 to 6 s. That start needs room on the disk. Take a
+backup first, since the earlier version then refuses the data.
 
 To replace the supervisor, start it with another `SUPERVISOR_NAME`. That supervisor is added if
 they're new, or enabled, and every other one is disabled before any request is served. If the name
@@ -214,8 +215,8 @@ earlier version saved: rule 8, and that nobody holds a claim on a coded phrase. 
 quorum, splits a title or sets decisions aside, and no analyst or supervisor adds a decision.
 
 **Only tested,** besides what's named above: that every valid tree is accepted, that waiting phrases
-do move as evidence and marks change (rule 10), to the same branch in any order (rule 13) and in an
-earlier version's data, origins, the rankings of confusion and of duties, that a title with no
+do move as evidence and marks change (rule 10), to the same branch in any order or all at once
+(rule 13) and in an earlier version's data, how soon they move, origins, the rankings of confusion and of duties, that a title with no
 answers is in nobody's list, page links, the roles for each route, races, and surviving crashes and
 disk faults.
 
@@ -227,5 +228,9 @@ disk faults.
 - The search for settled phrases, and the evidence that's left after covering, are compared with
   plain versions on generated and on small cases. They're held to a limit on their work where up to
   100 phrases overlap an answer.
+- After generated series of codes gained and lost, marks and restarts, every waiting phrase has to
+  be where it would be if it were new, within about twice the work of a mark.
 - The built server is run on the largest tree and batches, and changes the quorum of 200,000
-  phrases. It splits a title of 50,000 answers, and does so again with a kill partway.
+  phrases. It splits a title of 50,000 answers, and does so again with a kill partway. It codes
+  500 parts that are inside 50,000, and 10,000 titles that are inside 190,000, and has 20 s for the
+  moves, also with a kill or an objection partway.

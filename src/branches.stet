@@ -22,9 +22,9 @@ data Uploaded is Json { codes: Int, occupations: Int }
 fn upload(supervisor: Supervisor, request: Request, body: Upload) -> Response {
   uploaded = tree.build(body.codes)
   occupations = uploaded.nodes.count((_, node) => node.is_occupation)
-  database.write(request, supervisor, (state, tx) => {
+  database.write(request, supervisor, (state, _) => {
     would_move_codes = state.answers.size() > 0 and not keeps_every_code(state, uploaded.nodes)
-    if changes_a_mark(state, uploaded.nodes) { rematching.schedule_all(edit state, tx.now) }
+    if changes_a_mark(state, uploaded.nodes) { rematching.schedule_all(edit state) }
     replace_tree(edit state, uploaded)
     for specialties in state.coders.all().values() {
       if not specialties.all(code => state.has_branch(code)) {

@@ -8,8 +8,9 @@ import ./tree { is_deepest_shared, Place }
 import ./wording { Language }
 
 // Raise this when the rules here change, and the phrases that are saved will be matched again. In
-// version 1, no phrase covered another.
-pub const version = 2
+// version 1, no phrase covered another. Version 2 kept the moves that it owed in a table that's no
+// longer read.
+pub const version = 3
 
 // Returns the branch where a phrase with this wording should wait.
 pub fn start_for(state: State, language: Language, normal: Str, part: Part? = none) -> Place {

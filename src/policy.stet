@@ -59,7 +59,7 @@ fn roll_out_some(edit state: State, now: Moment) {
       var phrase = state.phrase(id)
       phrase.take_quorum(state.quorum)
       state.phrases.put(id, phrase)
-      if phrase.status() is :coded(_) { rematching.schedule(edit state, id, phrase, now) }
+      if phrase.status() is :coded(_) { rematching.schedule(edit state, phrase) }
     }
   }
 

@@ -1,21 +1,26 @@
 // Most of a survey arrives before any of it is coded. So when a phrase gains or loses its code,
 // the waiting phrases that may contain it are matched again. A word such as "manager" can be in
 // thousands of them, so that's done in the background, a few at a time.
+//
+// One match catches a phrase up with every change so far, so the job passes over it when it comes
+// up under another word. However many words are owed, that takes little more work than a mark.
 import server/http
-import server/jobs
 import server/rules
-import server/saved_state { Tx }
+import server/store
 import ./matching
 import ./phrases { Family, Phrase }
-import ./state { any_word, database, Rematch, State }
+import ./state { any_word, database, Rematch, RematchKey, rollout, State }
 import ./wording { Language }
 
+// A step ends once it has this many phrases to match, or has looked through this many pages.
 const phrases_per_step = 100
+const pages_per_step = 200
+const page_size = phrases_per_step / 2
 
 pub fn run_in_background(edit router: http.Router<Text>) {
   router.background(catch_up)
   router.background(() => {
-    jobs.when_due(database, state => state.rematches.times(it => it.due), rematch_some)
+    while store.on_sync.wait_until(forever, has_work) { rematch_until_idle() }
   })
 }
 
@@ -23,45 +28,73 @@ pub fn run_in_background(edit router: http.Router<Text>) {
 // that the service still starts on a full disk. The router tries it again if it fails.
 fn catch_up() {
   if database.state().matching_version == matching.version { return }
-  database.change(rules.no_caller(), (state, tx) => {
-    schedule_all(edit state, tx.now)
+  database.change(rules.no_caller(), (state, _) => {
+    schedule_all(edit state)
     state.matching_version = matching.version
   })
 }
 
 // Call this in the change in which a phrase gains or loses its code, or just before a coded title
 // is split.
-pub fn schedule(edit state: State, id: Str, phrase: Phrase, now: Moment) {
+pub fn schedule(edit state: State, phrase: Phrase) {
   if phrase.is_split { return }  // It's no evidence, with a code or without.
 
   // Whatever contains the phrase has all of its words, so the rarest one finds them all.
   family = phrase.family()
   words = phrase.own_wording().words().list()
-  word = words.min_by(each => state.phrases.count_by(it => it.word, family.key(each))) else return
-  state.rematches.put(id, Rematch {
-    language: family.language,
-    title: family.title,
-    word,
-    due: now,
-  })
+  word = words.min_by(each => count_waiting(state, family, each)) else return
+  schedule_word(edit state, family, word)
 }
 
 // Call this in the change in which an occupation becomes evidence, or stops being it. Too many
 // phrases may have that code to schedule each of them.
-pub fn schedule_all(edit state: State, now: Moment) {
-  for language in Language.all {
-    state.rematches.put(language.name, Rematch { language, word: any_word, due: now })
+pub fn schedule_all(edit state: State) {
+  for language in Language.all { schedule_word(edit state, Family { language }, any_word) }
+}
+
+fn count_waiting(state: State, family: Family, word: Str) -> Int {
+  state.phrases.count_by(it => it.word, family.key(word))
+}
+
+// A word joins the batch after the oldest, where it takes one row however often it's scheduled. The
+// oldest batch never grows or starts again, so new changes can't put it off.
+fn schedule_word(edit state: State, family: Family, word: Str) {
+  size = count_waiting(state, family, word)
+  if size == 0 { return }
+
+  state.evidence_version += 1
+  batch = if oldest(state) is some(key) { key.0 + 1 } else { 0 }
+  rematch = Rematch { since: state.evidence_version, size }
+  state.rematches.put((batch, family.language.name, family.title, word), rematch)
+}
+
+fn oldest(state: State) -> RematchKey? { state.rematches.all().limit(1).keys().first() }
+
+fn smallest(state: State) -> RematchKey? {
+  state.rematches.all_by(it => it.size).limit(1).keys().first()
+}
+
+fn has_work() -> Bool { database.state().rematches.size() > 0 }
+
+// The `evidence_version` at which some phrases were last matched, by their ids. It only spares
+// work, so it isn't saved. That's also why this job isn't one for `jobs.when_due`.
+type Matched = Map<Text, Int>
+
+// The router starts this again if a step fails, at least once a minute.
+fn rematch_until_idle() {
+  var matched = Matched()
+  while has_work() {
+    // A request is waiting for any new quorum, so that gets most of the time.
+    _ = store.on_sync.wait_until(50ms, () => not database.state().rollouts.has(rollout))
+    step = database.change(rules.no_caller(), (state, _) => rematch_some(edit state, matched))
+    for id, version in step { matched[id] = version }
   }
 }
 
-fn rematch_some(edit state: State, edit _tx: Tx, id: Str) {
-  rematch = state.rematches.get(id) else panic("a row that's due is there")
-  family = Family { language: rematch.language, title: rematch.title }
-  candidates = state.phrases
-    .all_with_key(it => it.word, family.key(rematch.word))
-    .after(rematch.after)
-    .limit(phrases_per_step)
-    .keys()
+// Takes one step, and returns the phrases that it matched, if another rematch could pass over them.
+fn rematch_some(edit state: State, matched: Matched) -> Matched {
+  is_alone = state.rematches.size() == 1
+  candidates = take_candidates(edit state, matched)
   for candidate in candidates {
     phrase = state.phrase(candidate)
     start = matching.start_for(state, phrase.language, phrase.wording, phrase.part)
@@ -70,9 +103,35 @@ fn rematch_some(edit state: State, edit _tx: Tx, id: Str) {
     }
   }
 
-  if candidates.size < phrases_per_step {
-    state.rematches.remove(id)
-  } else {
-    state.rematches.put(id, Rematch { ..rematch, after: candidates.last(), due: rematch.due + 1ms })
+  if is_alone { Matched() } else { Map.of(candidates, id => (id, state.evidence_version)) }
+}
+
+// Returns the next phrases that are behind the evidence, and moves the rematches on past them.
+fn take_candidates(edit state: State, matched: Matched) -> List<Text> {
+  var candidates = Set<Text>()
+  for turn in 0..pages_per_step {
+    if candidates.size >= phrases_per_step { break }
+
+    // The smallest has a page of each step, so that one decision's moves don't wait for a mark's.
+    key = (if turn == 0 { smallest(state) } else { oldest(state) }) else break
+    rematch = state.rematches.get(key) else panic("an index has only the table's rows")
+    (_, language, title, word) = key
+    page = state.phrases
+      .all_with_key(it => it.word, (language, title, word))
+      .after(rematch.after)
+      .limit(page_size)
+      .keys()
+    for id in page {
+      is_current = matched.get(id) is some(version) and version >= rematch.since
+      if not is_current { candidates.add(id) }
+    }
+
+    if page.size < page_size {
+      state.rematches.remove(key)
+    } else {
+      state.rematches.put(key, Rematch { ..rematch, after: page.last() })
+    }
   }
+
+  candidates.keys()
 }

@@ -5,8 +5,8 @@ import ./phrases { Part }
 import ./rounds { Decision, Round }
 import ./tree
 import ./scenes {
-  ann_and_bo, choose, phrase_of, send, send_duties, settle, split_title, Team, codes, upload,
-  upload_agency_tree, where_is, with_health_team, with_team, with_tree,
+  ann_and_bo, choose, phrase_of, send, send_duties, set_quorum, settle, split_title, Team, codes,
+  upload, upload_agency_tree, where_is, with_health_team, with_team, with_tree,
 }
 
 test "waiting phrases move as evidence comes in, and disputed ones stay" with scenarios {
@@ -121,15 +121,38 @@ test "where a phrase waits doesn't depend on the order of it and its evidence" w
   })
 }
 
-// Stops the server, and leaves its data as a version without longer matches did, with every
-// waiting phrase at 3.
-fn stop_with_old_data() {
+test "whatever fails, phrases follow the codes that a quorum gives together" with scenarios {
+  set_time_limit(5m)
+  with_tree(sue => {
+    coders = ann_and_bo(sue)
+    set_quorum(sue, 3)
+    send(sue, List.filled_by(phrases_per_step + 1, i => ("{i}", "baker cook cashier {i}")))
+    settle(sue, coders, "baker", "632")
+    settle(sue, coders, "cook", "631")
+    cashier = settle(sue, coders, "cashier", "651")
+    set_quorum(sue, 2)
+
+    simulate(() => {
+      _ = sue.post("/phrases/{cashier}/objection", `{"code":"731"}`)
+      wait(2s)
+    })
+
+    wait(2m)  // A step that failed is tried again within a minute.
+    is_coded = sue.get("/phrases/{cashier}").text_at("outcome.status") == "coded"
+    expect sue.get("/counts/{if is_coded { "6" } else { "63" }}").int_at("own")
+      == phrases_per_step + 1
+  })
+}
+
+// Stops the server, and leaves its data as an earlier version might have, with every waiting phrase
+// at 3. Version 1 had no longer matches, and the moves that version 2 owed aren't read.
+fn stop_with_old_data(version: Int = State {}.matching_version) {
   wait(5s)
   kill()
   main_host().run_function(() => {
     with saved_state.Store = database.open() {
       database.change(rules.no_caller(), (state, _) => {
-        state.matching_version = State {}.matching_version
+        state.matching_version = version
         for id in state.phrases.all().keys() {
           if state.phrase(id).status() is not :waiting(_) { continue }
           expect state.phrases.update(id, row => row.round.move_to(["3"]))
@@ -148,7 +171,7 @@ test "a phrase in old data moves after the start, with its decision and its clai
     phrase = phrase_of(sue, "a")
     choose(ann, phrase, "33102")
     expect bob.put("/tasks/{phrase}/claim", "").status() == 200
-    stop_with_old_data()
+    stop_with_old_data(each(1, 2))
 
     // The service starts even if it can't save anything yet.
     if each(false, true) {
@@ -207,7 +230,7 @@ const short_phrases = 4 * vocabulary
 const long_phrases = phrases_per_step * 3 / 2
 const occupations: List<tree.Place> = [["6", "63", "631"], ["6", "63", "632"], ["6", "65", "651"]]
 
-type Survey { state: State = State {} }
+type Survey { state: State = State {}, matched: Matched = Matched() }
 
 fn Survey.new() -> Survey {
   var survey = Survey {}
@@ -261,19 +284,18 @@ fn Survey.flip(edit self, group: Group, number: Int) {
   }
 
   @state.phrases.put(id, phrase)
-  schedule(edit @state, id, phrase, Moment.epoch())
+  schedule(edit @state, phrase)
 }
 
 fn Survey.flip_mark(edit self) {
   expect @state.nodes.update("631", node => node.is_evidence = not node.is_evidence)
-  schedule_all(edit @state, Moment.epoch())
+  schedule_all(edit @state)
 }
 
 // Takes one of the job's steps, or returns false if it's idle.
 fn Survey.step(edit self) -> Bool {
-  id = @state.rematches.all_by(it => it.due.index).limit(1).keys().first() else return false
-  var tx = saved_state.fake_tx("", Moment.epoch(), 0)
-  rematch_some(edit @state, edit tx, id)
+  if @state.rematches.size() == 0 { return false }
+  for id, version in rematch_some(edit @state, @matched) { @matched[id] = version }
   true
 }
 
@@ -288,7 +310,13 @@ fn Survey.misplaced(self) -> List<Text> {
 
 type ShortCount = Int where 1 <= it <= short_phrases
 type StepCount = Int where 1 <= it <= 8
-type Event = flip(Group, first: ShortCount, count: ShortCount) | flip_mark | work(StepCount)
+
+type Event =
+  | flip(Group, first: ShortCount, count: ShortCount)
+  | flip_mark
+  | work(StepCount)
+  | restart
+
 type Events = List<Event> where it.size <= 12
 
 // This is about twice what a mark takes, once every short phrase has a code.
@@ -300,6 +328,7 @@ fn expect_quick_moves(events: [Event]) {
     match event {
       :flip(group, first, count) => for i in 0..count { survey.flip(group, first + i) }
       :flip_mark => survey.flip_mark()
+      :restart => survey.matched.clear()
       :work(steps) => for _ in 0..steps { _ = survey.step() }
     }
   }
@@ -318,4 +347,54 @@ test "whatever gains or loses a code, all phrases move about as fast as after a 
 ) {
   set_time_limit(5m)
   expect_quick_moves(events)
+}
+
+test "every short phrase gains its code together, and later loses it" {
+  gains: List<Event> = Group.all.map(group => :flip(group, 1, short_phrases))
+  expect_quick_moves(gains)
+  expect_quick_moves(gains + [:work(each(1, 8))] + gains)
+}
+
+// The French phrases stay as they are meanwhile, and their rematches sort after the others.
+test "changes that keep arriving don't put off earlier moves" (
+  stride: ShortCount,
+  burst: ShortCount,
+) {
+  set_time_limit(5m)
+  var survey = Survey()
+  for i in 0..short_phrases {
+    for group in Group.all { survey.flip(group, i) }
+  }
+
+  // That's enough to match every phrase twice.
+  for step in 0..2 * survey.state.phrases.size().ceil_div(phrases_per_step) {
+    for i in 0..burst {
+      survey.flip(if i % 2 == 0 { :english } else { :parts }, step * stride + i)
+    }
+
+    expect survey.step()
+  }
+
+  expect not survey.misplaced().any(id => id.starts_with("french"))
+}
+
+test "a word that's scheduled again at every step still has its last phrase moved" {
+  var survey = Survey()
+  for i in 0..3 * phrases_per_step { survey.add(:french, "more {i.zero_pad(3)}", "w0 m{i}") }
+  survey.flip(:french, 0)
+  for _ in 0..10 {
+    schedule(edit survey.state, survey.state.phrase("french short 0"))
+    expect survey.step()
+  }
+
+  expect survey.misplaced() == []
+}
+
+test "one decision's moves don't wait for a mark's" {
+  var survey = Survey()
+  survey.flip_mark()
+  survey.flip(:french, 8)
+  expect not survey.misplaced().is_empty()
+  for _ in 0..2 { expect survey.step() }
+  expect survey.misplaced() == [] and survey.step()
 }

@@ -99,7 +99,7 @@ fn save_objection(edit state: State, user: Str, id: Str, code: Str, now: Moment)
   }
 
   state.phrases.put(id, phrase)
-  if was_coded { rematching.schedule(edit state, id, phrase, now) }
+  if was_coded { rematching.schedule(edit state, phrase) }
   view(state, id, phrase)
 }
 

@@ -101,7 +101,7 @@ fn begin_split(edit state: State, id: Str, now: Moment) {
 
   var title = title_at(state, id)
   if title.is_split { return }
-  if title.status() is :coded(_) { rematching.schedule(edit state, id, title, now) }
+  if title.status() is :coded(_) { rematching.schedule(edit state, title) }
   title.split()
   state.phrases.put(id, title)
   state.splits.put(id, Split { due: now })

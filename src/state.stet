@@ -106,20 +106,20 @@ pub DutiesIndexes is store.Indexes<(Text, Text), Size> {
   }
 }
 
-// The waiting phrases that have this word are to be matched again, in the order of their ids. The
-// word is in their title, or if `title` is an id, in the duties of that title's parts.
+// A batch, and then a key of the phrases' index of words.
+pub type RematchKey = (Int, Text, Text, Text)
+
+// The waiting phrases that have a word are to be matched again, in the order of their ids.
 pub data Rematch {
-  language: Language,
-  title: Text = "",
-  word: Text,
+  since: Int,  // the `evidence_version` that they have to catch up with
+  size: Int,   // how many of them there were then
   after: Text? = none,
-  due: Moment,
 }
 
-pub data RematchIndexes { due: store.Due }
+pub data RematchIndexes { size: store.Index<Int> }
 
-pub RematchIndexes is store.Indexes<Text, Rematch> {
-  fn add_keys(edit self, _phrase: Text, rematch: Rematch) { @due.add(rematch.due) }
+pub RematchIndexes is store.Indexes<RematchKey, Rematch> {
+  fn add_keys(edit self, _key: RematchKey, rematch: Rematch) { @size.add(rematch.size) }
 }
 
 // Some open phrases have yet to take the quorum that's in force.
@@ -152,14 +152,18 @@ pub type State {
   pub answers: store.Table<Text, Answer, store.InMemory, AnswerIndexes> = store.Table(),  // by id
   pub phrases: store.Table<Text, Phrase, store.InMemory, PhraseIndexes> = store.Table(),
   pub duties: store.Table<(Text, Text), Size, store.InMemory, DutiesIndexes> = store.Table(),
-  pub rematches: store.Table<Text, Rematch, store.InMemory, RematchIndexes> = store.Table(),
+  pub rematches: store.Table<RematchKey, Rematch, store.InMemory, RematchIndexes> = store.Table(),
   pub quorum: Quorum = 2,  // for every phrase that has no code
   pub rollouts: store.Table<Text, Rollout, store.InMemory, RolloutIndexes> = store.Table(),
   pub splits: store.Table<Text, Split, store.InMemory, SplitIndexes> = store.Table(),  // by title
   pub matching_version: Int = 1,  // of the rules that waiting phrases follow, once they have moved
+  pub evidence_version: Int = 0,  // goes up with each change of evidence that could move one
 }
 
-pub State is store.Tables
+pub State is store.Tables {
+  rematches as "rematches_by_word"
+  removed = ["rematches"]
+}
 
 pub const database = saved_state.Database<State>.new()
 
@@ -195,6 +199,7 @@ pub State is saved_state.Stored {
       rollouts: _,
       splits: _,
       matching_version: _,
+      evidence_version: _,
     } = after
 
     is_supervisor = tx.role >= supervisor_role

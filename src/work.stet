@@ -156,7 +156,7 @@ fn save_decision(edit state: State, user: Str, id: Str, code: Str, now: Moment) 
   place = branches.occupation(state, code)
   phrase.decide(coder.id, place, now) catch refusal { fail refused(refusal) }
   state.phrases.put(id, phrase)
-  if phrase.status() is :coded(_) { rematching.schedule(edit state, id, phrase, now) }
+  if phrase.status() is :coded(_) { rematching.schedule(edit state, phrase) }
   outcomes.of(state, phrase)
 }
 
