@@ -2,7 +2,7 @@
 // away the room for that work partway.
 import json
 import tasks
-import server/scenarios { becomes_true, Reply, set_disk_fault, TestClient }
+import server/scenarios { becomes_true, kill, Reply, set_disk_fault, start, TestClient, wait }
 import ./scenes { phrase_of, quorums_of, send, send_duties, set_quorum, split_title, with_tree }
 
 const survey_size = 1_000
@@ -86,5 +86,111 @@ test "a quorum that runs out of room gets 507, and is finished once there's room
     expect becomes_true(1m, () => quorums_of(sue, "{size - 1}") == [3])
     for answer in 0..size by 100 { expect quorums_of(sue, "{answer}") == [3] }
     set_quorum(sue, 4)
+  })
+}
+
+type Title = manager | helper
+type NewQuorum = Int where 3 <= it <= 5
+type Work = split(Title) | quorum(NewQuorum)
+type Queue = List<Work> where 1 <= it.size <= 8
+
+// Each title's split takes three steps, and so does a new quorum. "last" is the last to get one.
+fn with_survey(scene: fn(TestClient)) {
+  with_tree(sue => {
+    for title in Title.all {
+      send(sue, [(title.name, title.name)])
+      send_duties(sue, List.filled_by(201, i => ("{title.name}{i}", title.name, "d{i}")))
+    }
+
+    send(sue, List.filled_by(500, i => ("other{i}", "job {i}")))
+    send(sue, [("last", "last job")])
+    scene(sue)
+  })
+}
+
+// Sends the requests 10 ms apart. Whenever one gets 200, its work has to be finished.
+fn send_all(supervisor: TestClient, queue: [Work], timeout: Duration) -> List<Reply> {
+  titles = Title.all.map(title => phrase_of(supervisor, title.name))
+  patient = supervisor.with_timeout(timeout)
+  tasks.map_index(queue.size, i => {
+    wait(10ms * i)
+    match queue[i] {
+      :split(title) => {
+        reply = patient.post("/phrases/{titles[Int(title)]}/split", "")
+        if reply.end is :status(200) { expect left_in(patient, titles[Int(title)]) == 1 }
+        reply
+      }
+      :quorum(quorum) => {
+        reply = patient.put("/policy", json.object().put("quorum", quorum).finish())
+        if reply.end is :status(200) {
+          expect quorums_of(patient, "last") == [quorum] or quorum_in_force(patient) != quorum
+        }
+
+        reply
+      }
+    }
+  })
+}
+
+// Expects that just this work has been done, in this order, and that all of it is finished.
+fn expect_done(analyst: TestClient, done: [Work]) {
+  for title in Title.all {
+    expect left_in(analyst, phrase_of(analyst, title.name))
+      == if done.has(:split(title)) { 1 } else { 202 }
+  }
+
+  var expected = 2
+  for work in done {
+    if work is :quorum(quorum) { expected = quorum }
+  }
+
+  expect quorum_in_force(analyst) == expected
+  for answer in ["manager", "manager99", "helper99", "last"] {
+    expect quorums_of(analyst, answer) == [expected]
+  }
+}
+
+type Syncs = Int where 0 <= it <= 12
+
+test "whenever room runs out, each request soon says truly whether its work has begun" (
+  queue: Queue,
+  syncs_with_room: Syncs,
+  restarts: Bool,
+) with scenarios {
+  set_time_limit(5m)
+  with_survey(sue => {
+    set_disk_fault(:slow(100ms), optional: true)
+    (replies, _) = tasks.all(
+      () => send_all(sue, queue, 15s),
+      () => {
+        wait(100ms * syncs_with_room)
+        set_disk_fault(:full, optional: true)
+      },
+    )
+
+    var begun = List<Work>()
+    for i, reply in replies {
+      if reply.end is :status(200) or says_begun(reply) { begun.push(queue[i]) }
+    }
+
+    if restarts { kill() }
+    set_disk_fault(:ok)
+    if restarts { start([]) }
+    wait(2m)  // A step that failed is tried again within a minute.
+    expect_done(sue, begun)
+  })
+}
+
+// From 30 s on, the store's own upkeep syncs without a break, even in an idle server.
+type Seconds = Int where 1 <= it <= 25
+
+test "on a slow disk, no request is cut off" (queue: Queue, sync: Seconds)
+    with scenarios {
+  set_time_limit(5m)
+  with_survey(sue => {
+    set_disk_fault(:slow(1s * sync))
+    expect send_all(sue, queue, 2h).all(reply => reply.status() == 200)
+    set_disk_fault(:ok)
+    expect_done(sue, queue)
   })
 }
