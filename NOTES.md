@@ -25,6 +25,8 @@ None.
 13. Once phrases have had time to move, where one waits doesn't depend on when it arrived, or on the
     order in which its evidence was settled, or on whether that was together or one at a time.
 14. A longer match never gives a code, and never moves a disputed phrase.
+15. A split or a new quorum replies 200 only when it's finished, and one that has begun is finished
+    once there's room.
 
 ## Other rules
 - The quorum is two until the supervisor changes it. A phrase on which every coder has agreed, but
@@ -55,6 +57,10 @@ None.
   `root` if the title is coded. A line of duties has no `phrase` until its part is made.
 - A second request to split waits for the first to finish. A split that a crash or a stop cuts off
   is finished after the restart, if the title shows `is_split`.
+- A split or a new quorum gets 507 once it has saved nothing for 8 s, if the disk is full or three
+  quarters of the memory limit is in use. Time alone never ends a request. One that's waiting behind
+  it, or that comes while it's stalled, gets 507 too. Those for quorums get theirs in turn, several
+  a second. The message says that the work has begun if it's for the same title or the same quorum.
 - Similar wording never gives a code. "Night baker" is sent to the branch that holds the code for
   "baker", and coders choose from there. Only the same wording is coded automatically.
 - One language is never evidence for the other, since a word such as "chef" means different jobs.

@@ -117,12 +117,17 @@ supervisor may also use the analysts' routes.
 | | `GET /confusion?limit=` | The branches where the most phrases have been disputed |
 | | `GET /policy` | |
 
+If the disk or memory fills partway through a split or a new quorum, the request gets 507 within
+15 s. Its message says that the work has begun, and that finishes by itself once there's room, or
+after a restart with room. A request for another quorum meanwhile gets 507 and changes nothing. Work
+that's only slow is never cut off.
+
 An `origin` is `agreement` if coders were unanimous, `majority` if they weren't, and `automatic` if
 the answer came after they had settled its phrase.
 
 ## What's proved
 
-The numbers are those of the rules in NOTES.md. Rules 10 and 13 are only tested. A **round** is a
+The numbers are those of the rules in NOTES.md. Rules 10, 13 and 15 are only tested. A **round** is a
 phrase's decisions since it began or was last objected to, and a **job** is work that the service
 does in the background.
 
@@ -230,6 +235,8 @@ disk faults.
   100 phrases overlap an answer.
 - After generated series of codes gained and lost, marks and restarts, every waiting phrase has to
   be where it would be if it were new, within about twice the work of a mark.
+- Generated queues of splits and quorums are sent while the disk or memory fills partway, and to a
+  slow disk. Those shortages are simulated, and real ones have only been tried by hand.
 - The built server is run on the largest tree and batches, and changes the quorum of 200,000
   phrases. It splits a title of 50,000 answers, and does so again with a kill partway. It codes
   500 parts that are inside 50,000, and 10,000 titles that are inside 190,000, and has 20 s for the

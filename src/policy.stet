@@ -10,7 +10,8 @@ import server/verbs { Verbs }
 import ./access { Analyst, Supervisor }
 import ./rematching
 import ./rounds { Quorum }
-import ./state { database, rollout, Rollout, State, wait_until }
+import ./stalls
+import ./state { database, rollout, Rollout, State }
 
 const phrases_per_step = 250
 
@@ -35,19 +36,29 @@ fn show(_: Analyst) -> Policy { Policy { quorum: database.state().quorum } }
 // Otherwise a lower one would code just some of the phrases that meet it.
 fn set(supervisor: Supervisor, request: Request, policy: Policy) -> Response {
   slots.run_when_free(rollout, () => 1, forever, () => {
-    wait_for_rollout()
+    wait_for_rollout(policy)
     response = database.write(request, supervisor, (state, tx) => {
       state.quorum = policy.quorum
       roll_out_some(edit state, tx.now)
       http.json_of(200, policy)
     })
 
-    wait_for_rollout()
+    wait_for_rollout(policy)
     response
   }) else fail error.unavailable("the server is stopping")
 }
 
-fn wait_for_rollout() { wait_until(state => not state.rollouts.has(rollout)) }
+fn wait_for_rollout(wanted: Policy) {
+  refusal = stalls.wait_for_job(
+    state => state.rollouts.get(rollout)?.due,
+    (state, tx) => roll_out_some(edit state, tx.now),
+  ) else return
+  if database.state().quorum == wanted.quorum { fail stalls.as_begun(refusal) }
+  fail error.with_client_message(
+    refusal,
+    "an earlier quorum is waiting for room, so nothing changed",
+  )
+}
 
 // Gives some open phrases the quorum that's in force, and leaves a job if there are more.
 fn roll_out_some(edit state: State, now: Moment) {

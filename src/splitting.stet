@@ -14,7 +14,8 @@ import ./phrases { Answer, Part, Phrase }
 import ./rematching
 import ./review
 import ./rounds { Round }
-import ./state { database, Split, State, wait_until }
+import ./stalls
+import ./state { database, Split, State }
 
 const answers_per_step = 100
 
@@ -70,13 +71,22 @@ fn rank_duties(_: Analyst, request: Request, id: Str, top: Top) -> DutiesRanking
 }
 
 fn split(supervisor: Supervisor, request: Request, id: Str) -> Response {
+  wait_for_split(id)  // Without room, the write could be refused as if this split had never begun.
   response = database.write(request, supervisor, (state, tx) => {
     begin_split(edit state, id, tx.now)
     http.json_of(200, review.view(state, id, state.phrase(id)))
   })
 
-  wait_until(state => not state.splits.has(id))
+  wait_for_split(id)
   response
+}
+
+fn wait_for_split(title: Str) {
+  refusal = stalls.wait_for_job(
+    state => state.splits.get(title)?.due,
+    (state, tx) => move_some(edit state, edit tx, title),
+  ) else return
+  fail stalls.as_begun(refusal)
 }
 
 // Every phrase has the decisions, the claim and the record that it had, and a new one has none.

@@ -1,6 +1,7 @@
 // A split and a new quorum are finished by jobs, which their requests wait for. These tests take
 // away the room for that work partway.
 import json
+import runtime
 import tasks
 import server/scenarios { becomes_true, kill, Reply, set_disk_fault, start, TestClient, wait }
 import ./scenes { phrase_of, quorums_of, send, send_duties, set_quorum, split_title, with_tree }
@@ -17,8 +18,8 @@ fn set_quorum_soon(supervisor: TestClient, quorum: Int) -> Reply {
 }
 
 // Expects a 507, and returns whether it says that the work has begun and will finish.
-fn says_begun(reply: Reply) -> Bool {
-  expect reply.end is :status(507) and reply.text_at("error") == "full"
+fn says_begun(reply: Reply, code: Str = "full") -> Bool {
+  expect reply.end is :status(507) and reply.text_at("error") == code
   message = reply.text_at("message")
   expect message.contains("begun") == message.contains("will finish when there's room")
   message.contains("begun")
@@ -155,6 +156,7 @@ type Syncs = Int where 0 <= it <= 12
 test "whenever room runs out, each request soon says truly whether its work has begun" (
   queue: Queue,
   syncs_with_room: Syncs,
+  is_memory: Bool,
   restarts: Bool,
 ) with scenarios {
   set_time_limit(5m)
@@ -164,17 +166,24 @@ test "whenever room runs out, each request soon says truly whether its work has 
       () => send_all(sue, queue, 15s),
       () => {
         wait(100ms * syncs_with_room)
-        set_disk_fault(:full, optional: true)
+        if is_memory {
+          runtime.simulate_memory_shortage(true)
+        } else {
+          set_disk_fault(:full, optional: true)
+        }
       },
     )
 
     var begun = List<Work>()
     for i, reply in replies {
-      if reply.end is :status(200) or says_begun(reply) { begun.push(queue[i]) }
+      if reply.end is :status(200) or says_begun(reply, if is_memory { "memory" } else { "full" }) {
+        begun.push(queue[i])
+      }
     }
 
     if restarts { kill() }
     set_disk_fault(:ok)
+    runtime.simulate_memory_shortage(false)
     if restarts { start([]) }
     wait(2m)  // A step that failed is tried again within a minute.
     expect_done(sue, begun)
@@ -184,13 +193,31 @@ test "whenever room runs out, each request soon says truly whether its work has 
 // From 30 s on, the store's own upkeep syncs without a break, even in an idle server.
 type Seconds = Int where 1 <= it <= 25
 
-test "on a slow disk, no request is cut off" (queue: Queue, sync: Seconds)
-    with scenarios {
+test "on a slow disk, no request is cut off" (queue: Queue, sync: Seconds) with scenarios {
   set_time_limit(5m)
   with_survey(sue => {
     set_disk_fault(:slow(1s * sync))
     expect send_all(sue, queue, 2h).all(reply => reply.status() == 200)
     set_disk_fault(:ok)
     expect_done(sue, queue)
+  })
+}
+
+test "a quorum that's slow but needs no more memory isn't cut off when that's short"
+    with scenarios {
+  with_survey(sue => {
+    set_disk_fault(:slow(each(4s, 8s, 8100ms, 12s, 17s)))
+    runtime.simulate_memory_shortage(true)
+    expect send_all(sue, [:quorum(3), :quorum(4)], 2h).all(reply => reply.status() == 200)
+  })
+}
+
+test "a split that runs out of memory gets 507" with scenarios {
+  with_survey(sue => {
+    title = phrase_of(sue, "manager")
+    runtime.simulate_memory_shortage(true)
+    for _ in 0..2 { expect says_begun(split_soon(sue, title), "memory") }
+    runtime.simulate_memory_shortage(false)
+    expect becomes_true(1m, () => phrase_of(sue, "manager99") != title)
   })
 }

@@ -1,7 +1,6 @@
 // The stored data, and the rules that every change to it has to follow.
 part validity
 
-import error
 import server/saved_state { Tx }
 import server/store
 import ./access { analyst_role, supervisor_role }
@@ -166,13 +165,6 @@ pub State is store.Tables {
 }
 
 pub const database = saved_state.Database<State>.new()
-
-// Waits for a job to finish, and for its work to be saved.
-pub fn wait_until(is_done: fn(State) -> Bool) {
-  if not store.on_sync.wait_until(forever, () => is_done(database.state())) {
-    fail error.new(504, "the server is stopping, and will finish when it starts again")
-  }
-}
 
 pub fn State.has_branch(self, code: Str) -> Bool {
   @nodes.get(code) is some(node) and not node.is_occupation
