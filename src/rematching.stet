@@ -4,6 +4,8 @@
 //
 // One match catches a phrase up with every change so far, so the job passes over it when it comes
 // up under another word. However many words are owed, that takes little more work than a mark.
+import error
+import tasks
 import server/http
 import server/rules
 import server/store
@@ -19,9 +21,7 @@ const page_size = phrases_per_step / 2
 
 pub fn run_in_background(edit router: http.Router<Text>) {
   router.background(catch_up)
-  router.background(() => {
-    while store.on_sync.wait_until(forever, has_work) { rematch_until_idle() }
-  })
+  router.background(keep_up)
 }
 
 // Has every waiting phrase matched again if other rules placed it. This isn't part of starting, so
@@ -80,7 +80,13 @@ fn has_work() -> Bool { database.state().rematches.size() > 0 }
 // work, so it isn't saved. That's also why this job isn't one for `jobs.when_due`.
 type Matched = Map<Text, Int>
 
-// The router starts this again if a step fails, at least once a minute.
+// The router starts this again if it fails, but that can take a minute.
+fn keep_up() {
+  while store.on_sync.wait_until(forever, has_work) {
+    rematch_until_idle() catch error.Error { status: 507, .. } { _ = tasks.sleep(1s) }
+  }
+}
+
 fn rematch_until_idle() {
   var matched = Matched()
   while has_work() {

@@ -144,6 +144,21 @@ test "whatever fails, phrases follow the codes that a quorum gives together" wit
   })
 }
 
+test "moves that have long had no room go on as soon as there is some" with scenarios {
+  with_tree(sue => {
+    waiting = 5 * phrases_per_step
+    send(sue, List.filled_by(waiting, i => ("{i}", "baker {i}")))
+    settle(sue, ann_and_bo(sue), "baker", "632")
+    set_disk_fault(:full)
+    wait(each(100s, 130s))
+    expect sue.get("/counts/63").int_at("own") < waiting
+
+    set_disk_fault(:ok)
+    wait(5s)
+    expect sue.get("/counts/63").int_at("own") == waiting
+  })
+}
+
 // Stops the server, and leaves its data as an earlier version might have, with every waiting phrase
 // at 3. Version 1 had no longer matches, and the moves that version 2 owed aren't read.
 fn stop_with_old_data(version: Int = State {}.matching_version) {
