@@ -38,7 +38,8 @@ NOTES.md has the finer rules.
     SUPERVISOR_NAME=sue SUPERVISOR_PASSWORD='a long password' tmp/main
 
 It listens on `HOST` and `PORT` (127.0.0.1:8080), and saves in the folder `DATA` (data/). Rows are
-kept in memory: 500,000 answers in 180,000 phrases took about 200 MB.
+kept in memory: 500,000 answers in 180,000 phrases took about 200 MB. After a crash, a data file
+that something has cut short can open without its latest answers, and only a line in the log says so.
 
 On an earlier version's data, the waiting phrases are all matched again after the first start, which
 finishes any moves that it owed. 200,000 took 3 to 6 s. That start needs room on the disk. Take a
@@ -76,7 +77,9 @@ In another shell:
     call $SUE GET /answers      # r1 is coded by agreement, r2 automatically, and r3 waits at 632
     call $SUE GET /counts/root
 
-To split a title, look at its duties first, since a split can't be undone:
+To split a title, look at its duties first, since a split can't be undone. Its parts still go by the
+shorter titles inside it: with "nurse" settled under 313, splitting "nurse aide" sends its parts to
+313.
 
     call $SUE POST /answers '{"answers": [
       {"id": "r4", "language": "en", "text": "helper", "duties": "knead dough"},
