@@ -66,7 +66,12 @@ fn roll_out_some(edit state: State, now: Moment) {
   claim state.follows_policy()
 
   if outdated_quorum(state) is some(outdated) {
-    for id in state.phrases.all_with_key(it => it.quorum, outdated).limit(phrases_per_step).keys() {
+    ids = state.phrases.all_with_key(it => it.quorum, outdated).limit(phrases_per_step).keys()
+    for at, id in ids {
+      invariant every later in at..ids.size {
+        identical(state.phrases.row(ids[later]), (old state).phrases.row(ids[later]))
+      }
+
       var phrase = state.phrase(id)
       phrase.take_quorum(state.quorum)
       state.phrases.put(id, phrase)

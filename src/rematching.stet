@@ -112,10 +112,18 @@ fn rematch_some(edit state: State, matched: Matched) -> Matched {
   if is_alone { Matched() } else { Map.of(candidates, id => (id, state.evidence_version)) }
 }
 
+spec fn is_waiting(state: State, id: Str) -> Bool {
+  state.phrases.row(id) is some(phrase) and phrase.status() is :waiting(_)
+}
+
 // Returns the next phrases that are behind the evidence, and moves the rematches on past them.
 fn take_candidates(edit state: State, matched: Matched) -> List<Text> {
+  claim result.all_distinct(id => id) and every id in result { is_waiting(old state, id) }
+
   var candidates = Set<Text>()
   for turn in 0..pages_per_step {
+    invariant every id in candidates { is_waiting(old state, id) }
+
     if candidates.size >= phrases_per_step { break }
 
     // The smallest has a page of each step, so that one decision's moves don't wait for a mark's.
@@ -128,6 +136,8 @@ fn take_candidates(edit state: State, matched: Matched) -> List<Text> {
       .limit(page_size)
       .keys()
     for id in page {
+      invariant every each in candidates { is_waiting(old state, each) }
+
       is_current = matched.get(id) is some(version) and version >= rematch.since
       if not is_current { candidates.add(id) }
     }
