@@ -39,7 +39,8 @@ NOTES.md has the finer rules.
 
 It listens on `HOST` and `PORT` (127.0.0.1:8080), and saves in the folder `DATA` (data/). Rows are
 kept in memory: 500,000 answers in 180,000 phrases took about 200 MB. After a crash, a data file
-that something has cut short can open without its latest answers, and only a line in the log says so.
+that something has cut short can open without its latest answers, and only a line in the log says
+so.
 
 On an earlier version's data, the waiting phrases are all matched again after the first start, which
 finishes any moves that it owed. 200,000 took 3 to 6 s. That start needs room on the disk. Take a
@@ -223,10 +224,10 @@ earlier version saved: rule 8, and that nobody holds a claim on a coded phrase. 
 quorum, splits a title or sets decisions aside, and no analyst or supervisor adds a decision.
 
 **Only tested,** besides what's named above: that every valid tree is accepted, that waiting phrases
-do move as evidence and marks change (rule 10), to the same branch in any order or all at once
-(rule 13) and in an earlier version's data, how soon they move, origins, the rankings of confusion and of duties, that a title with no
-answers is in nobody's list, page links, the roles for each route, races, and surviving crashes and
-disk faults.
+do move as evidence and marks change (rule 10), to the same branch in any order or all at once (rule
+13) and in an earlier version's data, how soon they move, origins, the rankings of confusion and of
+duties, that a title with no answers is in nobody's list, page links, the roles for each route,
+races, and surviving crashes and disk faults.
 
 - The whole server is compared with a plain model on generated steps. They use both languages,
   quorums that change from 2 to 4, open and expired claims, changing specialties and marks, duties
