@@ -1,8 +1,8 @@
 import json
 import server/scenarios { Reply, start }
 import ./scenes {
-  ann_and_bo, choose, send_duties, task_texts, codes, log_in, new_analyst, new_coder, phrase_of,
-  send, upload, where_is, with_server, with_tree,
+  ann_and_bob, choose, log_in, new_analyst, new_coder, phrase_of, send, send_duties, small_tree,
+  task_texts, upload, where_is, with_server, with_tree,
 }
 
 test "answers with the same language and wording share a phrase" with scenarios {
@@ -90,12 +90,12 @@ test "a full batch is taken even if each character is escaped" with scenarios {
 
 test "duties change nothing for coders until their title is split" with scenarios {
   with_tree(sue => {
-    (ann, bo) = ann_and_bo(sue)
+    (ann, bob) = ann_and_bob(sue)
     send_duties(sue, [("a", "baker", "make bread"), ("b", "baker", "make cakes")])
     phrase = phrase_of(sue, "a")
     expect task_texts(ann) == ["baker"] and not ann.get("/tasks").contains("make")
     expect not ann.put("/tasks/{phrase}/claim", "").contains("make")
-    for coder in [ann, bo] { choose(coder, phrase, "632") }
+    for coder in [ann, bob] { choose(coder, phrase, "632") }
 
     send_duties(sue, [("c", "baker", "drive a van"), ("d", "helper", "baker")])
     expect ["a", "b", "c"].all(id => where_is(sue, id) == "coded 632")
@@ -124,11 +124,11 @@ test "analysts read the answers in pages, and coders can't" with scenarios {
 test "once there are answers, a tree can grow but its codes stay as they are" with scenarios {
   with_tree(sue => {
     send(sue, [("a", "baker")])
-    expect upload(sue, codes + ["633", "8", "81"]).status() == 200
-    refusal = upload(sue, codes)
+    expect upload(sue, small_tree + ["633", "8", "81"]).status() == 200
+    refusal = upload(sue, small_tree)
     expect refusal.status() == 409 and refusal.text_at("error") == "conflict"
     expect refusal.text_at("message").contains("no code can be removed, moved or split")
-    expect upload(sue, codes + ["633", "8", "81", "6321"]).status() == 409
+    expect upload(sue, small_tree + ["633", "8", "81", "6321"]).status() == 409
   })
 }
 

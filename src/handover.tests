@@ -27,7 +27,7 @@ test "starting with another supervisor's name hands the service over" with scena
     phrase = settle(sue, (ann, bob), "baker", "63202")
     expect sue.post("/phrases/{phrase}/objection", `{"code":"63200"}`).status() == 200
     objector = id_of(sue)
-    coders: List<Text> = ["ann coder", "bob coder", "cyd coder", "dee coder"]
+    coders: List<Text> = ["ann coder", "bob coder", "cyd coder"]
 
     start_as("sam", "sam password")
     sam = log_in("sam")

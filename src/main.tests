@@ -4,17 +4,20 @@ import server/access_test { Customer }
 import server/request_search
 import server/scenarios { anonymous, kill, Reply, start, TestClient, wait }
 import ./scenes {
-  send_duties, split_title, ann_and_bo, choose, codes, id_of, log_in, new_analyst, new_coder,
-  phrase_of, send, settle, upload, where_is, with_server, with_tree,
+  ann_and_bob, choose, id_of, log_in, new_analyst, new_coder, phrase_of, send, send_duties, settle,
+  small_tree, split_title, upload, where_is, with_server, with_tree,
 }
 
 test "the supervisor uploads a tree" with scenarios {
   with_server(() => {
     sue = log_in("sue")
-    expect upload(anonymous(), codes).status() == 401
-    expect upload(sue, codes).body == `{"codes":10,"occupations":5}`
+    expect upload(anonymous(), small_tree).status() == 401
+    expect upload(sue, small_tree).body == `{"codes":10,"occupations":5}`
     expect upload(sue, []).status() == 400
-    expect upload(sue, ["6", "731"]).text_at("field") == "codes[1].parent"
+
+    top = `{"code":"6","title":{"en":"Job","fr":"Emploi"}}`
+    orphan = top.replace(`"6"`, `"731","parent":"73"`)
+    expect sue.put("/tree", "\{\"codes\":[{top},{orphan}]}").text_at("field") == "codes[1].parent"
   })
 }
 
@@ -22,7 +25,7 @@ test "the tree is browsed a level at a time, and survives a crash" with scenario
   with_server(() => {
     sue = log_in("sue")
     expect sue.get("/tree/root").status() == 404
-    expect upload(sue, codes).status() == 200
+    expect upload(sue, small_tree).status() == 200
 
     kill()
     start([])
@@ -60,13 +63,13 @@ test "whatever fails, an accepted batch is kept and a retry doesn't count it twi
 
 test "whatever fails, a decision counts once and waiting phrases follow it" with scenarios {
   with_tree(sue => {
-    (ann, bo) = ann_and_bo(sue)
+    (ann, bob) = ann_and_bob(sue)
     send(sue, [("a", "baker"), ("b", "night baker")])
     phrase = phrase_of(sue, "a")
     choose(ann, phrase, "632")
-    expect bo.put("/tasks/{phrase}/claim", "").status() == 200
+    expect bob.put("/tasks/{phrase}/claim", "").status() == 200
 
-    (keyed, path) = (bo.with_header("idempotency-key", "k"), "/tasks/{phrase}/decision")
+    (keyed, path) = (bob.with_header("idempotency-key", "k"), "/tasks/{phrase}/decision")
     reply = simulate(() => {
       sent = keyed.post(path, `{"code":"632"}`)
       wait(2s)

@@ -4,13 +4,13 @@ import ./model
 import ./phrases { Phrase }
 import ./rounds { Decision, Round }
 import ./scenes {
-  ann_and_bo, choose, phrase_of, send, send_duties, settle, split_title, task_texts, Team,
-  upload_health_tree, where_is, with_health_team, with_tree,
+  agency_tree, ann_and_bob, choose, new_coder, phrase_of, send, send_duties, settle, split_title,
+  task_texts, Team, upload, where_is, with_team, with_tree,
 }
 
 test "new wording goes as far down as the settled phrases inside it agree" with scenarios {
   with_tree(sue => {
-    coders = ann_and_bo(sue)
+    coders = ann_and_bob(sue)
     for (text, code) in [
       ("baker", "632"),
       ("cook", "631"),
@@ -38,7 +38,7 @@ test "new wording goes as far down as the settled phrases inside it agree" with 
 
 test "French wording is matched against French answers only" with scenarios {
   with_tree(sue => {
-    coders = ann_and_bo(sue)
+    coders = ann_and_bob(sue)
     settle(sue, coders, "chef", "631")
     settle(sue, coders, "Pâtissier", "632", language: "fr")
     send(sue, [("a", "chef"), ("b", "patissier"), ("c", "aide-pâtissier")], language: "fr")
@@ -49,7 +49,7 @@ test "French wording is matched against French answers only" with scenarios {
 
 test "one coder's decision routes nothing" with scenarios {
   with_tree(sue => {
-    (ann, _) = ann_and_bo(sue)
+    (ann, _) = ann_and_bob(sue)
     send(sue, [("a", "baker"), ("b", "baker")])
     choose(ann, phrase_of(sue, "a"), "632")
     send(sue, [("c", "night baker")])
@@ -59,12 +59,12 @@ test "one coder's decision routes nothing" with scenarios {
 
 test "coders can overrule the branch that a task was sent to" with scenarios {
   with_tree(sue => {
-    (ann, bo) = ann_and_bo(sue)
-    settle(sue, (ann, bo), "baker", "632")
+    (ann, bob) = ann_and_bob(sue)
+    settle(sue, (ann, bob), "baker", "632")
     send(sue, [("a", "driver for a baker")])
     choose(ann, phrase_of(sue, "a"), "731")
     expect where_is(sue, "a") == "waiting 63"
-    choose(bo, phrase_of(sue, "a"), "732")
+    choose(bob, phrase_of(sue, "a"), "732")
     expect where_is(sue, "a") == "disputed 73"
   })
 }
@@ -82,8 +82,9 @@ fn where_soon(sue: TestClient, answer: Str) -> Text {
 }
 
 test "a longer match wins over the phrases that it covers, until it's lost" with scenarios {
-  with_health_team(team => {
-    Team { sue, ann, bob, dee, .. } = team
+  with_team(team => {
+    Team { sue, ann, bob, .. } = team
+    dee = new_coder(sue, "dee", ["331"])
     send(sue, [("a", "night nurse aide")])
     settle(sue, (ann, bob), "nurse", "31301")
     expect where_soon(sue, "a") == "waiting 313"
@@ -112,7 +113,7 @@ test "a longer match wins over the phrases that it covers, until it's lost" with
 }
 
 test "phrases that only overlap both count" with scenarios {
-  with_health_team(team => {
+  with_team(team => {
     Team { sue, ann, bob, .. } = team
     for (text, code) in [("cook helper", "65201"), ("pastry cook", "63202"), ("cook", "63200")] {
       settle(sue, (ann, bob), text, code)
@@ -128,7 +129,7 @@ test "phrases that only overlap both count" with scenarios {
 }
 
 test "longer duties win among a title's parts" with scenarios {
-  with_health_team(team => {
+  with_team(team => {
     Team { sue, ann, bob, .. } = team
     send(sue, [("a", "worker")])
     split_title(sue, phrase_of(sue, "a"))
@@ -143,7 +144,7 @@ test "longer duties win among a title's parts" with scenarios {
 }
 
 test "a title never covers duties, nor duties a title" with scenarios {
-  with_health_team(team => {
+  with_team(team => {
     Team { sue, ann, bob, .. } = team
     settle(sue, (ann, bob), "cook", "63200")
     settle(sue, (ann, bob), "cook helper", "65201")
@@ -161,7 +162,7 @@ test "a title never covers duties, nor duties a title" with scenarios {
 }
 
 test "a longer match doesn't move a disputed phrase" with scenarios {
-  with_health_team(team => {
+  with_team(team => {
     Team { sue, ann, bob, .. } = team
     settle(sue, (ann, bob), "nurse", "31301")
     send(sue, [("a", "night nurse aide")])
@@ -174,15 +175,15 @@ test "a longer match doesn't move a disputed phrase" with scenarios {
 }
 
 test "a phrase whose code is marked as no evidence covers nothing" with scenarios {
-  with_health_team(team => {
+  with_team(team => {
     Team { sue, ann, bob, .. } = team
     send(sue, [("a", "night nurse aide")])
     settle(sue, (ann, bob), "nurse", "31301")
     settle(sue, (ann, bob), "nurse aide", "33102")
-    expect upload_health_tree(sue, no_evidence: ["33102"]).status() == 200
+    expect upload(sue, agency_tree, no_evidence: ["33102"]).status() == 200
     expect where_new(sue, "day nurse aide") == "waiting 313"
     expect where_soon(sue, "a") == "waiting 313"
-    expect upload_health_tree(sue).status() == 200
+    expect upload(sue, agency_tree).status() == 200
     expect where_soon(sue, "a") == "waiting 331"
   })
 }

@@ -4,7 +4,7 @@
 import json
 import server/scenarios { Reply, TestClient, kill, start, wait }
 import ./scenes {
-  codes, id_of, new_coder, phrase_of, send_duties, set_quorum, upload, where_is, with_tree,
+  id_of, new_coder, phrase_of, send_duties, set_quorum, small_tree, upload, where_is, with_tree,
 }
 
 // "Cook" is said in both languages, and is a different phrase in each. A row with duties is a
@@ -45,10 +45,10 @@ type Edition = first | uneven | grown | split_baker
 
 fn Edition.codes(self) -> List<Text> {
   match self {
-    :first => codes
-    :uneven => codes + ["64", "8"]
-    :grown => codes + ["64", "8", "633", "6331"]
-    :split_baker => codes + ["64", "8", "6321"]
+    :first => small_tree
+    :uneven => small_tree + ["64", "8"]
+    :grown => small_tree + ["64", "8", "633", "6331"]
+    :split_baker => small_tree + ["64", "8", "6321"]
   }
 }
 
@@ -67,9 +67,9 @@ fn Field.branches(self) -> List<Text> {
 
 table Person | first_field: Field {
   ann        | :everything
-  bo         | :everything
-  cy         | :everything
-  di         | :services
+  bob        | :everything
+  cyd        | :everything
+  dee        | :services
   eve        | :kitchens
 }
 
@@ -536,7 +536,7 @@ fn compare_with_model(edition: Edition, steps: [Step]) {
       new_coder(sue, person.name, person.first_field.branches().map(code => named(code)))
     })
 
-    var world = World { sue, coders, model: Model { tree: codes, fields } }
+    var world = World { sue, coders, model: Model { tree: small_tree, fields } }
     world.revise(edition.codes(), [])
     for step in steps {
       world.run(step)
@@ -566,16 +566,16 @@ test "a claim outlasts a move, new specialties, an objection and a crash" with s
     :crash,
     :holder_decides(:night_baker, :cook),
     :decide(:ann, :night_baker, :baker),
-    :hold(:di, :night_baker),
+    :hold(:dee, :night_baker),
     :object(:night_baker, :trucker),
-    :release(:bo, :night_baker),
+    :release(:bob, :night_baker),
     :holder_decides(:night_baker, :baker),
-    :hold(:bo, :night_baker),
+    :hold(:bob, :night_baker),
     :twenty_minutes_pass,
     :twenty_minutes_pass,
-    :decide_without_claiming(:bo, :night_baker, :baker),
-    :hold(:cy, :night_baker),
-    :release(:cy, :night_baker),
+    :decide_without_claiming(:bob, :night_baker, :baker),
+    :hold(:cyd, :night_baker),
+    :release(:cyd, :night_baker),
   ])
 }
 
@@ -605,22 +605,22 @@ test "a quorum falls and rises over ties, claims, late answers and an objection"
     :submit(:both),
     :everyone_decides(:baker, :baker),
     :decide(:ann, :cook, :cook),
-    :decide(:bo, :cook, :cook),
-    :decide(:cy, :cook, :baker),
-    :decide(:di, :cook, :cashier),
+    :decide(:bob, :cook, :cook),
+    :decide(:cyd, :cook, :baker),
+    :decide(:dee, :cook, :cashier),
     :decide(:ann, :night_baker, :trucker),
-    :decide(:bo, :night_baker, :trucker),
+    :decide(:bob, :night_baker, :trucker),
     :submit(:night_baker),
-    :hold(:cy, :night_baker),
+    :hold(:cyd, :night_baker),
     :set_quorum(3),
     :set_quorum(2),
     :holder_decides(:night_baker, :cook),
-    :decide_without_claiming(:cy, :night_baker, :cook),
+    :decide_without_claiming(:cyd, :night_baker, :cook),
     :submit(:night_baker),
     :object(:cook, :cook),
     :set_quorum(4),
     :decide(:ann, :cook, :cook),
-    :decide(:bo, :cook, :cook),
+    :decide(:bob, :cook, :cook),
     :set_quorum(2),
   ])
 }
@@ -638,11 +638,11 @@ test "marks come and go over waiting, disputed and coded phrases in both languag
     :flip_mark(:baker),
     :flip_mark(:trucker),
     :decide(:ann, :night_baker, :trucker),
-    :decide(:bo, :night_baker, :cook),
+    :decide(:bob, :night_baker, :cook),
     :crash,
     :flip_mark(:baker),
     :revise(:uneven),
-    :decide(:cy, :night_baker, :trucker),
+    :decide(:cyd, :night_baker, :trucker),
     :flip_mark(:trucker),
     :holder_decides(:both, :baker),
   ])
@@ -657,10 +657,10 @@ test "titles are split while they're coded, disputed, held and waiting" with sce
     :submit(:baker),
     :decide(:ann, :night_baker_cooks_pies, :baker),
     :split(:night_baker),
-    :hold(:bo, :night_baker),
+    :hold(:bob, :night_baker),
     :decide(:ann, :cook_fr_pies, :cook),
-    :decide(:bo, :cook_fr_pies, :cashier),
-    :hold(:cy, :cook_fr),
+    :decide(:bob, :cook_fr_pies, :cashier),
+    :hold(:cyd, :cook_fr),
     :set_quorum(3),
     :split(:cook_fr),
     :split(:baker),
@@ -696,7 +696,7 @@ test "longer matches come and go over titles and parts" with scenarios {
     :everyone_decides(:cook, :trucker),
     :set_quorum(3),
     :decide(:ann, :cook_night, :cashier),
-    :decide(:bo, :cook_night, :cashier),
+    :decide(:bob, :cook_night, :cashier),
     :set_quorum(2),
     :flip_mark(:baker),
     :flip_mark(:baker),

@@ -1,5 +1,5 @@
 import server/scenarios { anonymous }
-import ./scenes { new_analyst, new_coder, id_of, log_in, upload, with_tree }
+import ./scenes { id_of, log_in, new_analyst, new_coder, upload, with_tree }
 
 test "only the supervisor adds people, and a specialty has to be a branch" with scenarios {
   with_tree(sue => {
@@ -8,9 +8,9 @@ test "only the supervisor adds people, and a specialty has to be a branch" with 
     expect ada.get("/me").text_at("role") == "analyst"
     expect sue.get("/people").int_at("people.size") == 3
 
-    body = `{"name":"bo","password":"bo password","specialties":["6"]}`
+    body = `{"name":"bob","password":"bob password","specialties":["6"]}`
     expect [ann, ada].all(person => person.post("/coders", body).status() == 403)
-    expect sue.post("/coders", body.replace(`"bo"`, `"Ann"`)).status() == 409
+    expect sue.post("/coders", body.replace(`"bob"`, `"Ann"`)).status() == 409
     for code in ["632", "9"] {
       expect sue.post("/coders", body.replace("6", code)).text_at("error") == "not_a_branch"
     }

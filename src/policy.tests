@@ -3,7 +3,7 @@ import server/scenarios { start, TestClient, wait }
 import ./phrases { Phrase }
 import ./rounds { Decision, Round }
 import ./scenes {
-  choose, phrase_of, quorums_of, send, set_quorum, settle, Team, where_is, with_team, with_tree,
+  choose, new_coder, phrase_of, quorums_of, send, set_quorum, Team, where_is, with_team, with_tree,
 }
 
 test "a quorum is from two to nine" with scenarios {
@@ -18,7 +18,7 @@ test "a quorum is from two to nine" with scenarios {
 
 test "a lower quorum codes a phrase at once, as a decision would have" with scenarios {
   with_team(team => {
-    Team { sue, ann, bob, cyd, .. } = team
+    Team { sue, ann, bob, cyd } = team
     set_quorum(sue, 9)
     send(sue, [("r1", "baker"), ("r2", "night baker")])
     for coder in [ann, bob, cyd] { choose(coder, phrase_of(sue, "r1"), "63202") }
@@ -40,7 +40,7 @@ test "a lower quorum codes a phrase at once, as a decision would have" with scen
 
 test "a higher quorum reaches open phrases, and coded ones keep theirs" with scenarios {
   with_team(team => {
-    Team { sue, ann, bob, cyd, .. } = team
+    Team { sue, ann, bob, cyd } = team
     send(sue, [("a", "cook"), ("b", "baker")])
     for coder in [ann, bob] { choose(coder, phrase_of(sue, "a"), "63200") }
     baker = phrase_of(sue, "b")
@@ -58,7 +58,8 @@ test "a higher quorum reaches open phrases, and coded ones keep theirs" with sce
 
 test "a lower quorum ends the claim on a dispute that it settles, and on no other" with scenarios {
   with_team(team => {
-    Team { sue, ann, bob, cyd, dee } = team
+    Team { sue, ann, bob, cyd } = team
+    dee = new_coder(sue, "dee")
     set_quorum(sue, 3)
     send(sue, [("a", "chef"), ("b", "helper")])
     (chef, helper) = (phrase_of(sue, "a"), phrase_of(sue, "b"))

@@ -5,23 +5,23 @@ import ./phrases { Part }
 import ./rounds { Decision, Round }
 import ./tree
 import ./scenes {
-  ann_and_bo, choose, phrase_of, send, send_duties, set_quorum, settle, split_title, Team, codes,
-  upload, upload_agency_tree, where_is, with_health_team, with_team, with_tree,
+  agency_tree, ann_and_bob, choose, phrase_of, send, send_duties, set_quorum, settle, small_tree,
+  split_title, Team, upload, where_is, with_team, with_tree,
 }
 
 test "waiting phrases move as evidence comes in, and disputed ones stay" with scenarios {
   with_tree(sue => {
-    (ann, bo) = ann_and_bo(sue)
+    (ann, bob) = ann_and_bob(sue)
     send(sue, [("a", "baker and cashier"), ("b", "head baker"), ("c", "night cashier")])
     choose(ann, phrase_of(sue, "b"), "631")
-    choose(bo, phrase_of(sue, "b"), "731")
+    choose(bob, phrase_of(sue, "b"), "731")
 
-    settle(sue, (ann, bo), "baker", "632")
+    settle(sue, (ann, bob), "baker", "632")
     wait(5s)
     expect ["a", "b", "c"].map(id => where_is(sue, id))
       == ["waiting 63", "disputed root", "waiting root"]
 
-    settle(sue, (ann, bo), "cashier", "651")
+    settle(sue, (ann, bob), "cashier", "651")
     wait(5s)
     expect ["a", "b", "c"].map(id => where_is(sue, id))
       == ["waiting 6", "disputed root", "waiting 65"]
@@ -30,11 +30,11 @@ test "waiting phrases move as evidence comes in, and disputed ones stay" with sc
 
 test "a coder keeps a task that moves" with scenarios {
   with_tree(sue => {
-    (ann, bo) = ann_and_bo(sue)
+    (ann, bob) = ann_and_bob(sue)
     send(sue, [("a", "night baker")])
     task = "/tasks/{phrase_of(sue, "a")}"
     expect ann.put("{task}/claim", "").status() == 200
-    settle(sue, (ann, bo), "baker", "632")
+    settle(sue, (ann, bob), "baker", "632")
     wait(5s)
     expect ann.post("{task}/decision", `{"code":"632"}`).text_at("branch") == "63"
   })
@@ -43,7 +43,7 @@ test "a coder keeps a task that moves" with scenarios {
 test "more phrases than one step takes are all moved, despite a crash" with scenarios {
   with_tree(sue => {
     send(sue, List.filled_by(2 * phrases_per_step + 1, i => ("{i}", "baker {i}")))
-    settle(sue, ann_and_bo(sue), "baker", "632")
+    settle(sue, ann_and_bob(sue), "baker", "632")
     kill()
     start([])
     wait(5s)
@@ -59,20 +59,20 @@ test "a code that's marked as no evidence steers no phrase until it's cleared" w
     send(sue, [("v", "Vendeur à domicile"), ("t", "travail à la chaîne")], language: "fr")
     expect ["v", "t"].map(id => where_is(sue, id)) == ["waiting root", "waiting 9"]
 
-    expect upload_agency_tree(sue, no_evidence: ["99999"]).status() == 200
+    expect upload(sue, agency_tree, no_evidence: ["99999"]).status() == 200
     wait(5s)
     expect ["v", "t"].map(id => where_is(sue, id)) == ["waiting 641", "waiting root"]
     send(sue, [("a", "A.")], language: "fr")
     expect where_is(sue, "a") == "coded 99999"
     expect sue.get("/answers/a").text_at("origin") == "automatic"
 
-    refusal = upload_agency_tree(sue, no_evidence: ["9"])
-    expect refusal.status() == 400 and refusal.text_at("field") == "codes[9].is_evidence"
+    refusal = upload(sue, agency_tree, no_evidence: ["9"])
+    expect refusal.status() == 400 and refusal.text_at("field") == "codes[16].is_evidence"
     expect sue.get("/tree/99999").json_at("is_evidence") == "false"
     expect sue.get("/tree/64100").json_at("is_evidence") == "true"
     expect not sue.get("/tree/9").contains("is_evidence")
 
-    expect upload_agency_tree(sue).status() == 200
+    expect upload(sue, agency_tree).status() == 200
     wait(5s)
     expect ["v", "t"].map(id => where_is(sue, id)) == ["waiting root", "waiting 9"]
   })
@@ -80,12 +80,12 @@ test "a code that's marked as no evidence steers no phrase until it's cleared" w
 
 test "the last of several quick marks reaches every phrase, despite a crash" with scenarios {
   with_tree(sue => {
-    settle(sue, ann_and_bo(sue), "baker", "632")
+    settle(sue, ann_and_bob(sue), "baker", "632")
     waiting = 2 * phrases_per_step + 1
     send(sue, List.filled_by(waiting, i => ("{i}", "baker {i}")))
     ends_marked = each(true, false)
     for is_marked in [true, not ends_marked, ends_marked] {
-      expect upload(sue, codes, if is_marked { ["632"] } else { [] }).status() == 200
+      expect upload(sue, small_tree, if is_marked { ["632"] } else { [] }).status() == 200
     }
 
     kill()
@@ -97,7 +97,7 @@ test "the last of several quick marks reaches every phrase, despite a crash" wit
 
 // Without a pause, the next step comes while phrases are still being matched again.
 test "where a phrase waits doesn't depend on the order of it and its evidence" with scenarios {
-  with_health_team(team => {
+  with_team(team => {
     Team { sue, ann, bob, .. } = team
     pause = each(0s, 5s)
     var steps: List<(Text, Text?)> = [
@@ -124,7 +124,7 @@ test "where a phrase waits doesn't depend on the order of it and its evidence" w
 test "whatever fails, phrases follow the codes that a quorum gives together" with scenarios {
   set_time_limit(5m)
   with_tree(sue => {
-    coders = ann_and_bo(sue)
+    coders = ann_and_bob(sue)
     set_quorum(sue, 3)
     send(sue, List.filled_by(phrases_per_step + 1, i => ("{i}", "baker cook cashier {i}")))
     settle(sue, coders, "baker", "632")
@@ -148,7 +148,7 @@ test "moves that have long had no room go on as soon as there is some" with scen
   with_tree(sue => {
     waiting = 5 * phrases_per_step
     send(sue, List.filled_by(waiting, i => ("{i}", "baker {i}")))
-    settle(sue, ann_and_bo(sue), "baker", "632")
+    settle(sue, ann_and_bob(sue), "baker", "632")
     set_disk_fault(:full)
     wait(each(100s, 130s))
     expect sue.get("/counts/63").int_at("own") < waiting
@@ -178,7 +178,7 @@ fn stop_with_old_data(version: Int = State {}.matching_version) {
 }
 
 test "a phrase in old data moves after the start, with its decision and its claim" with scenarios {
-  with_health_team(team => {
+  with_team(team => {
     Team { sue, ann, bob, .. } = team
     settle(sue, (ann, bob), "nurse", "31301")
     settle(sue, (ann, bob), "nurse aide", "33102")
@@ -209,7 +209,7 @@ test "a phrase in old data moves after the start, with its decision and its clai
 }
 
 test "whatever fails, old data's titles and parts all move, in both languages" with scenarios {
-  with_health_team(team => {
+  with_team(team => {
     Team { sue, ann, bob, .. } = team
     for language in ["en", "fr"] {
       settle(sue, (ann, bob), "nurse", "31301", language)

@@ -1,7 +1,7 @@
 import server/scenarios { TestClient }
 import ./phrases { Phrase }
 import ./rounds { Decision, Round }
-import ./scenes { ann_and_bo, choose, new_coder, phrase_of, send, settle, with_tree }
+import ./scenes { ann_and_bob, choose, new_coder, phrase_of, send, settle, with_tree }
 
 // Returns a branch's count, its own answers and its children's counts.
 fn counts_at(analyst: TestClient, code: Str) -> (Int, Int, List<Int>) {
@@ -12,14 +12,14 @@ fn counts_at(analyst: TestClient, code: Str) -> (Int, Int, List<Int>) {
 
 test "counts follow answers down the tree, until they're coded" with scenarios {
   with_tree(sue => {
-    (ann, bo) = ann_and_bo(sue)
+    (ann, bob) = ann_and_bob(sue)
     expect counts_at(sue, "root") == (0, 0, [0, 0])
     send(sue, [("a", "pastry cook"), ("b", "pastry cook"), ("c", "server"), ("d", "trucker")])
     expect counts_at(sue, "root") == (4, 4, [0, 0])
 
     for (answer, first, second) in [("a", "631", "632"), ("c", "631", "651")] {
       choose(ann, phrase_of(sue, answer), first)
-      choose(bo, phrase_of(sue, answer), second)
+      choose(bob, phrase_of(sue, answer), second)
     }
 
     send(sue, [("e", "Pastry cook")])
@@ -27,7 +27,7 @@ test "counts follow answers down the tree, until they're coded" with scenarios {
     expect counts_at(sue, "6") == (4, 1, [3, 0])
     expect counts_at(sue, "63") == (3, 3, [0, 0])
 
-    choose(new_coder(sue, "cy"), phrase_of(sue, "a"), "632")
+    choose(new_coder(sue, "cyd"), phrase_of(sue, "a"), "632")
     expect counts_at(sue, "root") == (2, 1, [1, 0])
     expect counts_at(sue, "632") == (0, 0, [])
     expect sue.get("/counts/9").status() == 404
@@ -50,21 +50,21 @@ fn ranking(analyst: TestClient) -> List<(Text, Int, Int, Int)> {
 
 test "branches are ranked by the phrases that were ever disputed there" with scenarios {
   with_tree(sue => {
-    (ann, bo) = ann_and_bo(sue)
-    cy = new_coder(sue, "cy")
-    cashier = settle(sue, (ann, bo), "cashier", "651")
+    (ann, bob) = ann_and_bob(sue)
+    cyd = new_coder(sue, "cyd")
+    cashier = settle(sue, (ann, bob), "cashier", "651")
     expect ranking(sue).is_empty()
 
     send(sue, [("a", "driver"), ("b", "hauler"), ("c", "cook"), ("d", "cook"), ("e", "cook")])
     for (answer, first, second) in [("a", "731", "732"), ("b", "731", "732"), ("c", "631", "632")] {
       choose(ann, phrase_of(sue, answer), first)
-      choose(bo, phrase_of(sue, answer), second)
+      choose(bob, phrase_of(sue, answer), second)
     }
 
     expect ranking(sue) == [("73", 2, 2, 2), ("63", 1, 3, 1)]
 
-    choose(cy, phrase_of(sue, "a"), "731")
-    choose(cy, phrase_of(sue, "c"), "731")
+    choose(cyd, phrase_of(sue, "a"), "731")
+    choose(cyd, phrase_of(sue, "c"), "731")
     expect sue.post("/phrases/{cashier}/objection", `{"code":"632"}`).status() == 200
     expect ranking(sue) == [("73", 2, 2, 1), ("63", 1, 3, 0), ("root", 1, 3, 1), ("6", 1, 1, 1)]
     expect sue.get("/confusion?limit=1").int_at("branches.size") == 1

@@ -14,31 +14,50 @@ pub fn log_in(name: Str) -> TestClient {
     .with_login(anonymous().post("/login", "name={name}&password={name}+password", :form))
 }
 
-// Each code's parent is the code without its last digit. The occupations have three digits.
-pub const codes: List<Text> = ["6", "63", "631", "632", "65", "651", "7", "73", "731", "732"]
+// Its occupations have three digits, and each level adds one.
+pub const small_tree: List<Text> = ["6", "63", "631", "632", "65", "651", "7", "73", "731", "732"]
 
-pub fn upload(supervisor: TestClient, wanted: [Text], no_evidence: [Text] = []) -> Reply {
-  upload_entries(supervisor, wanted.map(code => {
-    entry(code, if code.size == 1 { "root" } else { code[..code.size - 1] }, no_evidence)
-  }))
-}
+// A part of the agency's real tree.
+pub const agency_tree: List<Text> = [
+  "3", "313", "31301",      // nurses
+  "331", "33102",           // nurse aides
+  "6", "600", "60020",      // store managers
+  "60030",                  // restaurant managers
+  "632", "63200", "63202",  // cooks and bakers
+  "641", "64100",           // salespeople
+  "652", "65201",           // kitchen helpers
+  "9", "99999",             // what can't be coded
+]
 
-fn entry(code: Str, parent: Str, no_evidence: [Text]) -> Text {
-  title = json.object().put("en", "Job {code}").put("fr", "Emploi {code}")
-  fields = json.object().put("code", code).put("parent", parent).object("title", title)
-  if no_evidence.has(code) { fields.put("is_evidence", false).finish() } else { fields.finish() }
-}
+// Each code goes under the longest of the others that it begins with.
+pub fn upload(supervisor: TestClient, codes: [Text], no_evidence: [Text] = []) -> Reply {
+  entries = codes.map(code => {
+    above = codes.filter(other => other != code and code.starts_with(other))
+    parent = above.max_by(other => other.size) else "root"
+    title = json.object().put("en", "Job {code}").put("fr", "Emploi {code}")
+    fields = json.object().put("code", code).put("parent", parent).object("title", title)
+    if no_evidence.has(code) { fields.put("is_evidence", false).finish() } else { fields.finish() }
+  })
 
-fn upload_entries(supervisor: TestClient, entries: [Text]) -> Reply {
   supervisor.put("/tree", "\{\"codes\":[{entries.join(",")}]}")
 }
 
-// Runs a scene on a server that has `codes` as its tree, and passes it the supervisor.
-pub fn with_tree(scene: fn(TestClient)) {
+// Runs a scene on a server that has a tree, and passes it the supervisor.
+pub fn with_tree(codes: [Text] = small_tree, scene: fn(TestClient)) {
   with_server(() => {
     supervisor = log_in("sue")
     expect upload(supervisor, codes).status() == 200
     scene(supervisor)
+  })
+}
+
+pub data Team { sue: TestClient, ann: TestClient, bob: TestClient, cyd: TestClient }
+
+// Runs a scene on the agency's tree, with the supervisor and three coders who may claim any task.
+pub fn with_team(scene: fn(Team)) {
+  with_tree(agency_tree, sue => {
+    (ann, bob) = ann_and_bob(sue)
+    scene(Team { sue, ann, bob, cyd: new_coder(sue, "cyd") })
   })
 }
 
@@ -103,8 +122,8 @@ pub fn choose(coder: TestClient, phrase: Str, code: Str) {
 }
 
 // Adds two coders who may claim any task.
-pub fn ann_and_bo(supervisor: TestClient) -> (TestClient, TestClient) {
-  (new_coder(supervisor, "ann"), new_coder(supervisor, "bo"))
+pub fn ann_and_bob(supervisor: TestClient) -> (TestClient, TestClient) {
+  (new_coder(supervisor, "ann"), new_coder(supervisor, "bob"))
 }
 
 // Submits an answer that both coders then give this code, and returns its phrase.
@@ -121,72 +140,6 @@ pub fn settle(
   choose(coders.0, phrase, code)
   choose(coders.1, phrase, code)
   phrase
-}
-
-// A part of the agency's real tree, as each code and its parent. 99999 is for what can't be coded.
-const agency_codes: List<(Text, Text)> = [
-  ("6", "root"),
-  ("600", "6"),
-  ("60020", "600"),
-  ("60030", "600"),
-  ("632", "6"),
-  ("63200", "632"),
-  ("63202", "632"),
-  ("641", "6"),
-  ("64100", "641"),
-  ("9", "root"),
-  ("99999", "9"),
-]
-
-pub fn upload_agency_tree(supervisor: TestClient, no_evidence: [Text] = []) -> Reply {
-  upload_entries(supervisor, agency_codes.map(((code, parent)) => entry(code, parent, no_evidence)))
-}
-
-pub data Team {
-  sue: TestClient,
-  ann: TestClient,
-  bob: TestClient,
-  cyd: TestClient,
-  dee: TestClient,
-}
-
-// Runs a scene on the agency's tree, with the supervisor and four coders who may claim any task.
-pub fn with_team(scene: fn(Team)) {
-  with_server(() => {
-    sue = log_in("sue")
-    expect upload_agency_tree(sue).status() == 200
-    (ann, bob) = (new_coder(sue, "ann"), new_coder(sue, "bob"))
-    scene(Team { sue, ann, bob, cyd: new_coder(sue, "cyd"), dee: new_coder(sue, "dee") })
-  })
-}
-
-// Another part of that tree, with nurses, aides, cooks, bakers and kitchen helpers.
-const health_codes: List<(Text, Text)> = [
-  ("3", "root"),
-  ("313", "3"),
-  ("31301", "313"),
-  ("331", "3"),
-  ("33102", "331"),
-  ("6", "root"),
-  ("632", "6"),
-  ("63200", "632"),
-  ("63202", "632"),
-  ("652", "6"),
-  ("65201", "652"),
-]
-
-pub fn upload_health_tree(supervisor: TestClient, no_evidence: [Text] = []) -> Reply {
-  upload_entries(supervisor, health_codes.map(((code, parent)) => entry(code, parent, no_evidence)))
-}
-
-// Runs a scene on that part of the tree. Dee's only specialty is the aides.
-pub fn with_health_team(scene: fn(Team)) {
-  with_server(() => {
-    sue = log_in("sue")
-    expect upload_health_tree(sue).status() == 200
-    (ann, bob) = (new_coder(sue, "ann"), new_coder(sue, "bob"))
-    scene(Team { sue, ann, bob, cyd: new_coder(sue, "cyd"), dee: new_coder(sue, "dee", ["331"]) })
-  })
 }
 
 pub fn set_quorum(supervisor: TestClient, quorum: Int) {

@@ -1,8 +1,8 @@
 import tasks
 import server/scenarios { Reply, start, TestClient, wait }
 import ./scenes {
-  upload_agency_tree, choose, set_quorum, quorums_of, settle, split_title, task_texts, Team,
-  where_is, with_team, new_analyst, new_coder, phrase_of, send, send_duties, with_tree,
+  agency_tree, choose, new_analyst, new_coder, phrase_of, quorums_of, send, send_duties, set_quorum,
+  settle, split_title, task_texts, Team, upload, where_is, with_team, with_tree,
 }
 
 // Returns each wording in a title's ranking, and its number of answers.
@@ -199,7 +199,7 @@ test "a settled part codes the same duties, and steers only its own title's part
       expect not sue.get("/phrases/{phrase_of(sue, id)}").contains("part_of")
     }
 
-    expect upload_agency_tree(sue, no_evidence: ["60030"]).status() == 200
+    expect upload(sue, agency_tree, no_evidence: ["60030"]).status() == 200
     wait(5s)
     expect where_is(sue, "r9") == "waiting root"
   })
@@ -207,7 +207,7 @@ test "a settled part codes the same duties, and steers only its own title's part
 
 test "a part is disputed, settled and reopened like any other phrase" with scenarios {
   with_team(team => {
-    Team { sue, ann, bob, cyd, .. } = team
+    Team { sue, ann, bob, cyd } = team
     settle_restaurant_managers(team)
     part = phrase_of(sue, "r3")
     choose(ann, part, "60020")

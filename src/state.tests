@@ -17,16 +17,16 @@ fn phrase(text: Str) -> Phrase {
 }
 
 // Returns the name of the first rule that `user` would break by this edit. Sue is the supervisor,
-// Ada is an analyst, "" is a background job, and Ann and Bo are coders. Ann holds the task "p",
-// which has the answer "a" and Cy's decision. `prepare` changes that before the edit.
+// Ada is an analyst, "" is a background job, and Ann and Bob are coders. Ann holds the task "p",
+// which has the answer "a" and Cyd's decision. `prepare` changes that before the edit.
 fn broken_rule(user: Str, prepare: fn(edit State), make_edit: fn(edit State)) -> Text? {
   var before = State {}
   before.nodes.put("632", node(baker))
-  for coder in ["ann", "bo"] { before.coders.put(coder, ["root"]) }
+  for coder in ["ann", "bob"] { before.coders.put(coder, ["root"]) }
   before.answers.put("a", Answer { text: "baker", phrase: "p", position: 0 })
   hold = Hold { coder: "ann", until: now + 1m }
   before.phrases.put("p", Phrase { ..phrase("baker"), answers: 1, hold })
-  add_decision(edit before, "cy")
+  add_decision(edit before, "cyd")
   prepare(edit before)
 
   role = match user {
@@ -119,7 +119,7 @@ test "an answer belongs to a phrase with its own wording" {
 }
 
 test "nobody takes an open task from the coder who holds it" {
-  user = each("sue", "ann", "bo", "")
+  user = each("sue", "ann", "bob", "")
   expect is_allowed(user, state => edit_phrase(edit state, row => row.hold = none))
     == (user == "ann")
 }
@@ -130,7 +130,7 @@ test "a lower quorum ends a hold only if it codes the phrase" {
     "",
     state => {
       edit_phrase(edit state, row => row.round.set_quorum(3))
-      add_decision(edit state, "di", second_choice)
+      add_decision(edit state, "dee", second_choice)
     },
     state => edit_phrase(edit state, row => {
       row.round.set_quorum(2)
@@ -166,30 +166,31 @@ fn broken_by_hold(user: Str, hold: Hold, prepare: fn(edit State)) -> Text? {
 
 test "a coder claims only at or below their specialties" {
   specialty = each("root", "6", "63", "633", "65", "7")
-  hold = Hold { coder: "bo", until: now + 30m }
-  expect broken_by_hold("bo", hold, state => state.coders.put("bo", ["8", specialty]))
+  hold = Hold { coder: "bob", until: now + 30m }
+  expect broken_by_hold("bob", hold, state => state.coders.put("bob", ["8", specialty]))
     == if specialty is "root" | "6" | "63" { none } else { claims_a_task }
 }
 
 test "a coder claims only for themselves, for 30 minutes, and a task that's open to them" {
-  (user, named) = (each("sue", "ann", "bo", ""), each("sue", "bo"))
+  (user, named) = (each("sue", "ann", "bob", ""), each("sue", "bob"))
   expect broken_by_hold(user, Hold { coder: named, until: now + 30m }, _ => {})
-    == if user == "bo" and named == "bo" { none } else { claims_a_task }
+    == if user == "bob" and named == "bob" { none } else { claims_a_task }
 
-  hold = Hold { coder: "bo", until: now + 30m }
-  expect broken_by_hold("bo", Hold { ..hold, until: now + 31m }, _ => {}) == claims_a_task
-  expect broken_by_hold("bo", hold, state => add_decision(edit state, "di")) == claims_a_task
-  expect broken_by_hold("bo", hold, state => add_decision(edit state, "bo", cook)) == claims_a_task
-  expect not is_allowed("bo", state => state.phrases.put("q", Phrase { ..phrase("cook"), hold }))
+  hold = Hold { coder: "bob", until: now + 30m }
+  expect broken_by_hold("bob", Hold { ..hold, until: now + 31m }, _ => {}) == claims_a_task
+  expect broken_by_hold("bob", hold, state => add_decision(edit state, "dee")) == claims_a_task
+  expect broken_by_hold("bob", hold, state => add_decision(edit state, "bob", cook))
+    == claims_a_task
+  expect not is_allowed("bob", state => state.phrases.put("q", Phrase { ..phrase("cook"), hold }))
 }
 
 test "only the coder who holds a task adds to its evidence" {
-  (user, named) = (each("sue", "ann", "bo", ""), each("sue", "ann", "bo", ""))
+  (user, named) = (each("sue", "ann", "bob", ""), each("sue", "ann", "bob", ""))
   expect is_allowed(user, state => add_decision(edit state, named))
     == (user == "ann" and named == "ann")
   expect not is_allowed(
     "ann",
-    state => for coder in ["bo", "ann"] { add_decision(edit state, coder) },
+    state => for coder in ["bob", "ann"] { add_decision(edit state, coder) },
   )
   expect not is_allowed("ann", state => edit_phrase(edit state, row => {
     row.round = Round(2, [])
@@ -202,7 +203,7 @@ test "only the coder who holds a task adds to its evidence" {
 }
 
 test "nobody who can read decisions adds one, even if they've been made a coder" {
-  user = each("sue", "ada", "bo")
+  user = each("sue", "ada", "bob")
   broken = broken_rule(
     user,
     state => {
@@ -212,14 +213,14 @@ test "nobody who can read decisions adds one, even if they've been made a coder"
     state => add_decision(edit state, user),
   )
 
-  expect broken == if user == "bo" { none } else { "nobody who can read decisions adds one" }
+  expect broken == if user == "bob" { none } else { "nobody who can read decisions adds one" }
 }
 
 test "only a supervisor sets decisions aside" {
   user = each("sue", "ann", "")
   broken = broken_rule(
     user,
-    state => add_decision(edit state, "di"),
+    state => add_decision(edit state, "dee"),
     state => object(edit state, user, cook),
   )
 
@@ -234,8 +235,8 @@ test "a waiting task may be moved, but not one that's disputed, reopened or code
   broken = broken_rule(
     user,
     state => {
-      if standing == "disputed" { add_decision(edit state, "di", cook) }
-      if standing is "coded" | "reopened" { add_decision(edit state, "di") }
+      if standing == "disputed" { add_decision(edit state, "dee", cook) }
+      if standing is "coded" | "reopened" { add_decision(edit state, "dee") }
       if standing == "reopened" { object(edit state, "sue", cook) }
     },
     state => edit_phrase(edit state, row => row.round.move_to(["7"])),
@@ -248,7 +249,7 @@ test "even a supervisor reopens only on the record, and at the deepest shared br
   (second_choice, slip) = (each(baker, cook), each(0..6))
   broken = broken_rule(
     "sue",
-    state => add_decision(edit state, "di", second_choice),
+    state => add_decision(edit state, "dee", second_choice),
     state => {
       object(edit state, if slip == 1 { "ann" } else { "sue" }, cook)
       edit_phrase(edit state, row => match slip {
@@ -283,8 +284,8 @@ test "only an open round takes a new quorum" {
   broken = broken_rule(
     "sue",
     state => {
-      if standing == "disputed" { add_decision(edit state, "di", cook) }
-      if standing == "coded" { add_decision(edit state, "di") }
+      if standing == "disputed" { add_decision(edit state, "dee", cook) }
+      if standing == "coded" { add_decision(edit state, "dee") }
     },
     state => {
       state.quorum = 3

@@ -2,8 +2,8 @@ import tasks
 import server/scenarios { Reply, TestClient, wait }
 import server/two_worlds
 import ./scenes {
-  ann_and_bo, choose, new_analyst, new_coder, phrase_of, send, task_texts, where_is, with_tree,
-  codes, log_in, upload, with_server,
+  ann_and_bob, choose, log_in, new_analyst, new_coder, phrase_of, send, small_tree, task_texts,
+  upload, where_is, with_server, with_tree,
 }
 
 test "a coder sees each phrase once, those with the most answers first" with scenarios {
@@ -35,17 +35,17 @@ test "only a coder whose specialty covers a task can see or claim it" with scena
 
 test "a claim keeps others out until it's released or runs out" with scenarios {
   with_tree(sue => {
-    (ann, bo) = ann_and_bo(sue)
+    (ann, bob) = ann_and_bob(sue)
     send(sue, [("a", "baker")])
     path = "/tasks/{phrase_of(sue, "a")}/claim"
     expect ann.put(path, "").status() == 200
-    expect task_texts(ann) == ["baker"] and task_texts(bo).is_empty()
-    expect bo.delete(path).text_at("error") == "not_held"
+    expect task_texts(ann) == ["baker"] and task_texts(bob).is_empty()
+    expect bob.delete(path).text_at("error") == "not_held"
     expect ann.delete(path).status() == 204
-    expect bo.put(path, "").status() == 200
+    expect bob.put(path, "").status() == 200
 
     wait(20m)
-    expect bo.put(path, "").status() == 200  // This renews it.
+    expect bob.put(path, "").status() == 200  // This renews it.
     wait(29m)
     expect ann.put(path, "").text_at("error") == "held_by_another"
     wait(1m)
@@ -55,7 +55,7 @@ test "a claim keeps others out until it's released or runs out" with scenarios {
 
 test "when coders claim a task at the same time, one gets it" with scenarios {
   with_tree(sue => {
-    coders = ["ann", "bo", "cy"].map(name => new_coder(sue, name))
+    coders = ["ann", "bob", "cyd"].map(name => new_coder(sue, name))
     send(sue, [("a", "baker")])
     path = "/tasks/{phrase_of(sue, "a")}/claim"
     statuses = simulate(only: [], () => tasks.map_index(3, i => coders[i].put(path, "").status()))
@@ -65,12 +65,12 @@ test "when coders claim a task at the same time, one gets it" with scenarios {
 
 test "two coders settle a phrase, and its later answers are coded automatically" with scenarios {
   with_tree(sue => {
-    (ann, bo) = ann_and_bo(sue)
+    (ann, bob) = ann_and_bob(sue)
     send(sue, [("a", "night baker")])
     phrase = phrase_of(sue, "a")
-    before = bo.get("/tasks").body
+    before = bob.get("/tasks").body
     choose(ann, phrase, "632")
-    expect bo.get("/tasks").body == before  // Bo can't tell that Ann has decided.
+    expect bob.get("/tasks").body == before  // Bob can't tell that Ann has decided.
     expect task_texts(ann).is_empty()
     expect ann.put("/tasks/{phrase}/claim", "").text_at("error") == "already_decided"
 
@@ -78,29 +78,29 @@ test "two coders settle a phrase, and its later answers are coded automatically"
     send(sue, [("b", "Night baker"), ("c", "night baker")])
     expect where_is(sue, "c") == "waiting root"
 
-    choose(bo, phrase, "632")
+    choose(bob, phrase, "632")
     send(sue, [("d", "NIGHT-BAKER")])
     expect ["a", "c", "d"].all(id => where_is(sue, id) == "coded 632")
     expect ["a", "c", "d"].map(id => sue.get("/answers/{id}").text_at("origin"))
       == ["agreement", "agreement", "automatic"]
     expect sue.get("/answers/d").int_at("outcome.agreeing") == 2
-    expect bo.put("/tasks/{phrase}/claim", "").text_at("error") == "already_coded"
+    expect bob.put("/tasks/{phrase}/claim", "").text_at("error") == "already_coded"
   })
 }
 
 test "a disagreement goes to the specialists of the branch where the choices part" with scenarios {
   with_tree(sue => {
-    (ann, bo) = ann_and_bo(sue)
-    (cy, di) = (new_coder(sue, "cy", ["63"]), new_coder(sue, "di", ["65", "7"]))
+    (ann, bob) = ann_and_bob(sue)
+    (cyd, dee) = (new_coder(sue, "cyd", ["63"]), new_coder(sue, "dee", ["65", "7"]))
     send(sue, [("a", "pastry cook")])
     phrase = phrase_of(sue, "a")
     choose(ann, phrase, "632")
-    choose(bo, phrase, "631")
+    choose(bob, phrase, "631")
     expect where_is(sue, "a") == "disputed 63"
-    expect task_texts(cy) == ["pastry cook"] and task_texts(di).is_empty()
-    expect cy.put("/tasks/{phrase}/claim", "").text_at("question.code") == "63"
+    expect task_texts(cyd) == ["pastry cook"] and task_texts(dee).is_empty()
+    expect cyd.put("/tasks/{phrase}/claim", "").text_at("question.code") == "63"
 
-    choose(cy, phrase, "631")
+    choose(cyd, phrase, "631")
     expect where_is(sue, "a") == "coded 631"
     expect sue.get("/answers/a").text_at("origin") == "majority"
   })
@@ -160,10 +160,10 @@ test "no route tells a coder what the others chose" with scenarios {
   secret = each(Secret.all)
   two_worlds.run(with_server, worlds => {
     sue = log_in("sue")
-    expect upload(sue, codes).status() == 200
+    expect upload(sue, small_tree).status() == 200
     expect sue.put("/policy", json.object().put("quorum", secret.quorum).finish()).status() == 200
-    deciders = ["ann", "bo", "cy"].map(name => new_coder(sue, name))
-    outsiders = [("di", "root"), ("eve", "6"), ("fay", "73")].map(((name, specialty)) => {
+    deciders = ["ann", "bob", "cyd"].map(name => new_coder(sue, name))
+    outsiders = [("dee", "root"), ("eve", "6"), ("fay", "73")].map(((name, specialty)) => {
       new_coder(sue, name, [specialty])
     })
 

@@ -49,7 +49,7 @@ pub fn upload(supervisor: web.Client, take codes: List<Entry>) {
 
 // Adds two coders who may claim any task.
 pub fn add_coders(supervisor: web.Client) -> List<web.Client> {
-  ["ann", "bo"].map(name => {
+  ["ann", "bob"].map(name => {
     coder = NewCoder { name, password, specialties: ["root"] }
     _ = supervisor.post("/coders", :json(json.encode(coder)))
     log_in(name)
