@@ -1,6 +1,8 @@
 import json
 import server/scenarios { anonymous, Reply, set_disk_fault, start, TestClient }
-import ./scenes { id_of, log_in, new_analyst, new_coder, settle, Team, with_team, with_tree }
+import ./scenes {
+  id_of, log_in, new_analyst, new_coder, object_to, settle, Team, with_team, with_tree,
+}
 
 // An empty name is the same as none.
 fn start_as(name: Str, password: Str) {
@@ -25,7 +27,7 @@ test "starting with another supervisor's name hands the service over" with scena
   with_team(team => {
     Team { sue, ann, bob, .. } = team
     phrase = settle(sue, (ann, bob), "baker", "63202")
-    expect sue.post("/phrases/{phrase}/objection", `{"code":"63200"}`).status() == 200
+    expect object_to(sue, phrase, "63200").status() == 200
     objector = id_of(sue)
     coders: List<Text> = ["ann coder", "bob coder", "cyd coder"]
 

@@ -4,8 +4,9 @@ import server/access_test { Customer }
 import server/request_search
 import server/scenarios { anonymous, kill, Reply, start, TestClient, wait }
 import ./scenes {
-  ann_and_bob, choose, id_of, log_in, new_analyst, new_coder, phrase_of, send, send_duties, settle,
-  small_tree, split_title, upload, where_is, with_server, with_tree,
+  ann_and_bob, choose, id_of, log_in, new_analyst, new_coder, object_to, phrase_of, post_batch,
+  root_count, send, send_duties, settle, small_tree, split_title, upload, where_is, with_server,
+  with_tree, Written,
 }
 
 test "the supervisor uploads a tree" with scenarios {
@@ -42,8 +43,7 @@ test "the tree is browsed a level at a time, and survives a crash" with scenario
 }
 
 fn submit_pair(supervisor: TestClient, batch: Int) -> Reply {
-  answers = ["a", "b"].map(id => `{"language":"en","text":"baker","id":"` + "{id}{batch}\"}")
-  supervisor.post("/answers", `{"answers":[` + answers.join(",") + "]}")
+  post_batch(supervisor, ["a", "b"].map(id => Written { id: "{id}{batch}", text: "baker" }))
 }
 
 // Each run has a different fault inside `simulate`: a crash, a power loss, a full disk or a failed
@@ -57,7 +57,7 @@ test "whatever fails, an accepted batch is kept and a retry doesn't count it twi
     }
 
     for batch in 0..2 { expect submit_pair(sue, batch).status() == 200 }
-    expect sue.get("/counts/root").int_at("count") == 4
+    expect root_count(sue) == 4
   })
 }
 
@@ -90,7 +90,7 @@ fn set_up_team(name: Str) -> Customer {
   (first, second) = (new_coder(sue, "{name}1"), new_coder(sue, "{name}2"))
   (analyst, spare) = (new_analyst(sue, "{name}3"), new_coder(sue, "{name}4"))
   settled = settle(sue, (first, second), "{name} baker", "632")
-  expect sue.post("/phrases/{settled}/objection", `{"code":"631"}`).status() == 200
+  expect object_to(sue, settled, "631").status() == 200
   choose(first, settled, "631")
   choose(second, settled, "631")
   send_duties(sue, [("{name}-open", "{name} cook", "make soup")])

@@ -2,10 +2,10 @@ import tasks
 import server/scenarios { TestClient, wait }
 import ./model
 import ./phrases { Phrase }
-import ./rounds { Decision, Round }
+import ./samples { decided_round }
 import ./scenes {
-  agency_tree, ann_and_bob, choose, new_coder, phrase_of, send, send_duties, settle, split_title,
-  task_texts, Team, upload, where_is, with_team, with_tree,
+  agency_tree, ann_and_bob, choose, new_coder, object_to, phrase_of, send, send_duties, settle,
+  split_title, task_texts, Team, upload, where_is, with_team, with_tree,
 }
 
 test "new wording goes as far down as the settled phrases inside it agree" with scenarios {
@@ -103,7 +103,7 @@ test "a longer match wins over the phrases that it covers, until it's lost" with
     settle(sue, (ann, bob), "cook", "63200")
     expect where_new(sue, "nurse aide cook") == "waiting root"
 
-    expect sue.post("/phrases/{aide}/objection", `{"code":"31301"}`).status() == 200
+    expect object_to(sue, aide, "31301").status() == 200
     expect where_soon(sue, "a") == "waiting 313"
     for coder in [ann, bob] { choose(coder, aide, "33102") }
     expect where_soon(sue, "a") == "waiting 331"
@@ -229,11 +229,7 @@ fn stored(known: Known) -> Phrase {
     :split => [own, ["other"]]
   }
 
-  var round = Round(2, [])
-  for at, place in choices {
-    round.add(Decision { coder: "{at}", place, at: Moment.epoch() })
-  }
-
+  round = decided_round(choices)
   normal = spelled(known.words)
   Family { language, title } = known.group.family
   is_split = known.standing is :split_title

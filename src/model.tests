@@ -4,7 +4,8 @@
 import json
 import server/scenarios { Reply, TestClient, kill, start, wait }
 import ./scenes {
-  id_of, new_coder, phrase_of, send_duties, set_quorum, small_tree, upload, where_is, with_tree,
+  id_of, new_coder, object_to, phrase_of, post_decision, send_duties, set_quorum, small_tree,
+  upload, where_is, with_tree,
 }
 
 // "Cook" is said in both languages, and is a different phrase in each. A row with duties is a
@@ -266,8 +267,6 @@ fn World.split(edit self, title: Title) {
   for sent in leaving { @file(sent.id, sent.written) }
 }
 
-fn body_for(job: Job) -> Text { json.object().put("code", job.code).finish() }
-
 fn World.hold(edit self, person: Person, title: Title) {
   path = "/tasks/{@phrase(title)}/claim"
   reply = @coders[Int(person)].put(path, "")
@@ -291,7 +290,7 @@ fn World.release(edit self, person: Person, title: Title) {
 }
 
 fn World.send_decision(edit self, person: Person, title: Title, job: Job) {
-  path = "/tasks/{@phrase(title)}/decision"
+  reply = post_decision(@coders[Int(person)], @phrase(title), job.code)
   edit entry = @model.entries[title]
   expected = if not is_occupation(@model.tree, job.code) {
     "400 not_an_occupation"
@@ -303,7 +302,7 @@ fn World.send_decision(edit self, person: Person, title: Title, job: Job) {
     "200"
   }
 
-  expect ending(@coders[Int(person)].post(path, body_for(job))) == expected
+  expect ending(reply) == expected
   if expected == "200" {
     entry.votes.push((person, job.code))
     entry.holder = none
@@ -317,7 +316,7 @@ fn World.decide(edit self, person: Person, title: Title, job: Job) {
 }
 
 fn World.object(edit self, title: Title, job: Job) {
-  path = "/phrases/{@phrase(title)}/objection"
+  reply = object_to(@sue, @phrase(title), job.code)
   edit entry = @model.entries[title]
   choices: List<Text> = if entry.code() is some(code) {
     [code]
@@ -333,7 +332,7 @@ fn World.object(edit self, title: Title, job: Job) {
     if entry.has_dissent() { "200" } else { "409 still_open" }
   }
 
-  expect ending(@sue.post(path, body_for(job))) == expected
+  expect ending(reply) == expected
   if expected == "200" {
     entry.reopened_at = common_prefix(choices + ["{job.code}"])
     entry.earlier_quorums.push(entry.quorum)

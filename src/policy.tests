@@ -1,9 +1,9 @@
 import tasks
 import server/scenarios { start, TestClient, wait }
-import ./phrases { Phrase }
-import ./rounds { Decision, Round }
+import ./samples { decided_round, title_of }
 import ./scenes {
-  choose, new_coder, phrase_of, quorums_of, send, set_quorum, Team, where_is, with_team, with_tree,
+  choose, new_coder, phrase_of, post_decision, quorums_of, root_count, send, set_quorum, Team,
+  where_is, with_team, with_tree,
 }
 
 test "a quorum is from two to nine" with scenarios {
@@ -28,7 +28,7 @@ test "a lower quorum codes a phrase at once, as a decision would have" with scen
     shown = sue.get("/answers/r1")
     expect shown.text_at("origin") == "agreement"
     expect shown.int_at("outcome.agreeing") == 3 and shown.int_at("outcome.decisions") == 3
-    expect sue.get("/counts/root").int_at("count") == 1
+    expect root_count(sue) == 1
 
     wait(5s)
     expect where_is(sue, "r2") == "waiting 632"
@@ -70,7 +70,7 @@ test "a lower quorum ends the claim on a dispute that it settles, and on no othe
     for task in [chef, helper] { expect dee.put("/tasks/{task}/claim", "").status() == 200 }
 
     set_quorum(sue, 2)
-    expect dee.post("/tasks/{chef}/decision", `{"code":"63202"}`).status() == 409
+    expect post_decision(dee, chef, "63202").status() == 409
     shown = sue.get("/answers/a")
     expect where_is(sue, "a") == "coded 63200" and shown.text_at("origin") == "majority"
     expect shown.int_at("outcome.agreeing") == 2 and shown.int_at("outcome.decisions") == 3
@@ -80,7 +80,7 @@ test "a lower quorum ends the claim on a dispute that it settles, and on no othe
     expect ranking.int_at("branches.1.still_disputed") == 0
 
     expect where_is(sue, "b") == "disputed 6"
-    expect dee.post("/tasks/{helper}/decision", `{"code":"64100"}`).status() == 200
+    expect post_decision(dee, helper, "64100").status() == 200
     expect where_is(sue, "b") == "coded 64100"
     expect sue.get("/answers/b").text_at("origin") == "majority"
   })
@@ -90,13 +90,8 @@ test "a lower quorum ends the claim on a dispute that it settles, and on no othe
 test "a rollout mends phrases that were saved with any quorum" {
   var state = State { quorum: 3 }
   for quorum in 2..=9 {
-    var round = Round(quorum, [])
-    for coder in ["ann", "bob", "cyd"] {
-      round.add(Decision { coder, place: ["9"], at: Moment.epoch() })
-    }
-
-    id = "{quorum}"
-    state.phrases.insert(id, Phrase { language: :en, wording: id, sample: id, round })
+    round = decided_round([["9"], ["9"], ["9"]], quorum)
+    state.phrases.insert("{quorum}", title_of("{quorum}", round))
   }
 
   roll_out_some(edit state, Moment.epoch())

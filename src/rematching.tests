@@ -3,10 +3,11 @@ import server/saved_state
 import server/scenarios { kill, main_host, set_disk_fault, start, wait }
 import ./phrases { Part }
 import ./rounds { Decision, Round }
+import ./samples { decided_round }
 import ./tree
 import ./scenes {
-  agency_tree, ann_and_bob, choose, phrase_of, send, send_duties, set_quorum, settle, small_tree,
-  split_title, Team, upload, where_is, with_team, with_tree,
+  agency_tree, ann_and_bob, choose, object_to, phrase_of, post_decision, send, send_duties,
+  set_quorum, settle, small_tree, split_title, Team, upload, where_is, with_team, with_tree,
 }
 
 test "waiting phrases move as evidence comes in, and disputed ones stay" with scenarios {
@@ -133,7 +134,7 @@ test "whatever fails, phrases follow the codes that a quorum gives together" wit
     set_quorum(sue, 2)
 
     simulate(() => {
-      _ = sue.post("/phrases/{cashier}/objection", `{"code":"731"}`)
+      _ = object_to(sue, cashier, "731")
       wait(2s)
     })
 
@@ -202,7 +203,7 @@ test "a phrase in old data moves after the start, with its decision and its clai
 
     wait(5s)
     expect where_is(sue, "a") == "waiting 331"
-    expect bob.post("/tasks/{phrase}/decision", `{"code":"33102"}`).status() == 200
+    expect post_decision(bob, phrase, "33102").status() == 200
     expect where_is(sue, "a") == "coded 33102"
     expect sue.get("/answers/a").text_at("origin") == "agreement"
   })
@@ -293,9 +294,7 @@ fn Survey.flip(edit self, group: Group, number: Int) {
   if phrase.status() is :coded(_) {
     phrase.reopen(Decision { coder: "sue", place: ["9"], at: Moment.epoch() }, 2)
   } else {
-    for coder in ["ann", "bob"] {
-      phrase.round.add(Decision { coder, place, at: Moment.epoch() })
-    }
+    phrase.round = decided_round([place, place], start: phrase.round.start)
   }
 
   @state.phrases.put(id, phrase)

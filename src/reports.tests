@@ -1,7 +1,7 @@
 import server/scenarios { TestClient }
 import ./phrases { Phrase }
-import ./rounds { Decision, Round }
-import ./scenes { ann_and_bob, choose, new_coder, phrase_of, send, settle, with_tree }
+import ./samples { decided_round, title_of }
+import ./scenes { ann_and_bob, choose, new_coder, object_to, phrase_of, send, settle, with_tree }
 
 // Returns a branch's count, its own answers and its children's counts.
 fn counts_at(analyst: TestClient, code: Str) -> (Int, Int, List<Int>) {
@@ -65,7 +65,7 @@ test "branches are ranked by the phrases that were ever disputed there" with sce
 
     choose(cyd, phrase_of(sue, "a"), "731")
     choose(cyd, phrase_of(sue, "c"), "731")
-    expect sue.post("/phrases/{cashier}/objection", `{"code":"632"}`).status() == 200
+    expect object_to(sue, cashier, "632").status() == 200
     expect ranking(sue) == [("73", 2, 2, 1), ("63", 1, 3, 0), ("root", 1, 3, 1), ("6", 1, 1, 1)]
     expect sue.get("/confusion?limit=1").int_at("branches.size") == 1
   })
@@ -101,18 +101,10 @@ data Save {
 test "the index has the unresolved answers at each place, after any saves" (saves: List<Save>) {
   var state = State {}
   for save in saves {
-    var round = Round(2, save.start.place)
-    for at, job in save.choices {
-      round.add(Decision { coder: "{at}", place: job.place, at: Moment.epoch() })
-    }
-
-    id = "{save.id}"
-    state.phrases.put(id, Phrase {
-      language: :en,
-      wording: id,
-      sample: id,
+    round = decided_round(save.choices.map(job => job.place), start: save.start.place)
+    state.phrases.put("{save.id}", Phrase {
+      ..title_of("{save.id}", round),
       answers: Int(save.answers),
-      round,
       is_split: save.is_split,
       with_duties: Int(save.with_duties),
     })

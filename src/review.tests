@@ -1,12 +1,8 @@
 import tasks
-import server/scenarios { Reply, TestClient, wait }
+import server/scenarios { wait }
 import ./scenes {
-  ann_and_bob, choose, id_of, new_analyst, new_coder, phrase_of, send, settle, task_texts, where_is,
-  with_tree,
-}
-
-fn object_to(person: TestClient, phrase: Str, code: Str) -> Reply {
-  person.post("/phrases/{phrase}/objection", json.object().put("code", code).finish())
+  ann_and_bob, choose, id_of, new_analyst, new_coder, object_to, phrase_of, post_batch,
+  post_decision, send, settle, task_texts, where_is, with_tree, Written,
 }
 
 test "an objection reopens a code where the choices part, and takes back all that followed from it"
@@ -77,11 +73,10 @@ test "a decision, an objection and an answer that come together are all kept" wi
     choose(bob, phrase, "632")
     expect cyd.put("/tasks/{phrase}/claim", "").status() == 200
 
-    batch = `{"answers":[{"id":"c","language":"en","text":"Baker"}]}`
     statuses = simulate(only: [], () => tasks.map_index(3, i => match i {
-      0 => cyd.post("/tasks/{phrase}/decision", `{"code":"632"}`).status()
+      0 => post_decision(cyd, phrase, "632").status()
       1 => object_to(sue, phrase, "651").status()
-      else => sue.post("/answers", batch).status()
+      else => post_batch(sue, [Written { id: "c", text: "Baker" }]).status()
     }))
 
     wait(5s)

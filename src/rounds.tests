@@ -1,15 +1,12 @@
+import ./samples { decided_round }
+
 const baker: Place = ["6", "63", "632"]
 const cook: Place = ["6", "63", "631"]
 const cashier: Place = ["6", "65", "651"]
 const trucker: Place = ["7", "73", "731"]
 
 fn status_after(choices: [Place], quorum: Quorum = 2) -> Status {
-  var round = Round(quorum, ["7"])
-  for at, place in choices {
-    round.add(Decision { coder: "{at}", place, at: Moment.epoch() })
-  }
-
-  round.status()
+  decided_round(choices, quorum, start: ["7"]).status()
 }
 
 test "a phrase waits where it started until enough coders agree" {

@@ -1,6 +1,6 @@
 // Helpers for the tests that run the real server on a simulated network, disk and clock.
 import codec
-import json
+import json { Json }
 import server/scenarios { Reply, TestClient, anonymous, as_user }
 import ./main
 
@@ -79,23 +79,23 @@ pub fn new_analyst(supervisor: TestClient, name: Str) -> TestClient {
 
 pub fn id_of(person: TestClient) -> Text { person.get("/me").text_at("id") }
 
+pub data Written is Json { id: Text, language: Text = "en", text: Text, duties: Text? = none }
+data Batch is Json { answers: List<Written> }
+
+pub fn post_batch(supervisor: TestClient, answers: [Written]) -> Reply {
+  supervisor.post("/answers", json.encode(Batch { answers }))
+}
+
 // Submits answers, each of which is an id and a text.
 pub fn send(supervisor: TestClient, answers: [(Text, Text)], language: Str = "en") {
-  items = answers.map(((id, text)) => {
-    json.object().put("id", id).put("language", language).put("text", text).finish()
-  })
-
-  expect supervisor.post("/answers", "\{\"answers\":[{items.join(",")}]}").status() == 200
+  batch = answers.map(((id, text)) => Written { id, language, text })
+  expect post_batch(supervisor, batch).status() == 200
 }
 
 // Submits answers, each of which is an id, a text and duties.
 pub fn send_duties(supervisor: TestClient, answers: [(Text, Text, Text)], language: Str = "en") {
-  items = answers.map(((id, text, duties)) => {
-    fields = json.object().put("id", id).put("language", language)
-    fields.put("text", text).put("duties", duties).finish()
-  })
-
-  expect supervisor.post("/answers", "\{\"answers\":[{items.join(",")}]}").status() == 200
+  batch = answers.map(((id, text, duties)) => Written { id, language, text, duties })
+  expect post_batch(supervisor, batch).status() == 200
 }
 
 pub fn phrase_of(analyst: TestClient, answer: Str) -> Text {
@@ -109,6 +109,8 @@ pub fn where_is(analyst: TestClient, answer: Str) -> Text {
   "{status} {reply.text_at(if status == "coded" { "outcome.code" } else { "outcome.branch" })}"
 }
 
+pub fn root_count(analyst: TestClient) -> Int { analyst.get("/counts/root").int_at("count") }
+
 pub fn task_texts(coder: TestClient) -> List<Text> {
   reply = coder.get("/tasks")
   List.filled_by(reply.int_at("tasks.size"), i => reply.text_at("tasks.{i}.text"))
@@ -117,8 +119,15 @@ pub fn task_texts(coder: TestClient) -> List<Text> {
 // Claims a phrase's task and decides on it.
 pub fn choose(coder: TestClient, phrase: Str, code: Str) {
   expect coder.put("/tasks/{phrase}/claim", "").status() == 200
-  body = json.object().put("code", code).finish()
-  expect coder.post("/tasks/{phrase}/decision", body).status() == 200
+  expect post_decision(coder, phrase, code).status() == 200
+}
+
+pub fn post_decision(coder: TestClient, phrase: Str, code: Str) -> Reply {
+  coder.post("/tasks/{phrase}/decision", json.object().put("code", code).finish())
+}
+
+pub fn object_to(person: TestClient, phrase: Str, code: Str) -> Reply {
+  person.post("/phrases/{phrase}/objection", json.object().put("code", code).finish())
 }
 
 // Adds two coders who may claim any task.

@@ -1,8 +1,10 @@
 import tasks
 import server/scenarios { Reply, start, TestClient, wait }
+import ./samples { title_of }
 import ./scenes {
-  agency_tree, choose, new_analyst, new_coder, phrase_of, quorums_of, send, send_duties, set_quorum,
-  settle, split_title, task_texts, Team, upload, where_is, with_team, with_tree,
+  agency_tree, choose, new_analyst, new_coder, object_to, phrase_of, post_decision, quorums_of,
+  root_count, send, send_duties, set_quorum, settle, split_title, task_texts, Team, upload,
+  where_is, with_team, with_tree,
 }
 
 // Returns each wording in a title's ranking, and its number of answers.
@@ -40,9 +42,8 @@ fn origins(analyst: TestClient, answers: [Text]) -> List<Text> {
   answers.map(id => analyst.get("/answers/{id}").text_at("origin"))
 }
 
-fn root_count(analyst: TestClient) -> Int { analyst.get("/counts/root").int_at("count") }
-
-// The ticket's first case, which returns the phrase of "manager".
+// Sends five managers, of whom three have duties, and a night manager. Ann and Bob then settle
+// "manager", whose phrase this returns.
 fn settle_managers(team: Team) -> Text {
   Team { sue, ann, bob, .. } = team
   send_duties(sue, [
@@ -137,7 +138,7 @@ test "a title that a split leaves with no answers keeps its decisions and its cl
       expect tasks.int_at("tasks.size") == 1 and tasks.text_at("tasks.0.id") == part
     }
 
-    expect bob.post("/tasks/{title}/decision", `{"code":"63200"}`).text_at("status") == "coded"
+    expect post_decision(bob, title, "63200").text_at("status") == "coded"
     wait(5s)
     expect where_is(sue, "h1") == "waiting 632"
     send(sue, [("h2", "baker helper")])
@@ -156,7 +157,7 @@ test "the answers that stay keep their origins, until the title is decided again
     expect origins(sue, ["r5", "r7", "r8"]) == ["agreement", "automatic", "automatic"]
     expect quorums_of(sue, "r5") == [2] and quorums_of(sue, "r1") == [3]
 
-    expect sue.post("/phrases/{title}/objection", `{"code":"60030"}`).status() == 200
+    expect object_to(sue, title, "60030").status() == 200
     for coder in [ann, bob] { choose(coder, title, "60030") }
     send(sue, [("r9", "manager")])
     set_quorum(sue, 2)
@@ -219,7 +220,7 @@ test "a part is disputed, settled and reopened like any other phrase" with scena
 
     choose(cyd, part, "60020")
     expect where_is(sue, "r3") == "coded 60020" and origins(sue, ["r3"]) == ["majority"]
-    expect sue.post("/phrases/{part}/objection", `{"code":"60030"}`).status() == 200
+    expect object_to(sue, part, "60030").status() == 200
     expect ["r3", "r4", "r1"].map(id => where_is(sue, id))
       == ["disputed 600", "coded 60020", "coded 60030"]
   })
@@ -271,7 +272,7 @@ test "a waiting part follows the titles inside its title, and the parts inside i
     split_title(sue, baker)
     wait(5s)
     expect where_is(sue, "long") == "waiting 600"
-    expect sue.post("/phrases/{short}/objection", `{"code":"60030"}`).status() == 200
+    expect object_to(sue, short, "60030").status() == 200
     wait(5s)
     expect where_is(sue, "long") == "waiting root"
   })
@@ -361,7 +362,7 @@ test "two splits, new answers, a decision and a quorum that come together are al
         expect phrase_of(sue, last) != title
       }
       2 => send_duties(sue, [("late", "manager", "Task {answers - 1}"), ("none", "manager", "")])
-      3 => expect bob.post("/tasks/{title}/decision", `{"code":"60030"}`).status() == 200
+      3 => expect post_decision(bob, title, "60030").status() == 200
       else => set_quorum(sue, 3)
     }))
 
@@ -378,13 +379,7 @@ test "two splits, new answers, a decision and a quorum that come together are al
 
 test "an answer isn't automatic if coders settle its part before the split has moved it" {
   var state = State {}, tx = saved_state.fake_tx("", Moment.epoch(), 0)
-  state.phrases.put("title", Phrase {
-    language: :en,
-    wording: "",
-    sample: "?",
-    round: Round(2, []),
-  })
-
+  state.phrases.put("title", Phrase { ..title_of(""), sample: "?" })
   answer = Answer { text: "?", duties: "a", duties_wording: "a", phrase: "title", position: 0 }
   for position in 0..=answers_per_step {
     state.answers.put(position.zero_pad(3), Answer { ..answer, position })

@@ -4,7 +4,9 @@ import json
 import runtime
 import tasks
 import server/scenarios { becomes_true, kill, Reply, set_disk_fault, start, TestClient, wait }
-import ./scenes { phrase_of, quorums_of, send, send_duties, set_quorum, split_title, with_tree }
+import ./scenes {
+  phrase_of, quorums_of, root_count, send, send_duties, set_quorum, split_title, with_tree,
+}
 
 const survey_size = 1_000
 
@@ -29,8 +31,6 @@ fn says_begun(reply: Reply, code: Str = "full") -> Bool {
 fn left_in(analyst: TestClient, title: Str) -> Int {
   analyst.get("/answers?limit=1000").body.count(title)
 }
-
-fn root_count(analyst: TestClient) -> Int { analyst.get("/counts/root").int_at("count") }
 
 fn quorum_in_force(analyst: TestClient) -> Int { analyst.get("/policy").int_at("quorum") }
 

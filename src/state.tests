@@ -2,6 +2,7 @@
 // would notice if a rule were weakened or removed.
 import ./phrases { Part }
 import ./rounds { Decision, Round }
+import ./samples { title_of }
 import ./tree { Titles }
 
 const now = Moment.epoch()
@@ -10,10 +11,6 @@ const cook: Place = ["63", "631"]
 
 fn node(place: [Text]) -> Node {
   Node { place, title: Titles { en: "Baker", fr: "Boulanger" }, is_occupation: true }
-}
-
-fn phrase(text: Str) -> Phrase {
-  Phrase { language: :en, wording: text, sample: text, round: Round(2, []) }
 }
 
 // Returns the name of the first rule that `user` would break by this edit. Sue is the supervisor,
@@ -25,7 +22,7 @@ fn broken_rule(user: Str, prepare: fn(edit State), make_edit: fn(edit State)) ->
   for coder in ["ann", "bob"] { before.coders.put(coder, ["root"]) }
   before.answers.put("a", Answer { text: "baker", phrase: "p", position: 0 })
   hold = Hold { coder: "ann", until: now + 1m }
-  before.phrases.put("p", Phrase { ..phrase("baker"), answers: 1, hold })
+  before.phrases.put("p", Phrase { ..title_of("baker"), answers: 1, hold })
   add_decision(edit before, "cyd")
   prepare(edit before)
 
@@ -181,7 +178,7 @@ test "a coder claims only for themselves, for 30 minutes, and a task that's open
   expect broken_by_hold("bob", hold, state => add_decision(edit state, "dee")) == claims_a_task
   expect broken_by_hold("bob", hold, state => add_decision(edit state, "bob", cook))
     == claims_a_task
-  expect not is_allowed("bob", state => state.phrases.put("q", Phrase { ..phrase("cook"), hold }))
+  expect not is_allowed("bob", state => state.phrases.put("q", Phrase { ..title_of("cook"), hold }))
 }
 
 test "only the coder who holds a task adds to its evidence" {
@@ -197,7 +194,7 @@ test "only the coder who holds a task adds to its evidence" {
     row.round.add(Decision { coder: "ann", place: baker, at: now })
   }))
 
-  var decided = phrase("cook")
+  var decided = title_of("cook")
   decided.round.add(Decision { coder: named, place: baker, at: now })
   expect not is_allowed(user, state => state.phrases.put("q", decided))
 }
@@ -267,12 +264,12 @@ test "even a supervisor reopens only on the record, and at the deepest shared br
 
 test "a round begins with the quorum that's in force, and takes no other" {
   quorum: Quorum = each(2, 3)
-  fresh = Phrase { ..phrase("cook"), round: Round(quorum, []) }
+  fresh = Phrase { ..title_of("cook"), round: Round(quorum, []) }
   expect is_allowed("sue", state => state.phrases.put("q", fresh)) == (quorum == 2)
 
   broken = broken_rule(
     "sue",
-    state => state.phrases.put("q", phrase("cook")),
+    state => state.phrases.put("q", title_of("cook")),
     state => state.phrases.put("q", fresh),
   )
 
@@ -312,7 +309,7 @@ fn file(edit state: State, id: Str, answer: Answer) {
 fn split(edit state: State) { edit_phrase(edit state, row => row.split()) }
 
 fn part_for(duties: Str) -> Phrase {
-  Phrase { ..phrase("baker"), part: Part { title: "p", duties, sample: duties } }
+  Phrase { ..title_of("baker"), part: Part { title: "p", duties, sample: duties } }
 }
 
 test "only a supervisor splits a title" {
@@ -337,11 +334,11 @@ test "a title is split for good, and only then has parts" {
       })
 
       if slip == 4 {
-        state.phrases.put("s", Phrase { ..phrase("cook"), is_split: true })
+        state.phrases.put("s", Phrase { ..title_of("cook"), is_split: true })
       }
 
       if slip == 5 { state.phrases.put("q", part_for("dawn")) }
-      if slip == 6 { state.phrases.put("q", phrase("baker")) }
+      if slip == 6 { state.phrases.put("q", title_of("baker")) }
       if slip == 7 {
         state.phrases.remove("r")
         edit_phrase(edit state, row => row.is_split = false)

@@ -2,8 +2,8 @@ import tasks
 import server/scenarios { Reply, TestClient, wait }
 import server/two_worlds
 import ./scenes {
-  ann_and_bob, choose, log_in, new_analyst, new_coder, phrase_of, send, small_tree, task_texts,
-  upload, where_is, with_server, with_tree,
+  ann_and_bob, choose, log_in, new_analyst, new_coder, object_to, phrase_of, post_decision, send,
+  set_quorum, small_tree, task_texts, upload, where_is, with_server, with_tree,
 }
 
 test "a coder sees each phrase once, those with the most answers first" with scenarios {
@@ -141,7 +141,7 @@ test "a decision that's sent twice at once counts once" with scenarios {
 fn choose_in_turn(coders: [TestClient], phrase: Str, choices: [Text]) -> Reply {
   for at, code in choices[1..] { choose(coders[at + 1], phrase, code) }
   expect coders[0].put("/tasks/{phrase}/claim", "").status() == 200
-  coders[0].post("/tasks/{phrase}/decision", json.object().put("code", choices[0]).finish())
+  post_decision(coders[0], phrase, choices[0])
 }
 
 // What the first coders chose in each of two worlds, which the other coders can't tell apart.
@@ -161,7 +161,7 @@ test "no route tells a coder what the others chose" with scenarios {
   two_worlds.run(with_server, worlds => {
     sue = log_in("sue")
     expect upload(sue, small_tree).status() == 200
-    expect sue.put("/policy", json.object().put("quorum", secret.quorum).finish()).status() == 200
+    set_quorum(sue, secret.quorum)
     deciders = ["ann", "bob", "cyd"].map(name => new_coder(sue, name))
     outsiders = [("dee", "root"), ("eve", "6"), ("fay", "73")].map(((name, specialty)) => {
       new_coder(sue, name, [specialty])
@@ -179,9 +179,8 @@ test "no route tells a coder what the others chose" with scenarios {
     wait(5s)
     for coder in outsiders {
       for code in ["632", "731", "63"] {
-        body = json.object().put("code", code).finish()
-        _ = coder.post("/tasks/{phrase}/decision", body)
-        _ = coder.post("/phrases/{phrase}/objection", body)
+        _ = post_decision(coder, phrase, code)
+        _ = object_to(coder, phrase, code)
       }
 
       _ = coder.put("/tasks/{phrase}/claim", "")
