@@ -1,18 +1,12 @@
 // Codes many phrases together on the built server, and times the moves of those that wait.
 import exec
 import io
-import json { Json }
 import tasks
 import web
-import ./driver { add_coders, decide, Entry, log_in, set_quorum, start, Titles, upload }
-
-const batch_size = 500
-
-data Answer is Json { id: Text, language: Text, text: Text, duties: Text }
-data Batch is Json { answers: List<Answer> }
-data Outcome is Json { branch: Text? }
-data Result is Json { phrase: Text, outcome: Outcome }
-data Counts is Json { own: Int }
+import ./driver {
+  add_coders, Answer, counts_at, decide, Entry, log_in, result_of, set_quorum, split, start, submit,
+  Titles, upload,
+}
 
 fn upload_tree(supervisor: web.Client) {
   title = Titles { en: "Job", fr: "Emploi" }
@@ -26,22 +20,6 @@ fn upload_tree(supervisor: web.Client) {
   ]
 
   upload(supervisor, parents.map(((code, parent)) => Entry { code, parent, title }))
-}
-
-// Submits answers whose ids are `prefix` and a number. `written` gives their text and duties.
-fn submit(supervisor: web.Client, prefix: Str, count: Int, written: fn(Int) -> (Text, Text)) {
-  for first in 0..count by batch_size {
-    answers = List.filled_by(min(batch_size, count - first), i => {
-      (text, duties) = written(first + i)
-      Answer { id: "{prefix}{first + i}", language: "en", text, duties }
-    })
-
-    _ = supervisor.post("/answers", :json(json.encode(Batch { answers })))
-  }
-}
-
-fn phrase_of(analyst: web.Client, answer: Str) -> Text {
-  analyst.get_json<Result>("/answers/{answer}").phrase
 }
 
 fn choose_bakers(coders: [web.Client], phrases: [Text]) {
@@ -67,7 +45,7 @@ fn expect_moves(analyst: web.Client, folder: Str, expected: [(Text, Int)]) {
   deadline = Clock.monotonic() + 20s
   while Clock.monotonic() <= deadline {
     sizes = file_sizes(folder)
-    has_moved = expected.all(((code, own)) => analyst.get_json<Counts>("/counts/{code}").own == own)
+    has_moved = expected.all(((code, own)) => counts_at(analyst, code).own == own)
     _ = tasks.sleep(1s)
     if has_moved and file_sizes(folder) == sizes { return }
   }
@@ -78,15 +56,15 @@ fn expect_moves(analyst: web.Client, folder: Str, expected: [(Text, Int)]) {
 // Splits "manager", and gives it 500 short parts and 50,000 long ones, each with 25 of those inside
 // it. Returns the short ones.
 fn submit_parts(supervisor: web.Client) -> List<Text> {
-  submit(supervisor, "title", 1, _ => ("manager", ""))
-  title = phrase_of(supervisor, "title0")
-  _ = supervisor.request("/phrases/{title}/split", web.Request { method: "POST" })
-  submit(supervisor, "short", 500, i => ("manager", "w{i}"))
-  submit(supervisor, "long", 50_000, k => {
-    ("manager", "n{k} " + List.filled_by(25, j => "w{(k + 17 * j) % 500}").join(" "))
+  submit(supervisor, 1, _ => Answer { id: "title", text: "manager" })
+  split(supervisor, result_of(supervisor, "title").phrase)
+  submit(supervisor, 500, i => Answer { id: "short{i}", text: "manager", duties: "w{i}" })
+  submit(supervisor, 50_000, k => {
+    words = List.filled_by(25, j => "w{(k + 17 * j) % 500}")
+    Answer { id: "long{k}", text: "manager", duties: "n{k} {words.join(" ")}" }
   })
 
-  List.filled_by(500, i => phrase_of(supervisor, "short{i}"))
+  List.filled_by(500, i => result_of(supervisor, "short{i}").phrase)
 }
 
 fn code_parts(folder: Str, by_quorum: Bool) {
@@ -108,9 +86,12 @@ fn save_titles() {
   sue = log_in("sue")
   upload_tree(sue)
   set_quorum(sue, 3)
-  submit(sue, "short", 10_000, i => (short_title(i), ""))
-  submit(sue, "long", 190_000, i => ("level{i / 10_000} {short_title(i % 10_000)}", ""))
-  choose_bakers(add_coders(sue), List.filled_by(10_000, i => phrase_of(sue, "short{i}")))
+  submit(sue, 10_000, i => Answer { id: "short{i}", text: short_title(i) })
+  submit(sue, 190_000, i => {
+    Answer { id: "long{i}", text: "level{i / 10_000} {short_title(i % 10_000)}" }
+  })
+
+  choose_bakers(add_coders(sue), List.filled_by(10_000, i => result_of(sue, "short{i}").phrase))
   _ = exec.stop(server, :kill, 0s)
 }
 
@@ -131,9 +112,10 @@ fn code_titles(sequel: Sequel) {
   }
 
   if sequel is :objection {
-    _ = sue.post("/phrases/{phrase_of(sue, "short0")}/objection", :json(`{"code":"65201"}`))
+    phrase = result_of(sue, "short0").phrase
+    _ = sue.post("/phrases/{phrase}/objection", :json(`{"code":"65201"}`))
     expect_moves(sue, folder, [("632", 189_981), ("6", 1), ("root", 19)])
-    if sue.get_json<Result>("/answers/long0").outcome.branch != "root" {
+    if result_of(sue, "long0").outcome.branch != "root" {
       panic("a phrase still goes by a code that was objected to")
     }
   } else {

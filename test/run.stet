@@ -4,21 +4,18 @@ import json { Json }
 import tasks
 import unix
 import web
-import ./driver { add_coders, decide, Entry, log_in, Policy, set_quorum, start, Titles, upload }
+import ./driver {
+  add_coders, all_results, Answer, batch_size, Counts, counts_at, decide, Entry, log_in, Policy,
+  result_of, set_quorum, start, submit, Titles, upload,
+}
 
 const tree_size = 10_000
-const batch_size = 500
 const batches = 40
 const open_phrases = 200_000
 
-data Answer is Json { id: Text, language: Text, text: Text }
-data Batch is Json { answers: List<Answer> }
 data Task is Json { id: Text, text: Text }
 data Tasks is Json { tasks: List<Task> }
-data Counts is Json { count: Int, own: Int }
-data Result is Json { phrase: Text, origin: Text? }
 data History is Json { rounds: List<Policy> }
-data Results is Json { answers: List<Result>, next: Text? }
 
 fn code(number: Int) -> Text { number.zero_pad(64) }
 
@@ -33,13 +30,11 @@ fn upload_largest_tree(supervisor: web.Client) {
 }
 
 // Submits a full batch, and passes `text_of` each answer's number in the whole survey.
-fn submit(supervisor: web.Client, batch: Int, text_of: fn(Int) -> Text) {
-  answers = List.filled_by(batch_size, i => {
+fn submit_batch(supervisor: web.Client, batch: Int, text_of: fn(Int) -> Text) {
+  submit(supervisor, batch_size, i => {
     number = batch * batch_size + i
-    Answer { id: number.zero_pad(64), language: "en", text: text_of(number) }
+    Answer { id: number.zero_pad(64), text: text_of(number) }
   })
-
-  _ = supervisor.post("/answers", :json(json.encode(Batch { answers })))
 }
 
 // Has each coder decide on the task that has the most answers.
@@ -54,18 +49,18 @@ fn settle_first_task(coders: [web.Client]) {
 // three batches after the usual ones.
 fn submit_near_misses(supervisor: web.Client, coders: [web.Client]) {
   letters = List.filled_by(96, i => "{Char(u8(97 + (i * i + i / 26) % 26))}")
-  submit(supervisor, batches, number => "{letters[number % letters.size..].join(" ")} end")
+  submit_batch(supervisor, batches, number => "{letters[number % letters.size..].join(" ")} end")
   for i in 0..letters.size {
     id = (batches * batch_size + i).zero_pad(64)
-    task = supervisor.get_json<Result>("/answers/{id}").phrase
+    task = result_of(supervisor, id).phrase
     for coder in coders { decide(coder, task, code(9)) }
   }
 
-  submit(supervisor, batches + 1, number => "{letters.join(" ")} {number}")
+  submit_batch(supervisor, batches + 1, number => "{letters.join(" ")} {number}")
 
-  at_root = supervisor.get_json<Counts>("/counts/root").own
-  submit(supervisor, batches + 2, number => "{letters.join(" ")} end {number % batch_size}")
-  if supervisor.get_json<Counts>("/counts/root").own != at_root {
+  at_root = counts_at(supervisor, "root").own
+  submit_batch(supervisor, batches + 2, number => "{letters.join(" ")} end {number % batch_size}")
+  if counts_at(supervisor, "root").own != at_root {
     panic("an answer that's full of nested phrases has no evidence left")
   }
 }
@@ -74,9 +69,9 @@ fn submit_near_misses(supervisor: web.Client, coders: [web.Client]) {
 // It takes the batches after the near misses.
 fn change_quorum_of_survey(supervisor: web.Client, coders: [web.Client]) {
   end = batches + 3 + open_phrases / batch_size
-  for batch in batches + 3..end { submit(supervisor, batch, number => "cook {number}") }
+  for batch in batches + 3..end { submit_batch(supervisor, batch, number => "cook {number}") }
   last = (end * batch_size - 1).zero_pad(64)
-  task = supervisor.get_json<Result>("/answers/{last}").phrase
+  task = result_of(supervisor, last).phrase
 
   set_quorum(supervisor, 3)
   if supervisor.get_json<History>("/phrases/{task}").rounds != [Policy { quorum: 3 }] {
@@ -85,30 +80,19 @@ fn change_quorum_of_survey(supervisor: web.Client, coders: [web.Client]) {
 
   for coder in coders { decide(coder, task, code(9)) }
   set_quorum(supervisor, 2)
-  if supervisor.get_json<Result>("/answers/{last}").origin != "agreement" {
+  if result_of(supervisor, last).origin != "agreement" {
     panic("a lower quorum didn't code a phrase that meets it")
   }
 }
 
 fn wait_for_counts(supervisor: web.Client, expected: Counts) {
   for _ in 0..600 {
-    if supervisor.get_json<Counts>("/counts/root") == expected { return }
+    if counts_at(supervisor, "root") == expected { return }
 
     _ = tasks.sleep(100ms)
   }
 
   panic("the waiting answers weren't sent down the tree")
-}
-
-// Reads every page, and returns how many answers there are and how many were coded by agreement.
-fn count_answers(analyst: web.Client) -> (Int, Int) {
-  var total = 0, agreed = 0, cursor = ""
-  loop {
-    page = analyst.get_json<Results>("/answers?limit=1000&from={cursor}")
-    total += page.answers.size
-    agreed += page.answers.count(answer => answer.origin == "agreement")
-    cursor = page.next else return (total, agreed)
-  }
 }
 
 fn main() {
@@ -118,12 +102,12 @@ fn main() {
   coders = add_coders(sue)
 
   // The longest answers, and then some that begin like those at every word but never match.
-  submit(sue, 0, _ => "a ".repeat(100))
+  submit_batch(sue, 0, _ => "a ".repeat(100))
   settle_first_task(coders)
-  submit(sue, 1, number => "a ".repeat(98) + "{number}")
+  submit_batch(sue, 1, number => "a ".repeat(98) + "{number}")
 
-  submit(sue, 2, _ => "baker")
-  for batch in 3..batches { submit(sue, batch, number => "baker {number}") }
+  submit_batch(sue, 2, _ => "baker")
+  for batch in 3..batches { submit_batch(sue, batch, number => "baker {number}") }
   settle_first_task(coders)
 
   // The kill comes while those are being matched again.
@@ -132,8 +116,11 @@ fn main() {
 
   // Two batches have been coded, and one matches nothing.
   wait_for_counts(sue, Counts { count: (batches - 2) * batch_size, own: batch_size })
-  expected = (batches * batch_size, 2 * batch_size)
-  if count_answers(sue) != expected { panic("an answer or a code has been lost") }
+  results = all_results(sue)
+  agreed = results.count(answer => answer.origin == "agreement")
+  if results.size != batches * batch_size or agreed != 2 * batch_size {
+    panic("an answer or a code has been lost")
+  }
 
   submit_near_misses(sue, coders)
   change_quorum_of_survey(sue, coders)

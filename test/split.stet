@@ -3,44 +3,32 @@ import exec
 import json { Json }
 import tasks
 import web
-import ./driver { add_coders, decide, Entry, log_in, start, Titles, upload }
+import ./driver {
+  add_coders, all_results, Answer, counts_at, decide, Entry, log_in, result_of, split, start,
+  submit, Titles, upload,
+}
 
 const survey_size = 50_000
-const batch_size = 500
 
-data Answer is Json { id: Text, language: Text, text: Text, duties: Text }
-data Batch is Json { answers: List<Answer> }
-data Outcome is Json { code: Text? }
-data Result is Json { id: Text, phrase: Text, outcome: Outcome }
-data Results is Json { answers: List<Result>, next: Text? }
 data Phrase is Json { is_split: Bool }
-data Counts is Json { count: Int }
 data Duties is Json { wordings: Int }
 
 // Submits managers whose duties all differ, settles their title, and returns its id.
 fn settle_managers(supervisor: web.Client) -> Text {
   title = Titles { en: "Managers", fr: "Gestionnaires" }
   upload(supervisor, [Entry { code: "60020", parent: "root", title }])
-  for first in 1..=survey_size by batch_size {
-    answers = List.filled_by(batch_size, i => {
-      Answer { id: "{first + i}", language: "en", text: "manager", duties: "task {first + i}" }
-    })
+  submit(supervisor, survey_size, i => {
+    Answer { id: "{i + 1}", text: "manager", duties: "task {i + 1}" }
+  })
 
-    _ = supervisor.post("/answers", :json(json.encode(Batch { answers })))
-  }
-
-  phrase = supervisor.get_json<Result>("/answers/1").phrase
+  phrase = result_of(supervisor, "1").phrase
   for coder in add_coders(supervisor) { decide(coder, phrase, "60020") }
   phrase
 }
 
-fn split(supervisor: web.Client, title: Str) {
-  _ = supervisor.request("/phrases/{title}/split", web.Request { method: "POST" })
-}
-
 // Checks what has to hold from a split's first moment, and returns whether it's finished.
 fn check_split(analyst: web.Client, title: Str) -> Bool {
-  if analyst.get_json<Counts>("/counts/root").count != survey_size {
+  if counts_at(analyst, "root").count != survey_size {
     panic("an answer isn't counted exactly once")
   }
 
@@ -48,13 +36,7 @@ fn check_split(analyst: web.Client, title: Str) -> Bool {
     panic("a wording of duties has been lost")
   }
 
-  var export = List<Result>(), cursor = ""
-  loop {
-    page = analyst.get_json<Results>("/answers?limit=1000&from={cursor}")
-    export += page.answers
-    cursor = page.next else break
-  }
-
+  export = all_results(analyst)
   if export.size != survey_size or Set.of(export.map(answer => answer.id)).size != survey_size {
     panic("the export doesn't have each answer once")
   }
@@ -71,7 +53,7 @@ fn split_to_the_end() {
   split(sue, title)
 
   // A split moves answers in the order of their ids.
-  if sue.get_json<Result>("/answers/9999").phrase == title or not check_split(sue, title) {
+  if result_of(sue, "9999").phrase == title or not check_split(sue, title) {
     panic("the reply came before the split was done")
   }
 
