@@ -1,8 +1,9 @@
 import json
 import server/scenarios { Reply, start }
 import ./scenes {
-  ann_and_bob, choose, log_in, new_analyst, new_coder, phrase_of, send, send_duties, small_tree,
-  task_texts, upload, where_is, with_server, with_tree,
+  ann_and_bob, choose, log_in, new_analyst, new_coder, phrase_of, post_batch, root_count, send,
+  send_duties, small_tree, task_texts, Team, upload, where_is, with_server, with_team, with_tree,
+  Written,
 }
 
 test "answers with the same language and wording share a phrase" with scenarios {
@@ -34,6 +35,27 @@ test "a batch can be sent again, and is saved whole or not at all" with scenario
       expect sue.post("/answers", `{"answers":[` + cook + "," + bad + "]}").status() == status
       expect sue.get("/answers/b").status() == 404
     }
+  })
+}
+
+test "an empty batch is taken, but not one that's too long or gives two answers one id"
+    with scenarios {
+  with_team(team => {
+    Team { sue, ann, .. } = team
+    empty = post_batch(sue, [])
+    expect empty.status() == 200 and empty.body == `{"added":0,"repeated":0}`
+    too_long = List.filled_by(501, i => Written { id: "{i}", text: "baker" })
+    expect post_batch(sue, too_long).status() == 400
+
+    clash = post_batch(sue, [
+      Written { id: "a", text: "baker" },
+      Written { id: "b", text: "cook" },
+      Written { id: "a", text: "Baker" },
+    ])
+    expect clash.status() == 409 and clash.text_at("error") == "id_in_use"
+    expect clash.text_at("field") == "answers[2].id"
+    expect sue.get("/answers").int_at("answers.size") == 0
+    expect root_count(sue) == 0 and task_texts(ann).is_empty()
   })
 }
 

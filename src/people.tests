@@ -1,5 +1,8 @@
-import server/scenarios { anonymous }
-import ./scenes { id_of, log_in, new_analyst, new_coder, upload, with_tree }
+import server/scenarios { anonymous, wait }
+import ./scenes {
+  agency_tree, id_of, log_in, new_analyst, new_coder, send, settle, Team, upload, where_is,
+  with_team, with_tree,
+}
 
 test "only the supervisor adds people, and a specialty has to be a branch" with scenarios {
   with_tree(sue => {
@@ -27,6 +30,28 @@ test "a new tree has to keep every specialty as a branch" with scenarios {
     expect sue.put("/people/{id_of(ada)}/specialties", wanted).status() == 404
     expect sue.put("/people/{id_of(ann)}/specialties", wanted).status() == 204
     expect upload(sue, ["6", "63"]).status() == 200
+  })
+}
+
+test "a tree that loses a specialty and a code is refused for the specialty, and changes nothing"
+    with scenarios {
+  with_team(team => {
+    Team { sue, ann, bob, .. } = team
+    dee = new_coder(sue, "dee", ["331"])
+    settle(sue, (ann, bob), "baker", "63202")
+    send(sue, [("a", "night baker")])
+    without_aides = agency_tree.filter(code => not code.starts_with("331"))
+
+    first = upload(sue, without_aides, no_evidence: ["63202"])
+    expect first.status() == 409 and first.text_at("error") == "specialty_in_use"
+    expect sue.put("/people/{id_of(dee)}/specialties", `{"specialties":["3"]}`).status() == 204
+    second = upload(sue, without_aides, no_evidence: ["63202"])
+    expect second.status() == 409 and second.text_at("error") == "conflict"
+
+    wait(5s)
+    expect sue.get("/tree/33102").status() == 200
+    expect sue.get("/tree/63202").json_at("is_evidence") == "true"
+    expect where_is(sue, "a") == "waiting 632"
   })
 }
 

@@ -278,6 +278,40 @@ test "a waiting part follows the titles inside its title, and the parts inside i
   })
 }
 
+test "a split sends an automatic answer to the branch of a shorter title, for people to code"
+    with scenarios {
+  with_team(team => {
+    Team { sue, ann, bob, .. } = team
+    dee = new_coder(sue, "dee", ["331"])
+    settle(sue, (ann, bob), "nurse", "31301")
+    aide = settle(sue, (ann, bob), "nurse aide", "33102")
+    send_duties(sue, [("a", "nurse aide", "bathe residents")])
+    expect where_is(sue, "a") == "coded 33102" and origins(sue, ["a"]) == ["automatic"]
+
+    split_title(sue, aide)
+    expect where_is(sue, "a") == "waiting 313" and task_texts(dee).is_empty()
+    for coder in [ann, bob] { choose(coder, phrase_of(sue, "a"), "33102") }
+    expect where_is(sue, "a") == "coded 33102" and origins(sue, ["a"]) == ["agreement"]
+  })
+}
+
+test "a title with no words steers nothing, and is split like any other" with scenarios {
+  with_team(team => {
+    Team { sue, ann, bob, .. } = team
+    title = settle(sue, (ann, bob), "???", "65201")
+    send(sue, [("a", "-"), ("c", "night baker")])
+    send_duties(sue, [("b", "-", "bake bread")])
+    expect ["a", "b"].all(id => where_is(sue, id) == "coded 65201")
+    expect origins(sue, ["a", "b"]) == ["automatic", "automatic"]
+
+    split_title(sue, title)
+    expect ["a", "b", "c"].map(id => where_is(sue, id))
+      == ["coded 65201", "waiting root", "waiting root"]
+    expect task_texts(ann) == ["night baker", "???"]
+    expect ann.get("/tasks").text_at("tasks.1.duties") == "bake bread"
+  })
+}
+
 // Runs a scene with a title that has this many answers with different duties, and one with none.
 fn with_managers(answers: Int, scene: fn(Team, Str)) {
   with_team(team => {

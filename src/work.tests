@@ -2,8 +2,9 @@ import tasks
 import server/scenarios { Reply, TestClient, wait }
 import server/two_worlds
 import ./scenes {
-  ann_and_bob, choose, log_in, new_analyst, new_coder, object_to, phrase_of, post_decision, send,
-  set_quorum, small_tree, task_texts, upload, where_is, with_server, with_tree,
+  ann_and_bob, choose, id_of, log_in, new_analyst, new_coder, object_to, phrase_of, post_decision,
+  send, set_quorum, small_tree, task_texts, Team, upload, where_is, with_server, with_team,
+  with_tree,
 }
 
 test "a coder sees each phrase once, those with the most answers first" with scenarios {
@@ -50,6 +51,42 @@ test "a claim keeps others out until it's released or runs out" with scenarios {
     expect ann.put(path, "").text_at("error") == "held_by_another"
     wait(1m)
     expect ann.put(path, "").status() == 200
+  })
+}
+
+test "a disabled coder's decision still counts, and their claim lasts its 30 minutes"
+    with scenarios {
+  with_team(team => {
+    Team { sue, ann, bob, .. } = team
+    send(sue, [("a", "cook"), ("b", "baker")])
+    (cook, path) = (phrase_of(sue, "a"), "/tasks/{phrase_of(sue, "b")}/claim")
+    choose(ann, cook, "63200")
+    expect ann.put(path, "").status() == 200
+    expect sue.put("/people/{id_of(ann)}/access", `{"is_enabled":false}`).status() == 204
+
+    expect task_texts(bob) == ["cook"]
+    refusal = bob.put(path, "")
+    expect refusal.status() == 409 and refusal.text_at("error") == "held_by_another"
+    choose(bob, cook, "63200")
+    expect where_is(sue, "a") == "coded 63200"
+    expect sue.get("/answers/a").text_at("origin") == "agreement"
+
+    wait(29m)
+    expect bob.put(path, "").text_at("error") == "held_by_another"
+    wait(1m)
+    expect bob.put(path, "").status() == 200
+  })
+}
+
+test "a claim is the coder's, and outlasts the session that made it" with scenarios {
+  with_team(team => {
+    (sue, first, second) = (team.sue, log_in("ann"), log_in("ann"))
+    send(sue, [("a", "baker")])
+    phrase = phrase_of(sue, "a")
+    expect first.put("/tasks/{phrase}/claim", "").status() == 200
+    expect first.post("/logout", "").status() == 204
+    expect first.get("/me").status() == 401
+    expect post_decision(second, phrase, "63202").status() == 200
   })
 }
 
