@@ -23,20 +23,28 @@ fn upload(supervisor: Supervisor, request: Request, body: Upload) -> Response {
   uploaded = tree.build(body.codes)
   occupations = uploaded.nodes.count((_, node) => node.is_occupation)
   database.write(request, supervisor, (state, _) => {
-    would_move_codes = state.answers.size() > 0 and not keeps_every_code(state, uploaded.nodes)
+    check_replacement(state, uploaded.nodes)
     if changes_a_mark(state, uploaded.nodes) { rematching.schedule_all(edit state) }
     replace_tree(edit state, uploaded)
-    for specialties in state.coders.all().values() {
-      if not specialties.all(code => state.has_branch(code)) {
-        fail error.conflict("a coder's specialty would no longer be a branch", "specialty_in_use")
-      }
-    }
-
-    if would_move_codes {
-      fail error.conflict("There are answers already, so no code can be removed, moved or split.")
-    }
-
     http.json_of(200, Uploaded { codes: body.codes.size, occupations })
+  })
+}
+
+// Refuses a tree that would strand a coder or an answer. One that would do both gets
+// `specialty_in_use`. Clients can see that order, so keep it.
+fn check_replacement(state: State, nodes: Map<Text, Node>) {
+  if not keeps_every_specialty(state, nodes) {
+    fail error.conflict("a coder's specialty would no longer be a branch", "specialty_in_use")
+  }
+
+  if state.answers.size() > 0 and not keeps_every_code(state, nodes) {
+    fail error.conflict("There are answers already, so no code can be removed, moved or split.")
+  }
+}
+
+fn keeps_every_specialty(state: State, nodes: Map<Text, Node>) -> Bool {
+  state.coders.all().values().all(specialties => {
+    specialties.all(code => nodes.get(code) is some(node) and not node.is_occupation)
   })
 }
 
