@@ -181,7 +181,7 @@ test "a coder claims only for themselves, for 30 minutes, and a task that's open
   expect not is_allowed("bob", state => state.phrases.put("q", Phrase { ..title_of("cook"), hold }))
 }
 
-test "only the coder who holds a task adds to its evidence" {
+test "only the coder who holds a task adds a decision to it" {
   (user, named) = (each("sue", "ann", "bob", ""), each("sue", "ann", "bob", ""))
   expect is_allowed(user, state => add_decision(edit state, named))
     == (user == "ann" and named == "ann")
