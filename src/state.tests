@@ -242,24 +242,32 @@ test "a waiting task may be moved, but not one that's disputed, reopened or code
   expect broken == if standing == "waiting" { none } else { moves_a_disagreement }
 }
 
+type ReopeningSlip =
+  | no_slip
+  | in_another_name
+  | at_another_branch
+  | with_another_quorum
+  | off_the_record
+  | record_loses_decisions
+
 test "even a supervisor reopens only on the record, and at the deepest shared branch" {
-  (second_choice, slip) = (each(baker, cook), each(0..6))
+  (second_choice, slip) = (each(baker, cook), each(ReopeningSlip.all))
   broken = broken_rule(
     "sue",
     state => add_decision(edit state, "dee", second_choice),
     state => {
-      object(edit state, if slip == 1 { "ann" } else { "sue" }, cook)
+      object(edit state, if slip is :in_another_name { "ann" } else { "sue" }, cook)
       edit_phrase(edit state, row => match slip {
-        2 => row.round.move_to([])
-        3 => row.round = Round(3, row.round.start)
-        4 => row.set_aside.clear()
-        5 => row.set_aside[0].round = Round(2, [])
-        else => {}
+        :no_slip | :in_another_name => {}
+        :at_another_branch => row.round.move_to([])
+        :with_another_quorum => row.round = Round(3, row.round.start)
+        :off_the_record => row.set_aside.clear()
+        :record_loses_decisions => row.set_aside[0].round = Round(2, [])
       })
     },
   )
 
-  expect broken == if slip == 0 { none } else { moves_a_disagreement }
+  expect broken == if slip is :no_slip { none } else { moves_a_disagreement }
 }
 
 test "a round begins with the quorum that's in force, and takes no other" {
@@ -318,28 +326,38 @@ test "only a supervisor splits a title" {
     == if user == "sue" { none } else { "only a supervisor splits a title" }
 }
 
+type SplitSlip =
+  | no_slip
+  | title_not_split
+  | part_in_french
+  | part_with_other_wording
+  | title_begins_split
+  | part_changes_duties
+  | part_becomes_title
+  | split_undone
+
 test "a title is split for good, and only then has parts" {
-  slip = each(0..8)
+  slip = each(SplitSlip.all)
   broken = broken_rule(
     "sue",
     state => {
-      if slip != 1 { split(edit state) }
+      if slip is not :title_not_split { split(edit state) }
       state.phrases.put("q", part_for("night"))
     },
     state => {
       state.phrases.put("r", Phrase {
         ..part_for("day"),
-        language: if slip == 2 { :fr } else { :en },
-        wording: if slip == 3 { "cook" } else { "baker" },
+        language: if slip is :part_in_french { :fr } else { :en },
+        wording: if slip is :part_with_other_wording { "cook" } else { "baker" },
       })
 
-      if slip == 4 {
+      if slip is :title_begins_split {
         state.phrases.put("s", Phrase { ..title_of("cook"), is_split: true })
       }
 
-      if slip == 5 { state.phrases.put("q", part_for("dawn")) }
-      if slip == 6 { state.phrases.put("q", title_of("baker")) }
-      if slip == 7 {
+      if slip is :part_changes_duties { state.phrases.put("q", part_for("dawn")) }
+      if slip is :part_becomes_title { state.phrases.put("q", title_of("baker")) }
+      if slip is :split_undone {
         state.phrases.remove("r")
         edit_phrase(edit state, row => row.is_split = false)
       }
@@ -347,7 +365,7 @@ test "a title is split for good, and only then has parts" {
   )
 
   expect broken
-    == if slip == 0 { none } else { "a title is split for good, and only then has parts" }
+    == if slip is :no_slip { none } else { "a title is split for good, and only then has parts" }
 }
 
 test "a split title's answer belongs to the part for its duties" {
@@ -372,29 +390,40 @@ test "a split title's answer belongs to the part for its duties" {
     == if is_right { none } else { "a split title's answer belongs to the part for its duties" }
 }
 
+type MoveSlip =
+  | no_slip
+  | title_not_split
+  | part_for_other_duties
+  | part_in_french
+  | part_with_other_wording
+  | keeps_position
+  | changes_text
+  | changes_duties
+
 test "an answer moves only from a split title to its own part, and is otherwise unchanged" {
-  slip = each(0..8)
+  slip = each(MoveSlip.all)
   broken = broken_rule(
     "",
     state => {
       file(edit state, "b", night_baker)
-      if slip != 1 { split(edit state) }
+      if slip is not :title_not_split { split(edit state) }
       state.phrases.put("q", Phrase {
-        ..part_for(if slip == 2 { "day" } else { "night" }),
-        language: if slip == 3 { :fr } else { :en },
-        wording: if slip == 4 { "cook" } else { "baker" },
+        ..part_for(if slip is :part_for_other_duties { "day" } else { "night" }),
+        language: if slip is :part_in_french { :fr } else { :en },
+        wording: if slip is :part_with_other_wording { "cook" } else { "baker" },
       })
     },
     state => {
-      var moved = Answer { ..night_baker, phrase: "q", position: if slip == 5 { 1 } else { 0 } }
-      if slip == 6 { moved.text = "baker" }
-      if slip == 7 { moved.duties = "night" }
+      var moved = Answer { ..night_baker, phrase: "q" }
+      if slip is not :keeps_position { moved.position = 0 }
+      if slip is :changes_text { moved.text = "baker" }
+      if slip is :changes_duties { moved.duties = "night" }
       file(edit state, "b", moved)
       edit_phrase(edit state, row => row.with_duties -= 1)
     },
   )
 
-  expect broken == if slip == 0 { none } else { "an answer stays as it is, but for a split" }
+  expect broken == if slip is :no_slip { none } else { "an answer stays as it is, but for a split" }
 }
 
 test "a split takes just the answers that have duties" {
