@@ -1,6 +1,7 @@
 // A phrase is all of the answers that have the same language and wording. It's what coders decide
 // on, so nobody is asked twice about the same words. Once such a title is split, its answers that
 // have duties are in other phrases, its parts, with one for each wording of duties.
+import server/store
 import ./access { Coder }
 import ./rounds { Decision, Quorum, Round, Status }
 import ./tree { is_deepest_shared, Place }
@@ -21,21 +22,58 @@ pub type DutiesWording = Text where not it.is_empty()
 // `sample` is the duties as one of the part's answers wrote them.
 pub data Part { title: TitleId, duties: DutiesWording, sample: Text }
 
+// A split takes effect at once, but its answers move out a few at a time. So the counts are:
+//
+//                  until it's split             once it's split
+//     answers      all of its answers           just those without duties, which stay
+//     with_duties  those of them with duties    those with duties that have yet to move
+//     leaving()    0                            the same as `with_duties`
+//     split_off    0                            those with duties, whether or not they have moved
+//
+// Either way, `answers + leaving()` answers name the phrase now, and `answers + split_off` ever
+// have, which is `received()`. That never falls, so it gives each new answer its `position`.
+//
+// `automatic_from` is what `received()` was at the latest decision, or when a new quorum coded the
+// phrase. So while it's coded, the answers from that position on are those that came afterward.
 pub data Phrase {
   language: Language,
   wording: Text,
   sample: Text,  // the first of its title's answers, as it was written
-  answers: Size = 0,
-  answers_at_last_decision: Size = 0,  // `received` then, or when a new quorum settled it
   round: Round,
   set_aside: List<SetAside> = [],
   parted_at: List<Text> = [],  // each branch where it has ever been disputed
   hold: Hold? = none,
   part: Part? = none,
   is_split: Bool = false,
-  with_duties: Size = 0,  // how many of the answers that name it have duties
-  split_off: Size = 0,    // how many answers its split took
+  answers: Size = 0,
+  with_duties: Size = 0,
+  split_off: Size = 0,
+  automatic_from: Size = 0,
 } where part is none or not is_split
+
+pub Phrase is store.Row { automatic_from as "answers_at_last_decision" }
+
+pub fn Phrase.received(self) -> Int { @answers + @split_off }
+
+pub fn Phrase.leaving(self) -> Size {
+  if @is_split { @with_duties } else { 0 }
+}
+
+pub fn Phrase.count(edit self, answer: Answer) {
+  @answers += 1
+  if answer.has_duties() { @with_duties += 1 }
+}
+
+pub fn Phrase.split(edit self) {
+  require not @is_split
+
+  @is_split = true
+  @split_off = @with_duties
+  @answers -= @with_duties
+}
+
+// Call this as a split moves one of the answers that are leaving to its part.
+pub fn Phrase.count_moved_out(edit self) { @with_duties -= 1 }
 
 // Returns a part's wording of duties, or "" for a title.
 pub fn Phrase.duties(self) -> Str {
@@ -52,27 +90,6 @@ pub fn Phrase.family(self) -> Family { Family { language: @language, title: @par
 // Returns the wording that tells it from the rest of its family.
 pub fn Phrase.own_wording(self) -> Str {
   if @part is some(part) { part.duties } else { @wording }
-}
-
-// Returns how many answers it has ever had.
-pub fn Phrase.received(self) -> Int { @answers + @split_off }
-
-// Returns how many answers a split has yet to move out of it. They aren't among its `answers`.
-pub fn Phrase.leaving(self) -> Size {
-  if @is_split { @with_duties } else { 0 }
-}
-
-pub fn Phrase.count(edit self, answer: Answer) {
-  @answers += 1
-  if answer.has_duties() { @with_duties += 1 }
-}
-
-pub fn Phrase.split(edit self) {
-  require not @is_split
-
-  @is_split = true
-  @split_off = @with_duties
-  @answers -= @with_duties
 }
 
 pub fn Phrase.status(self) -> Status {
@@ -146,7 +163,7 @@ pub fn Phrase.decide(edit self, coder: Str, place: Place, now: Moment) {
   claim if succeeds {
     @round.decisions == old @round.decisions + [Decision { coder, place, at: now }]
       and @hold is none
-      and @answers_at_last_decision == @answers + @split_off
+      and @automatic_from == @answers + @split_off
   } else {
     identical(self, old self)
   }
@@ -154,7 +171,7 @@ pub fn Phrase.decide(edit self, coder: Str, place: Place, now: Moment) {
   if @round.has_decided(coder) { fail Refusal.already_decided }
   @release(coder, now)
   @round.add(Decision { coder, place, at: now })
-  @answers_at_last_decision = @received()
+  @automatic_from = @received()
   @note_disagreement()
 }
 
@@ -169,7 +186,7 @@ pub fn Phrase.take_quorum(edit self, quorum: Quorum) {
 
   // Every answer that it has by now was waiting for people, so none of them is automatic.
   claim if @status() is :coded(_) {
-    @hold is none and @answers_at_last_decision == @answers + @split_off
+    @hold is none and @automatic_from == @answers + @split_off
   } else {
     @hold == old @hold and @status() == (old self).status()
   }
@@ -177,7 +194,7 @@ pub fn Phrase.take_quorum(edit self, quorum: Quorum) {
   @round.set_quorum(quorum)
   if @status() is :coded(_) {
     @hold = none
-    @answers_at_last_decision = @received()
+    @automatic_from = @received()
   }
 }
 
@@ -215,7 +232,7 @@ pub fn Phrase.reopen(edit self, objection: Decision, quorum: Quorum) {
 }
 
 // An answer has no code of its own. It has its phrase's, so the two can't differ. `position` is how
-// many answers the phrase had received before this one came.
+// many answers the phrase had received before this one came, or 0 if a split moved it there.
 pub data Answer {
   text: Text,
   duties: Text = "",  // as they were written, or empty if there are none
@@ -241,7 +258,7 @@ pub type Origin = agreement | majority | automatic
 pub fn Phrase.origin_of(self, answer: Answer) -> Origin? {
   claim (result is not none) == (@status() is :coded(_) and not @withholds_code(answer))
   claim if result is some(origin) {
-    (origin is :automatic) == (answer.position >= @answers_at_last_decision)
+    (origin is :automatic) == (answer.position >= @automatic_from)
   }
 
   claim if result is some(:agreement) {
@@ -254,6 +271,6 @@ pub fn Phrase.origin_of(self, answer: Answer) -> Origin? {
 
   :coded(place) = @status() else return none
   if @withholds_code(answer) { return none }
-  if answer.position >= @answers_at_last_decision { return :automatic }
+  if answer.position >= @automatic_from { return :automatic }
   if @round.votes_for(place) == @round.decisions.size { :agreement } else { :majority }
 }

@@ -129,7 +129,7 @@ fn move_some(edit state: State, edit tx: Tx, title: Str) {
     // Coders may have settled the part already, but this answer came before they could.
     state.answers.put(id, Answer { ..answer, phrase: part, position: 0 })
     _ = state.phrases.update(part, row => row.count(answer))
-    _ = state.phrases.update(answer.phrase, row => row.with_duties -= 1)
+    _ = state.phrases.update(answer.phrase, row => row.count_moved_out())
   }
 
   if state.phrase(title).leaving() == 0 {

@@ -419,7 +419,7 @@ test "an answer moves only from a split title to its own part, and is otherwise 
       if slip is :changes_text { moved.text = "baker" }
       if slip is :changes_duties { moved.duties = "night" }
       file(edit state, "b", moved)
-      edit_phrase(edit state, row => row.with_duties -= 1)
+      edit_phrase(edit state, row => row.count_moved_out())
     },
   )
 
