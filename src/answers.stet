@@ -5,12 +5,10 @@ import server/http { Request, Response }
 import server/saved_state { Tx }
 import server/verbs { Verbs }
 import ./access { Analyst, Supervisor }
-import ./matching
+import ./filing
 import ./outcomes { Outcome }
 import ./paging { Wanted }
-import ./phrases { Answer, Origin, Phrase }
-import ./rounds { Round }
-import ./splitting
+import ./phrases { Answer, Origin, Part }
 import ./state { database, State }
 import ./tree
 import ./wording { Language }
@@ -111,46 +109,28 @@ fn add(edit state: State, edit tx: Tx, new: NewAnswer) {
     }
   }
 
-  title = find_or_add_title(edit state, edit tx, new)
+  title = filing.find_or_add_title(edit state, edit tx, new.language, new.text)
   duties = new.written_duties()
   duties_wording = wording.normalize(duties)
-  var answer = Answer { text: new.text, duties, duties_wording, phrase: title, position: 0 }
-  if answer.has_duties() {
-    key = (title, answer.duties_wording)
+  has_duties = not duties_wording.is_empty()
+  if has_duties {
+    key = (title, duties_wording)
     state.duties.put(key, (state.duties.get(key) else 0) + 1)
-    if state.phrase(title).is_split {
-      answer.phrase = splitting.find_or_add_part(edit state, edit tx, answer)
-    }
   }
 
-  var phrase = state.phrase(answer.phrase)
-  answer.position = phrase.received()
+  home = if has_duties and state.phrase(title).is_split {
+    part = Part { title, duties: duties_wording, sample: duties }
+    filing.find_or_add_part(edit state, edit tx, part)
+  } else {
+    title
+  }
+
+  var phrase = state.phrase(home)
+  position = phrase.received()
+  answer = Answer { text: new.text, duties, duties_wording, phrase: home, position }
   phrase.count(answer)
-  state.phrases.put(answer.phrase, phrase)
+  state.phrases.put(home, phrase)
   state.answers.insert(new.id, answer)
-}
-
-fn find_or_add_title(edit state: State, edit tx: Tx, new: NewAnswer) -> Text {
-  claim state.phrases.row(result) is some(saved)
-    and saved.language == new.language
-    and saved.wording == wording.normalize(new.text)
-    and saved.part is none
-
-  normal = wording.normalize(new.text)
-  if state.phrases.find(it => it.wording, (new.language.name, normal, "")) is some((id, _)) {
-    return id
-  }
-
-  id = tx.new_id()
-  round = Round(state.quorum, matching.start_for(state, new.language, normal))
-  state.phrases.insert(id, Phrase {
-    language: new.language,
-    wording: normal,
-    sample: new.text,
-    round,
-  })
-
-  id
 }
 
 data AnswerView is Json {

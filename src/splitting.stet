@@ -8,12 +8,11 @@ import server/jobs
 import server/saved_state { Tx }
 import server/verbs { Verbs }
 import ./access { Analyst, Supervisor }
-import ./matching
+import ./filing
 import ./paging { Top }
 import ./phrases { Answer, Part, Phrase }
 import ./rematching
 import ./review
-import ./rounds { Round }
 import ./stalls
 import ./state { database, Split, State }
 
@@ -42,17 +41,6 @@ fn title_at(state: State, id: Str) -> Phrase {
   phrase
 }
 
-fn find_part(state: State, title: Phrase, duties: Str) -> Text? {
-  claim if result is some(id) {
-    state.phrases.row(id) is some(part)
-      and part.language == title.language
-      and part.wording == title.wording
-      and part.duties() == duties
-  }
-
-  state.phrases.find(it => it.wording, (title.language.name, title.wording, duties))?.0
-}
-
 data DutiesLine is Json { wording: Text, answers: Size, phrase: Text? }
 data DutiesRanking is Json { wordings: Int, duties: List<DutiesLine> }
 
@@ -63,7 +51,8 @@ fn rank_duties(_: Analyst, request: Request, id: Str, top: Top) -> DutiesRanking
     // Rows that tie in the index go by their keys, and so by wording.
     rows = state.duties.all_by(it => it.ranking).under(id).limit(top.limit).to_list()
     duties = rows.map((((_, wording), answers)) => {
-      DutiesLine { wording, answers, phrase: find_part(state, title, wording) }
+      phrase = filing.find(state, title.language, title.wording, wording)
+      DutiesLine { wording, answers, phrase }
     })
 
     DutiesRanking { wordings: state.duties.count_under(id), duties }
@@ -124,12 +113,13 @@ fn move_some(edit state: State, edit tx: Tx, title: Str) {
   leaving = state.answers.all_with_key(it => it.with_duties, title).limit(answers_per_step).keys()
   for id in leaving {
     answer = state.answers.get(id) else panic("an index has only the table's rows")
-    part = find_or_add_part(edit state, edit tx, answer)
+    wanted = Part { title, duties: answer.duties_wording, sample: answer.duties }
+    part = filing.find_or_add_part(edit state, edit tx, wanted)
 
     // Coders may have settled the part already, but this answer came before they could.
     state.answers.put(id, Answer { ..answer, phrase: part, position: 0 })
     _ = state.phrases.update(part, row => row.count(answer))
-    _ = state.phrases.update(answer.phrase, row => row.count_moved_out())
+    _ = state.phrases.update(title, row => row.count_moved_out())
   }
 
   if state.phrase(title).leaving() == 0 {
@@ -137,30 +127,4 @@ fn move_some(edit state: State, edit tx: Tx, title: Str) {
   } else {
     state.splits.put(title, Split { due: tx.now + 1ms })
   }
-}
-
-// Returns the part for an answer that has duties, and whose `phrase` is a split title.
-pub fn find_or_add_part(edit state: State, edit tx: Tx, answer: Answer) -> Text {
-  require answer.has_duties(), state.phrase(answer.phrase).is_split
-  claim state.phrases.row(result) is some(saved)
-    and (old state).phrases.row(answer.phrase) is some(was)
-    and saved.language == was.language
-    and saved.wording == was.wording
-    and saved.part?.duties == answer.duties_wording
-
-  title = state.phrase(answer.phrase)
-  if find_part(state, title, answer.duties_wording) is some(id) { return id }
-
-  id = tx.new_id()
-  part = Part { title: answer.phrase, duties: answer.duties_wording, sample: answer.duties }
-  round = Round(state.quorum, matching.start_for(state, title.language, title.wording, part))
-  state.phrases.insert(id, Phrase {
-    language: title.language,
-    wording: title.wording,
-    sample: title.sample,
-    round,
-    part,
-  })
-
-  id
 }

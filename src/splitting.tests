@@ -422,7 +422,7 @@ test "an answer isn't automatic if coders settle its part before the split has m
 
   begin_split(edit state, "title", tx.now)
   move_some(edit state, edit tx, "title")
-  id = find_part(state, state.phrase("title"), "a") else panic("the first step makes it")
+  id = filing.find(state, :en, "", "a") else panic("the first step makes it")
   for coder in ["ann", "bob"] {
     var part = Phrase { ..state.phrase(id), hold: phrases.Hold { coder, until: tx.now + 1m } }
     part.decide(coder, ["9"], tx.now)
