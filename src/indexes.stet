@@ -17,13 +17,18 @@ pub AnswerIndexes is store.Indexes<Text, Answer> {
   }
 }
 
+// The parts of a key in the index of words, as `Family.key` makes it.
+pub type LanguageName = Text
+pub type FamilyTitle = Text  // the id of a split title for its parts, or "" for titles
+pub type Word = Text
+
 // The index of words has every waiting phrase under this as well. No real word is empty.
 pub const any_word = ""
 
 pub data PhraseIndexes {
   wording: store.Index<(Text, Text, Text)>,  // its language, its wording and any duties
   settled: store.Index<(Text, Text, Text)>,  // the family and own wording of what can be evidence
-  word: store.Index<(Text, Text, Text)>,  // each word of a phrase that new evidence could move
+  word: store.Index<(LanguageName, FamilyTitle, Word)>,  // each word of a waiting phrase
   queue: store.Index<(Text, Int)>,  // tasks under each branch, those with the most answers first
   backlog: store.Index<Text>,  // adds up the unresolved answers at exactly each branch
   quorum: store.Index<Int>,  // the quorum of each phrase that has no code

@@ -2,15 +2,25 @@
 // work, so a crash loses none.
 part of state
 
-// A batch, and then a key of the phrases' index of words.
-pub type RematchKey = (Int, Text, Text, Text)
+// A reading of `State.evidence_clock`. It tells whether a phrase was matched before or after a
+// change of evidence.
+pub type Tick = Int
+
+// Rematches are taken in waves, the lowest first, so that new ones can't put off those before them.
+pub type Wave = Int
+
+// This isn't a record because the store would have to convert the saved keys, and an earlier
+// release couldn't read them afterward.
+pub type RematchKey = (Wave, LanguageName, FamilyTitle, Word)
 
 // The waiting phrases that have a word are to be matched again, in the order of their ids.
 pub data Rematch {
-  since: Int,  // the `evidence_version` that they have to catch up with
-  size: Int,   // how many of them there were then
-  after: Text? = none,
+  scheduled_at: Tick,   // a phrase that was matched at this tick or later is passed over
+  size: Int,            // how many phrases had the word then
+  after: Text? = none,  // the last of them that has been dealt with
 }
+
+pub Rematch is store.Row { scheduled_at as "since" }
 
 pub data RematchIndexes { size: store.Index<Int> }
 

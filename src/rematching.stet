@@ -11,7 +11,7 @@ import server/rules
 import server/store
 import ./matching
 import ./phrases { Family, Phrase }
-import ./state { any_word, database, Rematch, RematchKey, rollout, State }
+import ./state { any_word, database, Rematch, RematchKey, rollout, State, Tick }
 import ./wording { Language }
 
 // A step ends once it has this many phrases to match, or has looked through this many pages.
@@ -56,16 +56,16 @@ fn count_waiting(state: State, family: Family, word: Str) -> Int {
   state.phrases.count_by(it => it.word, family.key(word))
 }
 
-// A word joins the batch after the oldest, where it takes one row however often it's scheduled. The
-// oldest batch never grows or starts again, so new changes can't put it off.
+// A word joins the wave after the oldest, where it takes one row however often it's scheduled. The
+// oldest wave never grows or starts again, so new changes can't put it off.
 fn schedule_word(edit state: State, family: Family, word: Str) {
   size = count_waiting(state, family, word)
   if size == 0 { return }
 
-  state.evidence_version += 1
-  batch = if oldest(state) is some(key) { key.0 + 1 } else { 0 }
-  rematch = Rematch { since: state.evidence_version, size }
-  state.rematches.put((batch, family.language.name, family.title, word), rematch)
+  state.evidence_clock += 1
+  wave = if oldest(state) is some((oldest_wave, _, _, _)) { oldest_wave + 1 } else { 0 }
+  rematch = Rematch { scheduled_at: state.evidence_clock, size }
+  state.rematches.put((wave, family.language.name, family.title, word), rematch)
 }
 
 fn oldest(state: State) -> RematchKey? { state.rematches.all().limit(1).keys().first() }
@@ -76,9 +76,9 @@ fn smallest(state: State) -> RematchKey? {
 
 fn has_work() -> Bool { database.state().rematches.size() > 0 }
 
-// The `evidence_version` at which some phrases were last matched, by their ids. It only spares
-// work, so it isn't saved. That's also why this job isn't one for `jobs.when_due`.
-type Matched = Map<Text, Int>
+// When some phrases were last matched, by their ids. It only spares work, so it isn't saved. That's
+// also why this job isn't one for `jobs.when_due`.
+type LastMatched = Map<Text, Tick>
 
 // The router starts this again if it fails, but that can take a minute.
 fn keep_up() {
@@ -88,19 +88,23 @@ fn keep_up() {
 }
 
 fn rematch_until_idle() {
-  var matched = Matched()
+  var last_matched = LastMatched()
   while has_work() {
     // A request is waiting for any new quorum, so that gets most of the time.
     _ = store.on_sync.wait_until(50ms, () => not database.state().rollouts.has(rollout))
-    step = database.change(rules.no_caller(), (state, _) => rematch_some(edit state, matched))
-    for id, version in step { matched[id] = version }
+    step = database.change(rules.no_caller(), (state, _) => rematch_some(edit state, last_matched))
+    for id, tick in step { last_matched[id] = tick }
   }
 }
 
-// Takes one step, and returns the phrases that it matched, if another rematch could pass over them.
-fn rematch_some(edit state: State, matched: Matched) -> Matched {
-  is_alone = state.rematches.size() == 1
-  candidates = take_candidates(edit state, matched)
+// Takes one step, and returns what to add to `last_matched` once that step is saved.
+fn rematch_some(edit state: State, last_matched: LastMatched) -> LastMatched {
+  // Only another rematch that's owed now could pass over these phrases, since any that's scheduled
+  // later has a later tick. With no other, remembering them would waste an entry on each phrase,
+  // and one rematch can take in a whole survey.
+  is_worth_remembering = state.rematches.size() > 1
+
+  candidates = take_candidates(edit state, last_matched)
   for candidate in candidates {
     phrase = state.phrase(candidate)
     start = matching.start_for(state, phrase.language, phrase.wording, phrase.part)
@@ -109,7 +113,8 @@ fn rematch_some(edit state: State, matched: Matched) -> Matched {
     }
   }
 
-  if is_alone { Matched() } else { Map.of(candidates, id => (id, state.evidence_version)) }
+  if not is_worth_remembering { return LastMatched() }
+  Map.of(candidates, id => (id, state.evidence_clock))
 }
 
 spec fn is_waiting(state: State, id: Str) -> Bool {
@@ -117,7 +122,7 @@ spec fn is_waiting(state: State, id: Str) -> Bool {
 }
 
 // Returns the next phrases that are behind the evidence, and moves the rematches on past them.
-fn take_candidates(edit state: State, matched: Matched) -> List<Text> {
+fn take_candidates(edit state: State, last_matched: LastMatched) -> List<Text> {
   claim result.all_distinct(id => id) and every id in result { is_waiting(old state, id) }
 
   var candidates = Set<Text>()
@@ -138,7 +143,7 @@ fn take_candidates(edit state: State, matched: Matched) -> List<Text> {
     for id in page {
       invariant every each in candidates { is_waiting(old state, each) }
 
-      is_current = matched.get(id) is some(version) and version >= rematch.since
+      is_current = last_matched.get(id) is some(tick) and tick >= rematch.scheduled_at
       if not is_current { candidates.add(id) }
     }
 

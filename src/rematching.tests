@@ -246,7 +246,7 @@ const short_phrases = 4 * vocabulary
 const long_phrases = phrases_per_step * 3 / 2
 const occupations: List<tree.Place> = [["6", "63", "631"], ["6", "63", "632"], ["6", "65", "651"]]
 
-type Survey { state: State = State {}, matched: Matched = Matched() }
+type Survey { state: State = State {}, last_matched: LastMatched = LastMatched() }
 
 fn Survey.new() -> Survey {
   var survey = Survey {}
@@ -309,7 +309,7 @@ fn Survey.flip_mark(edit self) {
 // Takes one of the job's steps, or returns false if it's idle.
 fn Survey.step(edit self) -> Bool {
   if @state.rematches.size() == 0 { return false }
-  for id, version in rematch_some(edit @state, @matched) { @matched[id] = version }
+  for id, tick in rematch_some(edit @state, @last_matched) { @last_matched[id] = tick }
   true
 }
 
@@ -342,7 +342,7 @@ fn expect_quick_moves(events: [Event]) {
     match event {
       :flip(group, first, count) => for i in 0..count { survey.flip(group, first + i) }
       :flip_mark => survey.flip_mark()
-      :restart => survey.matched.clear()
+      :restart => survey.last_matched.clear()
       :work(steps) => for _ in 0..steps { _ = survey.step() }
     }
   }

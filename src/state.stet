@@ -24,12 +24,18 @@ pub type State {
   pub quorum: Quorum = 2,  // for every phrase that has no code
   pub rollouts: store.Table<Text, Rollout, store.InMemory, RolloutIndexes> = store.Table(),
   pub splits: store.Table<Text, Split, store.InMemory, SplitIndexes> = store.Table(),  // by title
-  pub matching_version: Int = 1,  // of the rules that waiting phrases follow, once they have moved
-  pub evidence_version: Int = 0,  // goes up with each change of evidence that could move one
+
+  // Goes up by one with each change of evidence that could move a waiting phrase.
+  pub evidence_clock: Tick = 0,
+
+  // The `matching.version` that waiting phrases follow, once the rematches are done. Only a new
+  // release changes it.
+  pub matching_version: Int = 1,
 }
 
 pub State is store.Tables {
   rematches as "rematches_by_word"
+  evidence_clock as "evidence_version"
   removed = ["rematches"]
 }
 
@@ -59,8 +65,8 @@ pub State is saved_state.Stored {
       quorum: _,
       rollouts: _,
       splits: _,
+      evidence_clock: _,
       matching_version: _,
-      evidence_version: _,
     } = after
 
     check_setup_rules(before, after, edit tx)
