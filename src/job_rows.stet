@@ -28,6 +28,12 @@ pub RematchIndexes is store.Indexes<RematchKey, Rematch> {
   fn add_keys(edit self, _key: RematchKey, rematch: Rematch) { @size.add(rematch.size) }
 }
 
+// Returns the `due` that a step leaves in a `Rollout` or a `Split` if there's more to do. A step
+// runs once its time has come, so this is both almost at once and a later time than the row had.
+// It has to be another time for two reasons: `jobs.when_due` saves nothing of a step that leaves
+// its row's time as it was, and stalls.stet takes each new time as a sign of progress.
+pub fn next_step_due(now: Moment) -> Moment { now + 1ms }
+
 // Some open phrases have yet to take the quorum that's in force.
 pub data Rollout { due: Moment }
 

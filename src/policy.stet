@@ -9,9 +9,9 @@ import server/slots
 import server/verbs { Verbs }
 import ./access { Analyst, Supervisor }
 import ./rematching
-import ./rounds { Quorum }
+import ./rounds { max_quorum, min_quorum, Quorum }
 import ./stalls
-import ./state { database, rollout, Rollout, State }
+import ./state { database, next_step_due, rollout, Rollout, State }
 
 const phrases_per_step = 250
 
@@ -82,7 +82,7 @@ fn roll_out_some(edit state: State, now: Moment) {
   if outdated_quorum(state) is none {
     state.rollouts.remove(rollout)
   } else {
-    state.rollouts.put(rollout, Rollout { due: now + 1ms })
+    state.rollouts.put(rollout, Rollout { due: next_step_due(now) })
   }
 }
 
@@ -90,7 +90,7 @@ fn roll_out_some(edit state: State, now: Moment) {
 fn outdated_quorum(state: State) -> Int? {
   claim if result is none { state.open_phrases_have_quorum() }
 
-  for quorum in 2..=9 {
+  for quorum in min_quorum..=max_quorum {
     if quorum != state.quorum and state.phrases.count_by(it => it.quorum, quorum) > 0 {
       return quorum
     }

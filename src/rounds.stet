@@ -2,8 +2,11 @@
 import server/store
 import ./tree { has_branch_at, has_occupation_at, is_deepest_shared, Node, Place }
 
+pub const min_quorum = 2
+pub const max_quorum = 9
+
 // How many different coders have to choose a code.
-pub type Quorum = Int where 2 <= it <= 9
+pub type Quorum = Int where min_quorum <= it <= max_quorum
 
 pub data Decision { coder: Text, place: Place, at: Moment }
 

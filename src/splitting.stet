@@ -14,7 +14,7 @@ import ./phrases { Answer, Part, Phrase }
 import ./rematching
 import ./review
 import ./stalls
-import ./state { database, Split, State }
+import ./state { database, next_step_due, Split, State }
 
 const answers_per_step = 100
 
@@ -125,6 +125,6 @@ fn move_some(edit state: State, edit tx: Tx, title: Str) {
   if state.phrase(title).leaving() == 0 {
     state.splits.remove(title)
   } else {
-    state.splits.put(title, Split { due: tx.now + 1ms })
+    state.splits.put(title, Split { due: next_step_due(tx.now) })
   }
 }

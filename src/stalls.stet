@@ -12,8 +12,12 @@ import ./state { database, State }
 // A request has 15 s to report a stall, and that includes the step that it tries.
 const longest_pause = 8s
 
+// The store refuses a change that adds data once this much of the memory limit is in use.
+const full_memory_percent = 75
+
 // Waits until a job's work is finished and saved, or returns a 507 if it has no room. `due` returns
-// the time in the job's row, which each step sets to the present, until the last one removes it.
+// the time in the job's row, until the last step removes that. Every other step sets it by
+// `next_step_due`, so it also says, to a millisecond, when the job last made progress.
 pub fn wait_for_job(due: pure fn(State) -> Moment?, step: Edit<State>) -> error.Error? {
   var last = try due(database.state())
 
@@ -36,9 +40,9 @@ pub fn wait_for_job(due: pure fn(State) -> Moment?, step: Edit<State>) -> error.
 }
 
 fn try_step(due: pure fn(State) -> Moment?, step: Edit<State>) {
-  // Past three quarters of its memory, the store may refuse a job's step and still take ours. That
-  // would keep the work crawling, and use up memory that's kept for other requests.
-  if serving.lasts_past(75, 0) and not is_disk_busy() {
+  // When memory is that full, the store may refuse a job's step and still take ours. That would
+  // keep the work crawling, and use up memory that's kept for other requests.
+  if serving.lasts_past(full_memory_percent, pages: 0) and not is_disk_busy() {
     fail error.new(507, "a job is out of memory", code: "memory")
   }
 
