@@ -113,13 +113,13 @@ fn move_some(edit state: State, edit tx: Tx, title: Str) {
   leaving = state.answers.all_with_key(it => it.with_duties, title).limit(answers_per_step).keys()
   for id in leaving {
     answer = state.answers.get(id) else panic("an index has only the table's rows")
-    wanted = Part { title, duties: answer.duties_wording, sample: answer.duties }
+    wanted = Part { title: answer.phrase, duties: answer.duties_wording, sample: answer.duties }
     part = filing.find_or_add_part(edit state, edit tx, wanted)
 
     // Coders may have settled the part already, but this answer came before they could.
     state.answers.put(id, Answer { ..answer, phrase: part, position: 0 })
     _ = state.phrases.update(part, row => row.count(answer))
-    _ = state.phrases.update(title, row => row.count_moved_out())
+    _ = state.phrases.update(answer.phrase, row => row.count_moved_out())
   }
 
   if state.phrase(title).leaving() == 0 {
