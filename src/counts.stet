@@ -1,6 +1,4 @@
 // How many answers are unresolved at and below a branch.
-part count_lemmas
-
 import ./tree { Place }
 
 // The unresolved answers that wait at exactly this place.
