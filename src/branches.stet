@@ -79,10 +79,6 @@ fn replace_tree(edit state: State, uploaded: Tree) {
   }
 
   for code, node in uploaded.nodes { state.nodes.put(code, node) }
-
-  prove every code: Text {
-    state.nodes.contents().get(code) == SpecMap.of(uploaded.nodes).get(code)
-  }
 }
 
 pub data Choice is Json { code: Text, title: Titles, is_occupation: Bool }

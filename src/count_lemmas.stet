@@ -67,14 +67,6 @@ proof fn totals_give_true_counts(state: State, totals: [Backlog], branch: Place,
 
   if state.is_valid() {
     index_has_the_totals(state, totals)
-    prove every total in totals {
-      if branch.is_prefix_of(total.place) and total.place.size > branch.size {
-        children.has(total.place[branch.size])
-      }
-    } by {
-      next_is_a_child(state, branch, total.place)
-    }
-
     children_add_up(totals, branch, children)
     if index_is_right(state) {
       totals_count_as_their_parts(totals, unresolved(state), branch)
@@ -86,12 +78,6 @@ proof fn totals_give_true_counts(state: State, totals: [Backlog], branch: Place,
       }
     }
   }
-}
-
-proof fn next_is_a_child(state: State, branch: Place, below: Place) {
-  require state.is_valid(), state.nodes.row(tree.code_at(below))?.place == below
-  require branch.is_prefix_of(below), branch.size < below.size
-  claim branches.is_child_of(state, below[branch.size], tree.code_at(branch))
 }
 
 // The index goes by codes, and the claims by places. Every phrase is on the tree, so those agree.
@@ -109,21 +95,12 @@ proof fn index_has_the_totals(state: State, totals: [Backlog]) {
     rounds.status_is_on_tree(phrase.round, state.nodes.contents())
   }
 
-  prove every (_, phrase) in state.phrases.entries() {
-    tree.has_branch_at(state.nodes.contents(), phrase.round.start)
-      and tree.has_branch_at(state.nodes.contents(), [])
-  }
-
   prove every each in unresolved(state) {
     state.nodes.row(tree.code_at(each.place))?.place == each.place
   }
 
   prove every (code, node) in state.nodes.entries() {
     unresolved_with_code(unresolved(state), code) == unresolved_at(unresolved(state), node.place)
-  } by {
-    prove every each in unresolved(state) {
-      (tree.code_at(each.place) == code) == (each.place == node.place)
-    }
   }
 }
 
