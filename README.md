@@ -1,70 +1,36 @@
 # Coding survey job titles
 
-An HTTP service that routes written job descriptions down a tree of occupation codes, and asks
-human coders only about the levels that remain uncertain.
+This HTTP service turns a survey's written answers, such as "night baker", into codes from a tree of
+occupations. A **supervisor** uploads the tree and the answers, which are in English or French. The
+service sends each answer as far down the tree as earlier decisions allow, and **coders** choose
+from there. Once enough coders agree on a wording, later answers with that wording are coded
+automatically. **Analysts** read the codes, where they came from, and where coders disagree most.
 
-Answers with the same language and wording are one **phrase**. A phrase is:
+## Coding a survey
 
-- **waiting** at the deepest branch that the settled phrases inside it agree on. Once "baker" is
-  settled, "night baker" waits just above the bakers' code. With no such evidence it's at `root`.
-  The supervisor can mark an occupation, such as the one for junk, as no evidence.
-- **disputed** at the branch where its coders' choices part, for other coders to settle.
-- **coded** once a quorum of different coders, who are also a majority, have chosen one occupation.
-  Its later answers get that code automatically.
-
-An answer may also have **duties**. They change nothing until the supervisor **splits** a vague
-title, such as "manager". Then its answers with duties are in **parts**, one phrase for each wording
-of duties, and the title is no longer evidence. A part's evidence is the settled titles inside its
-title, and the settled parts of that title whose duties are inside its own.
-
-**The longer match wins.** A settled phrase is passed over wherever a longer one covers it, by
-matching those very words. If "nurse" is settled under 313 and "nurse aide" under 331:
-
-| Phrase | Waits at | Why |
-|-|-|-|
-| night nurse aide | 331 | "nurse aide" covers "nurse" |
-| night nurse | 313 | Only "nurse" is there |
-| nurse and nurse aide | 3 | The first "nurse" isn't covered, so both count |
-
-Phrases that only overlap both count, as "pastry cook" and "cook helper" do in "night pastry cook
-helper". A part's title and its duties are each matched on their own. A split title covers nothing,
-and nor does a phrase whose code is marked as no evidence.
-
-NOTES.md has the finer rules.
-
-## Running it
+Build the service and start it, with a name and a password for its supervisor:
 
     stet build
     SUPERVISOR_NAME=sue SUPERVISOR_PASSWORD='a long password' tmp/main
 
-It listens on `HOST` and `PORT` (127.0.0.1:8080), and saves in the folder `DATA` (data/). Rows are
-kept in memory: 500,000 answers in 180,000 phrases took about 200 MB. After a crash, a data file
-that something has cut short can open without its latest answers, and only a line in the log says
-so.
-
-On an earlier version's data, the waiting phrases are all matched again after the first start, which
-finishes any moves that it owed. 200,000 took 3 to 6 s. That start needs room on the disk. Take a
-backup first, since the earlier version then refuses the data.
-
-To replace the supervisor, start it with another `SUPERVISOR_NAME`. That supervisor is added if
-they're new, or enabled, and every other one is disabled before any request is served. If the name
-is unset, is a coder's or an analyst's, or can't be added, nobody's access changes. Starting never
-changes an existing password.
-
-In another shell:
+In another shell, define three helpers and sign in as Sue:
 
     call() { curl -s -X "$2" "127.0.0.1:8080$3" -H "Authorization: Bearer $1" ${4:+--json "$4"}; echo; }
     field() { sed "s/.*\"$1\":\"\([^\"]*\)\".*/\1/"; }
     login() { curl -s 127.0.0.1:8080/login -d "name=$1&password=a+long+password" | field token; }
-
     SUE=$(login sue)
+
+Upload a tree, and send the first answer:
+
     call $SUE PUT /tree '{"codes": [
       {"code": "632", "title": {"en": "Food service", "fr": "Services alimentaires"}},
       {"code": "63200", "parent": "632", "title": {"en": "Cooks", "fr": "Cuisiniers"}},
       {"code": "63202", "parent": "632", "title": {"en": "Bakers", "fr": "Boulangers"}}]}'
     call $SUE POST /answers '{"answers": [{"id": "r1", "language": "en", "text": "Baker"}]}'
 
-    for name in ann bo; do
+Add two coders. Each of them finds the task, claims it and chooses the bakers' code:
+
+    for name in ann bob; do
       call $SUE POST /coders '{"name": "'$name'", "password": "a long password", "specialties": ["root"]}'
       CODER=$(login $name)
       TASK=$(call $CODER GET /tasks | field id)
@@ -72,15 +38,57 @@ In another shell:
       call $CODER POST /tasks/$TASK/decision '{"code": "63202"}'
     done
 
+Send two more answers, and read the results:
+
     call $SUE POST /answers '{"answers": [
       {"id": "r2", "language": "en", "text": "BAKER."},
       {"id": "r3", "language": "en", "text": "night baker"}]}'
-    call $SUE GET /answers      # r1 is coded by agreement, r2 automatically, and r3 waits at 632
+    call $SUE GET /answers
     call $SUE GET /counts/root
 
-To split a title, look at its duties first, since a split can't be undone. Its parts still go by the
-shorter titles inside it: with "nurse" settled under 313, splitting "nurse aide" sends its parts to
-313.
+The answer r1 is coded 63202 by `agreement`, and r2 has that code as `automatic`. The answer r3
+waits at 632, where a coder only has to choose between cooks and bakers. It's the one that the
+counts show.
+
+## How an answer gets its code
+
+Answers with the same language and wording are one **phrase**, which has one task and one code. A
+phrase is always in one of three states.
+
+- It's **waiting** until coders settle it or differ. Its **evidence** is the settled phrases of its
+  language that are inside it, and it waits at the deepest branch that holds all of their codes, or
+  at `root` if there are none. Evidence only chooses a branch, and never gives a code.
+- It's **disputed** if its coders differ. It then goes to the branch where their choices part, for
+  other coders to settle.
+- It's **coded**, or settled, once a **quorum** of different coders have chosen one occupation, and
+  they're a majority of those who decided. The quorum is two until the supervisor changes it.
+
+A coded answer's `origin` is `agreement` if the coders were unanimous, `majority` if they weren't,
+and `automatic` if it came after they had settled its phrase.
+
+The supervisor can mark an occupation, such as one for junk, as no evidence. The phrases that have
+that code then steer no others.
+
+### The longer match wins
+
+A settled phrase is passed over wherever a longer one covers it, by matching those very words. Say
+that "nurse" is settled under 313 and "nurse aide" under 331, which are both under 3.
+
+| Phrase | Waits at | Why |
+|-|-|-|
+| night nurse aide | 331 | "nurse aide" covers "nurse". |
+| night nurse | 313 | Only "nurse" is there. |
+| nurse and nurse aide | 3 | The first "nurse" isn't covered, so both count. |
+
+Phrases that only overlap both count, as "pastry cook" and "cook helper" do in "night pastry cook
+helper".
+
+### Splitting a vague title
+
+An answer may have **duties** as well as its title. They change nothing until the supervisor
+**splits** a vague title, such as "manager". Its answers with duties then move to **parts**, which
+are phrases of their own, one for each wording of duties. A split can't be undone, so look at the
+duties first. This goes on from the example above:
 
     call $SUE POST /answers '{"answers": [
       {"id": "r4", "language": "en", "text": "helper", "duties": "knead dough"},
@@ -89,7 +97,15 @@ shorter titles inside it: with "nurse" settled under 313, splitting "nurse aide"
     TITLE=$(call $SUE GET /answers/r4 | field phrase)
     call $SUE GET /phrases/$TITLE/duties
     call $SUE POST /phrases/$TITLE/split
-    call $CODER GET /tasks      # r4 and r5 are now tasks that show their duties, and r6 is a third
+    call $CODER GET /tasks
+
+The answers r4 and r5 are now tasks that show their duties, and r6 is a task without any.
+
+A split title is no longer evidence. A part's evidence is the settled titles inside its title, and
+the settled parts of that title whose duties are inside its own. So if "nurse" is settled under 313,
+splitting "nurse aide" sends its parts to 313.
+
+NOTES.md has the finer rules.
 
 ## Routes
 
@@ -121,127 +137,139 @@ supervisor may also use the analysts' routes.
 | | `GET /confusion?limit=` | The branches where the most phrases have been disputed |
 | | `GET /policy` | |
 
-If the disk or memory fills partway through a split or a new quorum, the request gets 507 within
-15 s. Its message says that the work has begun, and that finishes by itself once there's room, or
-after a restart with room. A request for another quorum meanwhile gets 507 and changes nothing. Work
-that's only slow is never cut off.
+## Running the service
 
-An `origin` is `agreement` if coders were unanimous, `majority` if they weren't, and `automatic` if
-the answer came after they had settled its phrase.
+The service listens on `HOST` and `PORT`, which default to 127.0.0.1 and 8080. It saves in the
+folder `DATA`, which defaults to data/. It also keeps every row in memory, where 500,000 answers in
+180,000 phrases took about 200 MB.
 
-## What's proved
+**To replace the supervisor,** start the service with another `SUPERVISOR_NAME`. That supervisor is
+added if they're new, or enabled, and every other one is disabled before any request is served. If
+the name is unset, is a coder's or an analyst's, or can't be added, nobody's access changes.
+Starting never changes an existing password.
 
-The numbers are those of the rules in NOTES.md. Rules 10, 13 and 15 are only tested. A **round** is a
-phrase's decisions since it began or was last objected to, and a **job** is work that the service
-does in the background.
+**If the disk or memory fills** partway through a split or a new quorum, the request gets 507 within
+15 s of when the work stalls. The message says that the work has begun, and it finishes by itself
+once there's room, or after a restart with room. A request for another quorum meanwhile gets 507 and
+changes nothing. Work that's only slow is never cut off. The 507 can come later in two cases:
 
-1. **A code needs enough coders.** A phrase is coded exactly when a quorum of its decisions, and more
-   than half of them, choose one code, and no coder has two of those decisions. That's the code that
-   an analyst is shown for its answers, with the true number of votes, except as rule 11 says.
-   - No route or job changes a coded phrase's quorum or decisions, except by an objection, which
-     keeps them on record. So changing the quorum never removes or changes a code, nor any decision.
-   - Except while a new quorum is being applied, every open phrase has the one that's in force. In
-     data that an earlier version saved, that starts with the next `PUT /policy`. An open phrase
-     that gets a new quorum either becomes coded, which ends any claim on it, or keeps its branch
-     and its claim. That the answers it already had aren't then shown as `automatic`, and that the
-     work finishes before the reply, are only tested.
-   - No route or job files an answer under a phrase with other wording, or changes a phrase's
-     wording or language. Normalizing the wording is only tested, and so is that the text and any
-     duties that a coder is shown have the phrase's wording.
-2. **Evidence is human and independent.**
-   - No route or job adds a decision, except one from the coder who holds the task, in their own
-     name. The holder's first decision in a round is accepted if it names an occupation, and that's
-     the occupation that's saved.
-   - A claim's reply, a task's line in the list, and any refusal of a claim, a release or a decision
-     are the same whichever codes the other coders chose, as long as the phrase stands the same:
-     coded, or waiting or disputed at one branch. It stands as if nobody had decided until coders
-     differ or reach the quorum. The proof leaves out timing, the reply to a decision that has been
-     saved, and the branches of longer phrases, which do hint at a settled code. That the list's
-     order and length give nothing away is only tested.
-   - Every code that similar wording gives as evidence is one that coders agreed on in the same
-     language, for a title that isn't split or for a part of the same title. None is marked as no
-     evidence.
-   - The branch that's worked out from the evidence is the deepest one above all of its codes.
-   - The steps around those two are only tested: finding the right settled phrases in a title or
-     its duties, passing on just their codes, and saving the phrase at that branch.
-3. **A disagreement is at the deepest shared branch.** When coders differ and no code has won, the
-   phrase is at exactly the deepest branch that all of their choices share. An objection reopens it
-   at the deepest one that the objection shares with the code, or with the disputed choices, and
-   keeps the old round on record. No route or job moves it from there, except by a decision,
-   another objection or a new quorum that codes it.
-4. **Counts add up.** In the reply, a branch's count is its own answers plus its children's counts.
-   Each of those numbers is the phrases' real unresolved answers, provided that the store's index
-   has the right total for each code. The prover can't see into that total, so it's only tested.
-5. **Claims.** A claim is granted exactly when the task is open, in the coder's specialties, new to
-   them and not held by someone else. It's then that coder's for 30 minutes. No route or job grants
-   any other claim, or takes a task from the coder who holds it unless the phrase is then coded.
-6. **Answers are kept.** Each answer in an accepted batch is stored with the text, language and
-   duties that were sent. No route or job removes one or changes those, or moves it except from a
-   split title to the part for its duties. It's counted exactly once, even partway through a split.
-   Once there's a tree, a well-formed batch whose ids are all different is accepted, unless one
-   belongs to another answer.
-7. **Codes stay.** Once there are answers, no route or job removes a code, moves it, or turns an
-   occupation into a branch or back.
-8. **Everything is on the tree.** An accepted upload is a tree, with each code under the parent that
-   it was given. Every decision is one of its occupations, and every task is at one of its branches.
-   That each code with no children can be chosen as an occupation is only tested.
-9. **Starting never disables the last supervisor.** It disables nobody unless it has enabled a
-   different person, who is a supervisor, in the same change. That it picks the one who's named, and
-   disables just the other supervisors, is only tested.
+- Nearly full memory can slow the work for a while before it stalls. That took 10 to 20 s in a
+  trial.
+- Requests for quorums get their refusals in turn, about ten a second, so the last of a long queue
+  can wait for more than 15 s.
 
-And for splits:
+**After a crash,** a data file that something has cut short can open without its latest answers, and
+only a line in the log says so.
 
-11. **A split title's code never reaches an answer with duties,** even one that has yet to move. No
-    route or job puts an answer in a part with another title or other duties, or files a new one
-    that has duties under a split title. So rule 1 applies to that very title and those duties.
-    Duties with no words, such as "?", count as none, so such an answer does get the title's code.
-    That every answer does move, before the reply or after a restart, is only tested.
-12. **A split keeps every decision.** Each of its steps leaves every phrase's decisions, quorum,
-    claim and record of disputes as they were, and a new part has no decisions. Any title can be
-    split, a request for a part is refused, and splitting again changes nothing. No route or job
-    undoes a split, or makes a part of a title that isn't split.
+**Before an upgrade,** take a backup, since an earlier version may refuse the data afterward. If the
+new version matches phrases differently, it matches all of the waiting ones again after its first
+start. That needs room on the disk, and took 3 to 6 s for 200,000 phrases.
 
-And for longer matches:
+## What's proved and what's only tested
 
-14. **A longer match gives no code, and moves no dispute.** By rules 1 to 3, a code takes a quorum of
-    coders' own decisions, and no job moves a disputed phrase by matching it again.
-    - Of the settled phrases that were found inside a phrase, those that are kept are exactly the
-      ones that occur somewhere with no longer one covering them. Covering never removes them all.
-      As in rule 2, finding them and using the result are only tested.
+`stet prove --thorough` checks the proofs, and `stet test --thorough --scripts` runs the tests. The
+numbers here are those of the rules in NOTES.md. The sections after the table say how far each proof
+goes.
 
-**Where the proofs stop.** They take the store's own operations on trust, including saving to disk.
-Where a request is said to be accepted, the proof doesn't rule out a panic or running out of time,
-memory or disk.
-A sentence that says "no route or job" also covers any that are added later. Those about a request
-or a reply cover the function that its handler calls, so reading the request, passing on the right
-caller and writing the JSON are only tested.
+| Rule | Promise | How it's checked |
+|-|-|-|
+| 1 | A code needs a quorum of different coders, who are a majority. | **Proved** |
+| 2 | Automatic results are never evidence, and coders decide independently. | **Proved in part** |
+| 3 | A disagreement is at the deepest branch that the choices share. | **Proved** |
+| 4 | A branch's count is its own unresolved answers plus its children's counts. | **Proved in part** |
+| 5 | A task is held by one coder at a time, who claimed it within their specialties. | **Proved** |
+| 6 | No route or job removes an answer, changes what was sent or counts it twice. | **Proved** |
+| 7 | A code keeps its place once there are answers. | **Proved** |
+| 8 | Every decision is an occupation in the tree, and every task is at a branch. | **Proved** |
+| 9 | Starting never disables the last supervisor. | **Proved** |
+| 10 | Waiting phrases stop going by a code that's marked as no evidence. | Only tested |
+| 11 | A split title's code never reaches an answer with duties. | **Proved** |
+| 12 | A split is for good, and keeps every decision. | **Proved** |
+| 13 | Where a phrase ends up waiting doesn't depend on the order of events. | Only tested |
+| 14 | A longer match gives no code, and moves no dispute. | **Proved** |
+| 15 | A split or a new quorum is finished before its 200, and survives a crash. | Only tested |
 
-Two facts are proved of a new store and of every change to it, but aren't checked in data that an
-earlier version saved: rule 8, and that nobody holds a claim on a coded phrase. The proofs of rules
-1 and 4 rely on them.
+### Proved
 
-**Checked at every change, but not proved:** only a supervisor edits the tree, the coders or the
-quorum, splits a title or sets decisions aside, and no analyst or supervisor adds a decision.
+A **job** is work that the service does in the background. Where a sentence says "no route or job",
+the proof also covers any that are added later.
 
-**Only tested,** besides what's named above: that every valid tree is accepted, that waiting phrases
-do move as evidence and marks change (rule 10), to the same branch in any order or all at once (rule
-13) and in an earlier version's data, how soon they move, origins, the rankings of confusion and of
-duties, that a title with no answers is in nobody's list, page links, the roles for each route,
-races, and surviving crashes and disk faults.
+- **Codes (1).** A phrase is coded exactly when a quorum of its decisions, and more than half of
+  them, choose one code. No coder has two of those decisions. Analysts are shown that code with its
+  true number of votes, unless rule 11 withholds it. No route or job files an answer under another
+  wording, or changes a phrase's wording or language.
+- **Quorums (1).** Only an objection changes a coded phrase's quorum or decisions, and it keeps them
+  on record. Every open phrase has the quorum in force, except while a new one is being applied. A
+  new quorum either codes an open phrase and ends its claim, or leaves its branch and claim alone.
+- **Decisions (2).** No route or job adds a decision, except one from the task's holder in their own
+  name. A holder who hasn't decided yet may choose any occupation, and that's the one that's saved.
+- **Independence (2).** A task's line in the list, a claim's reply, and any refusal of a claim, a
+  release or a decision show how the phrase stands, but not what others chose. It stands as if
+  nobody had decided until coders differ or reach the quorum.
+- **Evidence (2, 14).** Coders agreed on every code that's found as evidence, in the same language,
+  for an unsplit title or a part of the same title. None of those codes is marked as no evidence. Of
+  the phrases that are found, exactly those that occur uncovered are kept, and at least one does.
+  The branch that's worked out is the deepest one above all of the codes that it's given.
+- **Disagreements (3, 14).** If coders differ and no code has won, the phrase is at exactly the
+  deepest branch that their choices share. An objection reopens it at the deepest one that it shares
+  with the code or the disputed choices. Only a decision, an objection or a quorum that codes it
+  moves it from there.
+- **Counts (4).** In a reply, a branch's count is its own answers plus its children's counts. Those
+  are the real unresolved answers, provided that the store's index has the right total for each
+  code.
+- **Claims (5).** A claim is granted exactly when the task is open, in the coder's specialties, new
+  to them and not held by someone else. It lasts 30 minutes. No route or job grants any other claim,
+  or takes a task from its holder unless the phrase is then coded.
+- **Answers (6).** Once there's a tree, a well-formed batch of different ids is accepted, unless an
+  id belongs to another answer. Each answer is stored as it was sent, and is counted exactly once,
+  even during a split. No route or job removes one, changes what was sent, or moves it except from a
+  split title to its part.
+- **The tree (7, 8).** An accepted upload is a tree, with each code under the parent that it was
+  given. Every decision is one of its occupations, and every task is at one of its branches. Once
+  there are answers, no route or job removes a code, moves it, or makes an occupation a branch or
+  back.
+- **The supervisor (9).** Starting disables nobody unless it has enabled a different supervisor in
+  the same change.
+- **Splits (11, 12).** An answer with duties never shows a split title's code, even before it has
+  moved. The only part that it can be put in is the one for that very title and those duties. Duties
+  with no words count as none. Any title can be split, a part can't, and splitting again changes
+  nothing. A split leaves every decision and claim as it was, a new part has no decisions, and
+  nothing undoes a split.
 
-- The whole server is compared with a plain model on generated steps. They use both languages,
-  quorums that change from 2 to 4, open and expired claims, changing specialties and marks, duties
-  and splits, and a tree that grows unevenly.
-- Access is checked after generated series of starts, and exports with each link damaged.
-- Every route is called by other coders in two worlds that differ only in what the first ones chose.
-- The search for settled phrases, and the evidence that's left after covering, are compared with
-  plain versions on generated and on small cases. They're held to a limit on their work where up to
-  100 phrases overlap an answer.
-- After generated series of codes gained and lost, marks and restarts, every waiting phrase has to
-  be where it would be if it were new, within about twice the work of a mark.
-- Generated queues of splits and quorums are sent while the disk or memory fills partway, and to a
-  slow disk. Those shortages are simulated, and real ones have only been tried by hand.
-- The built server is run on the largest tree and batches, and changes the quorum of 200,000
-  phrases. It splits a title of 50,000 answers, and does so again with a kill partway. It codes
-  500 parts that are inside 50,000, and 10,000 titles that are inside 190,000, and has 20 s for the
-  moves, also with a kill or an objection partway.
+### Where the proofs stop
+
+- They trust the store's own operations, including saving to disk.
+- They cover the function that a handler calls, and not the HTTP around it. A request that they call
+  accepted can still panic, or run out of time, memory or disk.
+- The proof of independence leaves out timing, the reply to a saved decision, and the branches of
+  longer phrases, which do hint at a settled code.
+- Three facts are proved of a new store and of every change, but aren't checked in an earlier
+  version's data. Two are rule 8 and that nobody holds a coded phrase, and the proofs of rules 1 and
+  4 rely on those. The third is that open phrases have the quorum in force, which `PUT /policy`
+  restores.
+
+### Checked at every change, but not proved
+
+Only a supervisor edits the tree, the coders or the quorum, splits a title or sets decisions aside.
+No analyst or supervisor adds a decision.
+
+### Only tested
+
+Anything that isn't listed above is only tested. These are the main things.
+
+- **Matching.** The tests cover normalizing the wording, finding the right settled phrases, passing
+  on just their codes and saving the phrase at that branch. They also cover whether and how soon
+  waiting phrases move, including those in old data.
+- **Jobs.** The tests check that splits and quorums are finished despite crashes, races and disk
+  faults. A full disk and full memory are simulated, and real shortages have only been tried by
+  hand.
+- **Replies.** The tests cover origins, the index's totals, both rankings, page links, and the
+  order, length and spellings of a coder's list. They call every route in two worlds that differ
+  only in what other coders chose.
+- **Access and input.** The tests cover each route's roles, reading requests and writing JSON. They
+  check that a start leaves just the named supervisor, that valid trees are accepted, and that each
+  code with no children can be chosen.
+
+The whole server is also compared with a plain model on generated steps. Scripts run the built
+server on the largest tree and batches, a split of 50,000 answers and a new quorum for 200,000
+phrases, and time the moves after 10,000 phrases are coded together.
