@@ -272,4 +272,9 @@ Anything that isn't listed above is only tested. These are the main things.
 
 The whole server is also compared with a plain model on generated steps. Scripts run the built
 server on the largest tree and batches, a split of 50,000 answers and a new quorum for 200,000
-phrases, and time the moves after 10,000 phrases are coded together.
+phrases, and time the moves after 500 parts are coded together. One more script does that for 10,000
+titles. It takes over a minute, so run it by hand:
+
+    stet build && stet build slow/title_moves.stet --dev -o tmp/title_moves
+    (TOP=$PWD; cd "$(mktemp -d)" &&
+      PROGRAM=$TOP/tmp/main PORT=8099 URL=http://127.0.0.1:8099 "$TOP/tmp/title_moves")

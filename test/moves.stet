@@ -1,4 +1,5 @@
-// Codes many phrases together on the built server, and times the moves of those that wait.
+// Codes many parts together on the built server, and times the moves of those that wait.
+// slow/title_moves.stet does the same for titles.
 import exec
 import io
 import tasks
@@ -8,7 +9,7 @@ import ./driver {
   Titles, upload,
 }
 
-fn upload_tree(supervisor: web.Client) {
+pub fn upload_tree(supervisor: web.Client) {
   title = Titles { en: "Job", fr: "Emploi" }
   parents: List<(Text, Text)> = [
     ("6", "root"),
@@ -22,13 +23,13 @@ fn upload_tree(supervisor: web.Client) {
   upload(supervisor, parents.map(((code, parent)) => Entry { code, parent, title }))
 }
 
-fn choose_bakers(coders: [web.Client], phrases: [Text]) {
+pub fn choose_bakers(coders: [web.Client], phrases: [Text]) {
   for coder in coders {
     for phrase in phrases { decide(coder, phrase, "63202") }
   }
 }
 
-fn lower_quorum(supervisor: web.Client) {
+pub fn lower_quorum(supervisor: web.Client) {
   began = Clock.monotonic()
   set_quorum(supervisor, 2)
   took = Clock.monotonic() - began
@@ -41,7 +42,7 @@ fn file_sizes(folder: Str) -> List<Int?> {
 
 // Expects that within 20 s each of these branches has this `own`, and the server is idle. Each step
 // of its work is saved, so it's idle once its files have stayed the same for a second.
-fn expect_moves(analyst: web.Client, folder: Str, expected: [(Text, Int)]) {
+pub fn expect_moves(analyst: web.Client, folder: Str, expected: [(Text, Int)]) {
   deadline = Clock.monotonic() + 20s
   while Clock.monotonic() <= deadline {
     sizes = file_sizes(folder)
@@ -78,56 +79,7 @@ fn code_parts(folder: Str, by_quorum: Bool) {
   _ = exec.stop(server, :kill, 0s)
 }
 
-fn short_title(number: Int) -> Text { "field{number / 100} role{number % 100}" }
-
-// Saves 10,000 titles that are one decision short of the quorum, and 190,000 that contain them.
-fn save_titles() {
-  server = start("titles")
-  sue = log_in("sue")
-  upload_tree(sue)
-  set_quorum(sue, 3)
-  submit(sue, 10_000, i => Answer { id: "short{i}", text: short_title(i) })
-  submit(sue, 190_000, i => {
-    Answer { id: "long{i}", text: "level{i / 10_000} {short_title(i % 10_000)}" }
-  })
-
-  choose_bakers(add_coders(sue), List.filled_by(10_000, i => result_of(sue, "short{i}").phrase))
-  _ = exec.stop(server, :kill, 0s)
-}
-
-// What happens just after the reply.
-type Sequel = nothing | kill | objection
-
-fn code_titles(sequel: Sequel) {
-  folder = sequel.name
-  io.make_folders("./{folder}")
-  for name in io.list_names("titles") { io.copy_file("titles/{name}", "./{folder}/{name}") }
-
-  var server = start(folder)
-  sue = log_in("sue")
-  lower_quorum(sue)
-  if sequel is :kill {
-    _ = exec.stop(server, :kill, 0s)
-    server = start(folder)
-  }
-
-  if sequel is :objection {
-    phrase = result_of(sue, "short0").phrase
-    _ = sue.post("/phrases/{phrase}/objection", :json(`{"code":"65201"}`))
-    expect_moves(sue, folder, [("632", 189_981), ("6", 1), ("root", 19)])
-    if result_of(sue, "long0").outcome.branch != "root" {
-      panic("a phrase still goes by a code that was objected to")
-    }
-  } else {
-    expect_moves(sue, folder, [("632", 190_000), ("root", 0)])
-  }
-
-  _ = exec.stop(server, :kill, 0s)
-}
-
 fn main() {
   code_parts("quorum", by_quorum: true)
   code_parts("decisions", by_quorum: false)
-  save_titles()
-  for sequel in Sequel.all { code_titles(sequel) }
 }
